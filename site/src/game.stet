@@ -1,0 +1,157 @@
+// One game: what the player may do, and what they may see.
+import ./deck { Deck, deck_size }
+import ./runs { side_length }
+import ./songs { Mood, Song }
+
+pub const hand_size = 4
+pub const pencil_count = 3
+
+// A card's position in the deck.
+pub type CardId = Int where 0 <= it < deck_size
+
+pub type End = left | right
+
+// All that can be seen of a card until the tape is flipped.
+pub data SeenCard { id: CardId, front: Song, back_mood: Mood }
+
+// The deck is private, so other files learn of a back only from `seen` and `side_b`.
+pub type Game {
+  deck: Deck,
+  // The cards on the tape from left to right, and the end that each turn added to.
+  pub readonly line: List<CardId> = [],
+  pub readonly ends: List<End> = [],
+  // How many cards have left the deck. Those that aren't in the line are in the hand.
+  drawn: Int = hand_size,
+  pub readonly pencils: Int = pencil_count,
+  pub readonly is_flipped: Bool = false,
+}
+  claim @line.size == @ends.size and @line.size <= side_length
+  claim @line.size + hand_size <= @drawn <= deck_size
+  claim every id in @line { id < @drawn }
+  claim every later in 0..@line.size {
+    every earlier in 0..later { @line[earlier] != @line[later] }
+  }
+  claim 0 <= @pencils <= pencil_count
+  claim if @is_flipped { @line.size == side_length }
+
+pub fn Game.new(take deck: Deck) -> Game {
+  claim result.deck == deck and result.line.is_empty()
+  claim result.pencils == 3 and not result.is_flipped
+
+  Game { deck }
+}
+
+fn Game.seen(self, id: CardId) -> SeenCard {
+  SeenCard { id, front: @deck[id].front, back_mood: @deck[id].back.mood }
+}
+
+pub fn Game.holds(self, id: CardId) -> Bool { id < @drawn and not @line.has(id) }
+
+pub fn Game.hand(self) -> List<SeenCard> {
+  var cards = List<SeenCard>()
+  for id in 0..deck_size {
+    if @holds(id) { cards.push(@seen(id)) }
+  }
+
+  cards
+}
+
+pub fn Game.tape(self) -> List<SeenCard> { @line.map(id => @seen(id)) }
+
+pub fn Game.undrawn(self) -> Int { deck_size - @drawn }
+
+pub fn Game.is_full(self) -> Bool { @line.size == side_length }
+
+// Moves a card from the hand to one end of the tape, and draws back up to a full hand.
+pub fn Game.add(edit self, id: CardId, end: End) -> Bool {
+  claim result == (old @holds(id) and not old @is_full())
+  claim if not result { identical(self, old self) }
+  claim if result {
+    @line == if end == :left { [id] + old @line } else { old @line + [id] }
+  }
+
+  claim if result { @ends == old @ends + [end] }
+  claim @deck == old @deck and @pencils == old @pencils and @is_flipped == old @is_flipped
+
+  if not @holds(id) or @is_full() { return false }
+  match end {
+    :left => @line.insert(0, id)
+    :right => @line.push(id)
+  }
+
+  @ends.push(end)
+  @drawn = max(@drawn, @line.size + hand_size)
+  true
+}
+
+// The card that a rewind would pull back.
+pub fn Game.newest(self) -> CardId? {
+  match try @ends.last() {
+    :left => @line.first()
+    :right => @line.last()
+  }
+}
+
+pub fn Game.can_rewind(self) -> Bool { @pencils > 0 and not @line.is_empty() and not @is_flipped }
+
+// Spends a pencil to pull the newest card back into the hand. What was drawn meanwhile stays there.
+pub fn Game.rewind(edit self) -> Bool {
+  claim result == (old @pencils > 0 and old @line.size > 0 and not old @is_flipped)
+  claim if not result { identical(self, old self) }
+  claim if result {
+    @pencils == old @pencils - 1 and @line.size == old @line.size - 1
+  }
+
+  claim if result {
+    every id: CardId { @holds(id) == (old @holds(id) or old @newest() == id) }
+  }
+
+  claim @deck == old @deck and @is_flipped == old @is_flipped
+
+  if not @can_rewind() { return false }
+  match @ends.remove(@ends.size - 1) {
+    :left => _ = @line.remove(0)
+    :right => _ = @line.pop()
+  }
+
+  @pencils -= 1
+  true
+}
+
+// Turns a full tape over. That shows the backs, so no move can follow it.
+pub fn Game.flip(edit self) -> Bool {
+  claim result == (old @is_full() and not old @is_flipped)
+  claim identical(self, Game { ..old self, is_flipped: old @is_full() })
+
+  if not @is_full() or @is_flipped { return false }
+  @is_flipped = true
+  true
+}
+
+pub fn Game.side_a(self) -> List<Song> {
+  claim result.size == @line.size
+  claim every at, song in result { song == @deck[@line[at]].front }
+
+  @line.map(id => @deck[id].front)
+}
+
+pub fn Game.side_b(self) -> List<Song>? {
+  claim (result is none) == not @is_flipped
+  claim if result is some(songs) {
+    songs.size == @line.size
+      and every at, song in songs { song == @deck[@line[@line.size - 1 - at]].back }
+  }
+
+  if not @is_flipped { return none }
+  @line.reversed().map(id => @deck[id].back)
+}
+
+// A rewind puts the tape back as it was before the last card, so the next one takes the card
+// before.
+pub fn rewind_undoes_add(before: Game, id: CardId, end: End) -> Bool {
+  claim result
+
+  var game = copy before
+  if not game.add(id, end) or not game.rewind() { return true }
+  game.line == before.line and game.ends == before.ends and game.holds(id)
+}
