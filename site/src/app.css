@@ -1,0 +1,21 @@
+.page { max-width: 82rem; margin: 0 auto; padding: 0 1.25rem 1.5rem; background: none; color: inherit }
+
+/* These are the four moods, as the stripes on a blank cassette's wrapper. */
+.page::before {
+  content: "";
+  position: absolute;
+  inset: 0 0 auto;
+  height: 0.35rem;
+  background: linear-gradient(90deg, #5aa2ee 25%, #c49af2 0 50%, #f7c948 0 75%, #f4694f 0);
+}
+
+header { display: flex; align-items: center; gap: 0.4rem; padding: 1.1rem 0 0.75rem }
+h1 { margin: 0 auto 0 0; font-size: clamp(1rem, 4.2vw, 1.7rem); white-space: nowrap }
+h1 i { color: var(--orange); font-weight: 400 }
+main { display: grid; grid-template-columns: 100%; gap: 1rem }
+
+@media (width < 46rem) {
+  .page { padding-inline: 0.5rem }
+  header { gap: 0; padding: 0.75rem 0 0.4rem 0.25rem }
+  main { gap: 0.6rem }
+}

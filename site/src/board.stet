@@ -1,0 +1,57 @@
+// The tape while it's being made, with a place for the next card at each end.
+import icons { Icon }
+import ./cards { Card }
+import ./game { End }
+import ./runs { side_length }
+import ./score { front_points, gain }
+import ./session
+import ./strip { OpenStrip }
+
+pub view Board() {
+  <section class="board" aria-label="Your tape">
+    <p class="caption">
+      <b class="letter">"A"</b>
+      <span>"The fronts play left to right" <Icon name={icons.arrow_right}/></span>
+      <span class="points" id="points-a">
+        {front_points(session.tape).with_noun("point", "points")}
+      </span>
+    </p>
+    <div class="line">
+      if not session.current.is_full() { <Slot end={:left}/> }
+      if session.tape.is_empty() {
+        <p class="first-hint">
+          "Pick a card below, and add it to either end. The tape holds {side_length}."
+        </p>
+      } else {
+        <OpenStrip tape={session.tape} newest={session.current.newest()}/>
+      }
+      if not session.current.is_full() { <Slot end={:right}/> }
+    </div>
+    <p class="caption for-b">
+      <span>
+        <Icon name={icons.arrow_left}/>"Tabs show the backs, which play in reverse for double"
+      </span>
+      <b class="letter">"B"</b>
+    </p>
+  </section>
+}
+
+view Slot(end: End) {
+  live card = session.chosen
+  live points = gain(session.tape, @card, end)
+
+  <button
+    class="plain slot {end.name}"
+    class.scores={@points > 0}
+    aria-label="Add to the {end.name} end"
+    aria-describedby="gain-{end.name}"
+    on.click={session.add(@card.id, end)}
+  >
+    <span class="ghost-card"><Card song={@card.front} other_mood={@card.back_mood}/></span>
+    <span class="offer">
+      <Icon name={if end == :left { icons.arrow_left_to_line } else { icons.arrow_right_to_line }}/>
+      <span class="caps">"Add {end.name}"</span>
+      <b class="gain" id="gain-{end.name}">"+{@points}"</b>
+    </span>
+  </button>
+}

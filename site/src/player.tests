@@ -1,0 +1,40 @@
+// What the page tests share. They mostly play deal 1, whose cards come in this order.
+//
+//   Front                         Back
+//   Lilac Motel     Dreamy 100    Night Swim     Dreamy 100
+//   Smoke Signal    Fierce 120    Windows Down   Sunny  120
+//   Unsent Letters  Blue   100    Neon Tears     Blue   100
+//   November Again  Blue    80    Bad Penny      Fierce 120
+//   Sleep Walker    Dreamy 120    Easy Does It   Sunny  100
+//   Teeth First     Fierce 160    Hey, Marisol!  Sunny  120
+//   Low Tide        Blue    60    Wolf at Noon   Fierce 120
+//   Wrong Number    Blue    80    Red Light Run  Fierce 140
+//   Half Asleep     Dreamy  80    Last Bus Home  Blue    60
+//   Soft Static     Dreamy 100    Peach Season   Sunny  100
+//   Riot Diet       Fierce 160    Engine Fire    Fierce 160
+//   Rain on Tin     Blue    80    Platform Nine  Blue   100
+//   Keep the Key    Blue   100    Spit & Sparks  Fierce 140
+//   Moth & Lamp     Dreamy  80    Slow Orbit     Dreamy  80
+//   Beach Radio     Sunny  140    Cold Coffee    Blue    60
+//   Blown Fuse      Fierce 140    Kick the Door  Fierce 140
+import test_tabs { BrowserTab, css, open_tab }
+
+pub fn open_deal_1() -> BrowserTab { open_tab("/?deal=1") }
+
+pub fn add(tab: BrowserTab, title: Str, end: Str) {
+  tab.click(css(".held[aria-label^=\"{title},\"]"))
+  tab.click("Add to the {end} end")
+}
+
+pub fn tape(tab: BrowserTab) -> List<Text> { tab.texts(css(".cards .title")) }
+
+pub fn hand(tab: BrowserTab) -> List<Text> { tab.texts(css(".hand .title")) }
+
+// Side A is then 60, 80, 100, 120 for a Build of 18, and a last song that is in no run.
+pub fn add_five(tab: BrowserTab) {
+  add(tab, "Lilac Motel", "right")
+  add(tab, "Smoke Signal", "right")
+  add(tab, "November Again", "left")
+  add(tab, "Low Tide", "left")
+  add(tab, "Teeth First", "right")
+}

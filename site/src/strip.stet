@@ -1,0 +1,48 @@
+// A line of cards, with brackets for its runs.
+import ./cards { Card }
+import ./game { CardId, SeenCard }
+import ./runs { Run }
+import ./score { Scored, Side, hopes }
+
+// The tape as it's being made: side A's runs above it, and side B's hopes below.
+pub view OpenStrip(tape: [SeenCard], newest: CardId?) {
+  live side_a = score.score(:a, tape.map(card => card.front))
+
+  <div class="strip">
+    <Brackets scored={@side_a} runs={@side_a.runs}/>
+    <ol class="cards" aria-label="The tape">
+      for card in tape key card.id {
+        <li class.newest={card.id == newest}>
+          <Card song={card.front} other_mood={card.back_mood}/>
+        </li>
+      }
+    </ol>
+    <ul class="brackets below" aria-label="Hopes for side B" style.--count={tape.size}>
+      for run in hopes(tape) key run.start {
+        <li
+          class="hope"
+          style.grid-column="{run.start + 1} / {run.end + 1}"
+          style.--tint={cards.color(tape[run.start].back_mood)}
+        >
+          <span class="kind">"{tape[run.start].back_mood.label} "</span>
+          <b>"+{run.points() * Side.b.multiplier}?"</b>
+        </li>
+      }
+    </ul>
+  </div>
+}
+
+view Brackets(scored: Scored, runs: [Run]) {
+  <ul
+    class="brackets"
+    aria-label="Runs on side {scored.side.letter}"
+    style.--count={scored.songs.size}
+  >
+    for run in runs key (run.start, run.end, run.kind) {
+      <li class="run" style.grid-column="{run.start + 1} / {run.end + 1}">
+        <span class="kind">"{run.kind.label} "</span>
+        <b>"+{run.points() * scored.side.multiplier}"</b>
+      </li>
+    }
+  </ul>
+}
