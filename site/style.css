@@ -17,9 +17,13 @@
 }
 
 body {
+  min-height: 100dvh;
   background: radial-gradient(90rem 40rem at 50% 0, #45303a, transparent) no-repeat var(--night);
   color: var(--paper);
 }
+
+button:not(.plain, .primary, .ghost, .danger, [role="tab"]) { background: #f7eedb1f; color: var(--paper) }
+button:not(.plain, .primary, .ghost, .danger, [role="tab"], :disabled):hover { background: #f7eedb33 }
 
 .caps {
   font-size: 0.72rem;

@@ -1,5 +1,6 @@
 import ./board { Board }
-import ./hand { Hand }
+import ./desk { Desk }
+import ./legend { Legend }
 
 view Page() {
   <div class="page dark">
@@ -8,7 +9,8 @@ view Page() {
     </header>
     <main>
       <Board/>
-      <Hand/>
+      <Desk/>
+      <Legend/>
     </main>
   </div>
 }

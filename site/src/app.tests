@@ -1,4 +1,4 @@
-import test_tabs { css }
+import test_tabs { css, role }
 import ./player { add, add_five, hand, open_deal_1, tape }
 
 with test_tabs
@@ -36,4 +36,28 @@ test "each end says what the chosen card would add there" {
   expect tab.texts(css(".gain")) == ["+2", "+3"]
   tab.click(css(".held:nth-child(3)"))
   expect tab.texts(css(".gain")) == ["+3", "+2"]
+}
+
+test "each pencil pulls back the newest card, until there are none" {
+  tab = open_deal_1()
+  expect tab.is_disabled("Rewind")
+  add_five(tab)
+  expect tab.texts(css("#progress")) == ["5 of 12 on the tape · 7 still to draw"]
+  expect tab.is_visible("Spend a pencil to pull back Teeth First.")
+  tab.click("Rewind")
+  expect tab.texts(css("[aria-pressed=true] .title")) == ["Teeth First"]
+  expect tab.is_visible(role(:img, "2 pencils left")) and tab.count(css(".spent")) == 1
+  tab.click("Rewind")
+  tab.click("Rewind")
+  expect tape(tab) == ["Lilac Motel", "Smoke Signal"] and hand(tab).size == 7
+  expect tab.texts(css("#points-a")) == ["3 points"]
+  expect tab.texts(css("#progress")) == ["2 of 12 on the tape · 7 still to draw"]
+  expect tab.is_disabled("Rewind") and tab.is_visible("No pencils left.")
+}
+
+test "the legend gives each kind's points" {
+  tab = open_deal_1()
+  usual = "2 · 6 · 12 · 20 …"
+  expect tab.texts(css(".legend b")) == ["Mood", "Groove", "Fade", "Build"]
+  expect tab.texts(css(".ladder")) == [usual, usual, usual, "3 · 9 · 18 · 30 …"]
 }

@@ -58,7 +58,7 @@
 /* Only the card's top and its tab show, to compare with its neighbor's. */
 .ghost-card {
   display: block;
-  opacity: 0.4;
+  opacity: 0.6;
   mask: linear-gradient(#000 1.9rem, transparent 0 calc(100% - 1.7rem), #000 0);
   transition: opacity 0.15s;
 }
@@ -79,7 +79,7 @@
 .scores { color: var(--orange) }
 
 @media (hover: hover) {
-  .slot:hover .ghost-card { opacity: 0.9 }
+  .slot:hover .ghost-card { opacity: 1 }
   .slot:hover { color: var(--paper) }
 }
 

@@ -17,3 +17,17 @@ pub fn pick(id: CardId) { @picked = id }
 pub fn add(id: CardId, end: End) {
   if @current.add(id, end) { @picked = none }
 }
+
+pub fn rewind() {
+  newest = @current.newest()
+  if not @current.rewind() { return }
+  @picked = newest
+  wind_back()
+}
+
+// While this runs, the pencil is drawn in the cassette's reel.
+pub action wind_back() {
+  restart if running
+
+  await sleep(1s)
+}

@@ -1,0 +1,9 @@
+.desk { display: grid; grid-template-columns: 18rem minmax(0, 1fr) auto; align-items: center; gap: 2rem; min-height: 14.5rem; padding: 0 1rem }
+.recorder { rotate: -2deg }
+.middle { width: 100% }
+.middle p { margin: 0.7rem 0 0; color: var(--faint); font-size: 0.88rem; text-align: center }
+
+@media (width < 64rem) {
+  .desk { grid-template-columns: 100%; justify-items: center; gap: 0.6rem; padding: 0 0.3rem }
+  .recorder { display: none }
+}
