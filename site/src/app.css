@@ -10,11 +10,21 @@
 }
 
 header { display: flex; align-items: center; gap: 0.4rem; padding: 1.1rem 0 0.75rem }
-h1 { margin: 0 auto 0 0; font-size: clamp(1rem, 4.2vw, 1.7rem); white-space: nowrap }
+hgroup { display: flex; flex-wrap: wrap; align-items: baseline; gap: 0 1rem; margin-right: auto }
+hgroup p { margin: 0; color: var(--faint); font: 700 0.9rem var(--typed) }
+header button { color: var(--paper) }
+h1 { margin: 0; font-size: clamp(1rem, 4.2vw, 1.7rem); white-space: nowrap }
 h1 i { color: var(--orange); font-weight: 400 }
 main { display: grid; grid-template-columns: 100%; gap: 1rem }
 
+@media (width < 70rem) {
+  header button span { display: none }
+}
+
 @media (width < 46rem) {
+  hgroup { display: grid }
+  hgroup p { font-size: 0.75rem }
+  header button { min-width: 0; padding-inline: 0.5rem }
   .page { padding-inline: 0.5rem }
   header { gap: 0; padding: 0.75rem 0 0.4rem 0.25rem }
   main { gap: 0.6rem }

@@ -1,16 +1,41 @@
+import icons { Icon }
+import site
 import ./board { Board }
+import ./daily { deal_name }
 import ./desk { Desk }
 import ./legend { Legend }
+import ./session
+
+const config = site.Config { base: "./" }
 
 view Page() {
   <div class="page dark">
-    <header>
-      <h1>"Both Sides " <i>"of the"</i> " Tape"</h1>
-    </header>
-    <main>
+    <Header/>
+    <main key={session.number}>
+      if session.has_bad_link {
+        <p class="alert warning" role="alert">
+          "That link doesn't name a deal, so here is today's."
+        </p>
+      }
       <Board/>
       <Desk/>
       <Legend/>
     </main>
   </div>
+}
+
+view Header() {
+  <header>
+    <hgroup>
+      <h1>"Both Sides " <i>"of the"</i> " Tape"</h1>
+      <p id="deal-name">{deal_name(session.number)}</p>
+    </hgroup>
+    <Tool label="Today" icon={icons.calendar} on.click={session.open(session.todays_deal())}/>
+    <Tool label="New deal" icon={icons.shuffle} on.click={session.open_random()}/>
+  </header>
+}
+
+// A button in the header. A narrow screen shows just its icon.
+view Tool(label: Str, icon: icons.Drawing, ...button) {
+  <button class="ghost" aria-label={label} ...><Icon name={icon}/><span>{label}</span></button>
 }

@@ -1,11 +1,11 @@
 import test_tabs { css, role }
-import ./player { add, add_five, hand, open_deal_1, tape }
+import ./player { add_card, add_five, hand_titles, open_deal_1, tape_titles }
 
 with test_tabs
 
 test "a card shows its front in full, and only the mood of its back" {
   tab = open_deal_1()
-  expect hand(tab) == ["Lilac Motel", "Smoke Signal", "Unsent Letters", "November Again"]
+  expect hand_titles(tab) == ["Lilac Motel", "Smoke Signal", "Unsent Letters", "November Again"]
   expect tab.texts(css(".hand .bpm")) == ["100", "120", "100", "80"]
   expect tab.texts(css(".hand .range")) == ["80–120", "100–140", "60–100", "120–160"]
   expect tab.count(css(".held:nth-child(2) .lit")) == 4
@@ -15,8 +15,9 @@ test "a card shows its front in full, and only the mood of its back" {
 test "cards go on either end, and the hand is refilled" {
   tab = open_deal_1()
   add_five(tab)
-  expect tape(tab) == ["Low Tide", "November Again", "Lilac Motel", "Smoke Signal", "Teeth First"]
-  expect hand(tab) == ["Unsent Letters", "Sleep Walker", "Wrong Number", "Half Asleep"]
+  expect tape_titles(tab)
+    == ["Low Tide", "November Again", "Lilac Motel", "Smoke Signal", "Teeth First"]
+  expect hand_titles(tab) == ["Unsent Letters", "Sleep Walker", "Wrong Number", "Half Asleep"]
 }
 
 test "brackets mark side A's runs and side B's hopes" {
@@ -32,7 +33,7 @@ test "brackets mark side A's runs and side B's hopes" {
 
 test "each end says what the chosen card would add there" {
   tab = open_deal_1()
-  add(tab, "Lilac Motel", "right")
+  add_card(tab, "Lilac Motel", "right")
   expect tab.texts(css(".gain")) == ["+2", "+3"]
   tab.click(css(".held:nth-child(3)"))
   expect tab.texts(css(".gain")) == ["+3", "+2"]
@@ -49,7 +50,7 @@ test "each pencil pulls back the newest card, until there are none" {
   expect tab.is_visible(role(:img, "2 pencils left")) and tab.count(css(".spent")) == 1
   tab.click("Rewind")
   tab.click("Rewind")
-  expect tape(tab) == ["Lilac Motel", "Smoke Signal"] and hand(tab).size == 7
+  expect tape_titles(tab) == ["Lilac Motel", "Smoke Signal"] and hand_titles(tab).size == 7
   expect tab.texts(css("#points-a")) == ["3 points"]
   expect tab.texts(css("#progress")) == ["2 of 12 on the tape · 7 still to draw"]
   expect tab.is_disabled("Rewind") and tab.is_visible("No pencils left.")

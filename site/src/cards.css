@@ -48,6 +48,7 @@
   .top { flex-direction: column; justify-content: center; gap: 0.1rem; height: 2.4rem; padding: 0 }
   .bpm { font-size: 0.72rem; line-height: 1 }
   .meter { height: calc(100% - 0.7rem); margin-top: 0.35rem }
-  .title, .range { display: none }
+  .title { height: 0; overflow: hidden }
+  .range { width: 0; overflow: hidden }
   .tab { justify-content: center }
 }

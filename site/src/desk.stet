@@ -1,5 +1,6 @@
 // What lies below the tape while it's being made.
 import ./cassette { Cassette }
+import ./daily { deal_name }
 import ./hand { Hand }
 import ./pencils { Pencils }
 import ./runs { side_length }
@@ -9,7 +10,7 @@ pub view Desk() {
   <div class="desk">
     <div class="recorder">
       <Cassette
-        label="Untitled"
+        label={deal_name(session.number)}
         side={:a}
         wound={session.tape.size}
         has_pencil={session.wind_back.running}

@@ -11,6 +11,8 @@ pub type CardId = Int where 0 <= it < deck_size
 
 pub type End = left | right
 
+pub type Move = add(CardId, End) | rewind | flip
+
 // All that can be seen of a card until the tape is flipped.
 pub data SeenCard { id: CardId, front: Song, back_mood: Mood }
 
@@ -126,6 +128,27 @@ pub fn Game.flip(edit self) -> Bool {
   if not @is_full() or @is_flipped { return false }
   @is_flipped = true
   true
+}
+
+// Returns false, and changes nothing, if the rules don't allow the move.
+pub fn Game.play(edit self, move: Move) -> Bool {
+  claim if old @is_flipped { not result }
+  claim if not result { identical(self, old self) }
+
+  match move {
+    :add(id, end) => @add(id, end)
+    :rewind => @rewind()
+    :flip => @flip()
+  }
+}
+
+pub fn replay(deck: Deck, moves: [Move]) -> Game {
+  // Whatever is played, every song stays on the face that it was dealt to.
+  claim result.deck == deck
+
+  var game = Game(deck)
+  for move in moves { _ = game.play(move) }
+  game
 }
 
 pub fn Game.side_a(self) -> List<Song> {

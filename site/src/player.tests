@@ -21,20 +21,20 @@ import test_tabs { BrowserTab, css, open_tab }
 
 pub fn open_deal_1() -> BrowserTab { open_tab("/?deal=1") }
 
-pub fn add(tab: BrowserTab, title: Str, end: Str) {
+pub fn add_card(tab: BrowserTab, title: Str, end: Str) {
   tab.click(css(".held[aria-label^=\"{title},\"]"))
   tab.click("Add to the {end} end")
 }
 
-pub fn tape(tab: BrowserTab) -> List<Text> { tab.texts(css(".cards .title")) }
+pub fn tape_titles(tab: BrowserTab) -> List<Text> { tab.texts(css(".cards .title")) }
 
-pub fn hand(tab: BrowserTab) -> List<Text> { tab.texts(css(".hand .title")) }
+pub fn hand_titles(tab: BrowserTab) -> List<Text> { tab.texts(css(".hand .title")) }
 
 // Side A is then 60, 80, 100, 120 for a Build of 18, and a last song that is in no run.
 pub fn add_five(tab: BrowserTab) {
-  add(tab, "Lilac Motel", "right")
-  add(tab, "Smoke Signal", "right")
-  add(tab, "November Again", "left")
-  add(tab, "Low Tide", "left")
-  add(tab, "Teeth First", "right")
+  add_card(tab, "Lilac Motel", "right")
+  add_card(tab, "Smoke Signal", "right")
+  add_card(tab, "November Again", "left")
+  add_card(tab, "Low Tide", "left")
+  add_card(tab, "Teeth First", "right")
 }

@@ -1,26 +1,59 @@
-// The game that's on the table.
-import ./deck { deal }
-import ./game { CardId, End, Game }
+// The player's tapes, and the one that's on the table. The address says which that is.
+import locale
+import router
+import storage
+import time
+import ./daily
+import ./deck { DealNumber }
+import ./game { CardId, End, Move }
+import ./library { Library }
 
-pub var current = Game(deal(1))
+live saved = storage.slot("tapes", Library {})
 
+// This is read once, so midnight doesn't take a tape away from someone who's making it.
+var opening_deal = todays_deal()
 var picked: CardId? = none
 
+live linked_deal = read_deal(router.query("deal"))
+pub live has_bad_link = router.query("deal") is not none and @linked_deal is none
+pub live number = @linked_deal else @opening_deal
+
+pub live mixtape = @saved.value.tape(@number)
+pub live current = @mixtape.game()
 pub live tape = @current.tape()
 pub live hand = @current.hand()
 
 // The card that goes on next. It's the first in the hand until the player picks another.
 pub live chosen = @hand.first_where(card => card.id == @picked) else @hand[0]
 
+fn read_deal(text: Text?) -> DealNumber? { DealNumber.of(try text?.to_int()) }
+
+pub fn todays_deal() -> DealNumber {
+  now = Clock.now()
+  daily.deal_of(locale.local_date(now) else time.date(now))
+}
+
+pub fn open(number: DealNumber) {
+  @picked = none
+  router.push("?deal={number}")
+}
+
+pub fn open_random() { open(1 + Random.below(daily.last_random_deal)) }
+
+fn play(move: Move) -> Bool {
+  deal = @number
+  @saved.change(library => library.play(deal, move))
+}
+
 pub fn pick(id: CardId) { @picked = id }
 
 pub fn add(id: CardId, end: End) {
-  if @current.add(id, end) { @picked = none }
+  if play(:add(id, end)) { @picked = none }
 }
 
 pub fn rewind() {
   newest = @current.newest()
-  if not @current.rewind() { return }
+  if not play(:rewind) { return }
   @picked = newest
   wind_back()
 }

@@ -1,0 +1,36 @@
+// The tapes that a player has made. Each is kept as its deal's number and its moves, so a reload
+// can't change a hidden tempo or give back a pencil.
+import json { Json }
+import ./deck { DealNumber, deal }
+import ./game { Game, Move, replay }
+
+pub data Mixtape { key number: DealNumber, moves: List<Move> = [] }
+
+pub fn Mixtape.game(self) -> Game { replay(deal(@number), @moves) }
+
+// There's one tape for each deal that has been begun, in the order that they were begun.
+pub data Library { tapes: List<Mixtape> = [] }
+
+pub Library is Json
+
+// A deal that hasn't been begun gives a blank tape.
+pub fn Library.tape(self, number: DealNumber) -> Mixtape {
+  @tapes.first_where(tape => tape.number == number) else Mixtape { number }
+}
+
+fn Library.put(edit self, take tape: Mixtape) {
+  match @tapes.find_where(other => other.number == tape.number) {
+    some(at) => @tapes[at] = tape
+    none => @tapes.push(tape)
+  }
+}
+
+// Keeps the move if the rules allow it.
+pub fn Library.play(edit self, number: DealNumber, move: Move) -> Bool {
+  var tape = @tape(number)
+  var game = tape.game()
+  if not game.play(move) { return false }
+  tape.moves.push(move)
+  @put(tape)
+  true
+}

@@ -1,0 +1,64 @@
+import messages
+import test_tabs { css, open_tab, role }
+import ./player { add_card, add_five, hand_titles, open_deal_1, tape_titles }
+
+with test_tabs
+
+test "a reload keeps the tape and the hand, and doesn't give back a pencil" {
+  tab = open_deal_1()
+  add_five(tab)
+  tab.click("Rewind")
+  before = hand_titles(tab)
+  tab.reload()
+  expect tape_titles(tab) == ["Low Tide", "November Again", "Lilac Motel", "Smoke Signal"]
+  expect hand_titles(tab) == before and tab.is_visible(role(:img, "2 pencils left"))
+}
+
+test "a new deal leaves the old tape to come back to" {
+  tab = open_deal_1()
+  add_card(tab, "Smoke Signal", "left")
+  tab.click("New deal")
+  expect tab.address() != "/?deal=1" and tape_titles(tab) == []
+  tab.back()
+  expect tab.is_visible("Deal no. 1") and tape_titles(tab) == ["Smoke Signal"]
+}
+
+test "the page opens on the day's deal, and so does a link that names none"
+    with Intl = messages.English {} {
+  tab = open_tab("/")
+  name = "Daily, {locale.date(time.date(Clock.now()))}"
+  expect tab.texts(css("#deal-name")) == [name] and tab.count(role(:alert)) == 0
+  for address in ["/?deal=abc", "/?deal=0", "/?deal=100000000"] {
+    tab.visit(address)
+    expect tab.texts(css("#deal-name")) == [name] and tab.count(role(:alert)) == 1
+  }
+
+  tab.visit("/?deal=20270108")
+  expect tab.texts(css("#deal-name")) == ["Daily, Jan 8, 2027"]
+  tab.click("Today")
+  expect tab.texts(css("#deal-name")) == [name]
+}
+
+test "two tabs make one tape, and share its pencils" {
+  (first, second) = (open_deal_1(), open_deal_1())
+  add_card(first, "Smoke Signal", "left")
+  add_card(second, "Lilac Motel", "left")
+  first.click("Rewind")
+  second.click("Rewind")
+  expect tape_titles(first) == [] and first.is_visible(role(:img, "1 pencil left"))
+}
+
+test "saved moves that break the rules are skipped" {
+  tab = open_deal_1()
+  moves = `["flip", {"add": [9, "left"]}, {"add": [1, "left"]}, {"add": [1, "right"]}]`
+  tab.store(:local, "tapes", `{"tapes": [{"number": 1, "moves": ` + moves + `}]}`)
+  expect tape_titles(tab) == ["Smoke Signal"]
+}
+
+test "the game goes on when nothing can be saved" {
+  tab = open_deal_1()
+  tab.set_storage_full(true)
+  add_card(tab, "Smoke Signal", "left")
+  add_card(tab, "Lilac Motel", "left")
+  expect tape_titles(tab) == ["Lilac Motel", "Smoke Signal"]
+}
