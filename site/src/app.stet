@@ -4,24 +4,40 @@ import ./board { Board }
 import ./daily { deal_name }
 import ./desk { Desk }
 import ./legend { Legend }
+import ./playback { Playback }
 import ./session
+import ./tally { Tally }
 
 const config = site.Config { base: "./" }
 
 view Page() {
   <div class="page dark">
     <Header/>
-    <main key={session.number}>
+    <main>
       if session.has_bad_link {
         <p class="alert warning" role="alert">
           "That link doesn't name a deal, so here is today's."
         </p>
       }
-      <Board/>
-      <Desk/>
-      <Legend/>
+      <Table key={session.number}/>
     </main>
   </div>
+}
+
+view Table() {
+  var is_listening = false
+
+  if session.outcome is some(outcome) {
+    if @is_listening {
+      <Playback outcome={outcome} label={deal_name(session.number)} on.end={@is_listening = false}/>
+    } else {
+      <Tally outcome={outcome}/>
+    }
+  } else {
+    <Board/>
+    <Desk on.play={@is_listening = session.flip()}/>
+    <Legend/>
+  }
 }
 
 view Header() {

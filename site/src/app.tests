@@ -22,9 +22,9 @@ test "cards go on either end, and the hand is refilled" {
 
 test "brackets mark side A's runs and side B's hopes" {
   tab = open_deal_1()
-  expect tab.texts(css("#points-a")) == ["0 points"]
+  expect tab.texts(css(".points-a")) == ["0 points"]
   add_five(tab)
-  expect tab.texts(css("#points-a")) == ["18 points"]
+  expect tab.texts(css(".points-a")) == ["18 points"]
   expect tab.texts(css(".run")) == ["Build +18"]
   expect tab.attribute(css(".run"), "style")?.contains("1 / 5") == true
   expect tab.texts(css(".hope")) == ["Fierce +4?", "Sunny +4?"]
@@ -51,7 +51,7 @@ test "each pencil pulls back the newest card, until there are none" {
   tab.click("Rewind")
   tab.click("Rewind")
   expect tape_titles(tab) == ["Lilac Motel", "Smoke Signal"] and hand_titles(tab).size == 7
-  expect tab.texts(css("#points-a")) == ["3 points"]
+  expect tab.texts(css(".points-a")) == ["3 points"]
   expect tab.texts(css("#progress")) == ["2 of 12 on the tape · 7 still to draw"]
   expect tab.is_disabled("Rewind") and tab.is_visible("No pencils left.")
 }

@@ -1,44 +1,5 @@
-.board {
-  --card-width: 6rem;
-  --card-height: 9.75rem;
-  --card-gap: 0.35rem;
-  display: grid;
-  grid-template-columns: 100%;
-  padding: 0.8rem 1rem;
-  border-radius: 1rem;
-  background: var(--well);
-  box-shadow: inset 0 0.2rem 1rem #000, 0 1px #fff2;
-}
-
-.caption { display: flex; align-items: center; gap: 0.6rem; margin: 0; color: var(--faint); font-size: 0.85rem }
-.caption span { display: flex; align-items: center; gap: 0.35rem }
-.for-b { justify-content: end }
-
-.letter {
-  display: grid;
-  flex: none;
-  place-items: center;
-  width: 1.6rem;
-  height: 1.6rem;
-  border-radius: 0.25rem;
-  background: var(--paper);
-  color: var(--ink);
-  font: 800 1.05rem var(--font-heading);
-}
-
-.points { margin-left: auto; color: var(--orange); font: 700 1.25rem var(--font-heading); white-space: nowrap }
-
-/* The brown band behind the cards is the tape itself. */
-.line {
-  display: flex;
-  align-items: center;
-  justify-content: center;
-  gap: var(--card-gap);
-  height: calc(var(--card-height) + 4.4rem);
-  margin: 0 -1rem;
-  padding: 0 1rem;
-  background: linear-gradient(#2c1a12, #63391f 35%, #4a2917 60%, #2c1a12) center / 100% 3.4rem no-repeat;
-}
+.line { display: flex; align-items: center; justify-content: center; gap: var(--card-gap); height: calc(var(--card-height) + 4.4rem) }
+.for-b { flex-direction: row-reverse }
 
 .first-hint { max-width: 15rem; margin: 0 1rem; font-size: 0.95rem; line-height: 1.3; text-align: center }
 
@@ -85,18 +46,11 @@
 
 /* On a phone the two ends become buttons below the tape, which then has the whole width. */
 @media (width < 46rem) {
-  .board { --card-width: 4.6rem; --card-height: 7.5rem; --card-gap: 2px; --card-radius: 0.3rem; padding: 0.6rem 0.4rem }
-  .caption { gap: 0.4rem; font-size: 0.72rem }
-  .points { font-size: 1rem }
-
   .line {
     display: grid;
-    grid-template: calc(var(--card-height) + 4.4rem) auto / 1fr 1fr;
+    grid-template: calc(var(--card-height) + 4.4rem) 3.3rem / 1fr 1fr;
     gap: 0 0.5rem;
     height: auto;
-    margin: 0 -0.4rem;
-    padding: 0 0.4rem;
-    background-position: center 4.25rem;
   }
 
   .line > :global(:not(button)) { grid-area: 1 / 1 / 2 / 3; justify-self: center; max-width: 100% }

@@ -2,38 +2,29 @@
 import icons { Icon }
 import ./cards { Card }
 import ./game { End }
-import ./runs { side_length }
 import ./score { front_points, gain }
 import ./session
 import ./strip { OpenStrip }
+import ./well { Caption, Well }
 
 pub view Board() {
-  <section class="board" aria-label="Your tape">
-    <p class="caption">
-      <b class="letter">"A"</b>
-      <span>"The fronts play left to right" <Icon name={icons.arrow_right}/></span>
-      <span class="points" id="points-a">
-        {front_points(session.tape).with_noun("point", "points")}
-      </span>
-    </p>
-    <div class="line">
+  <Well aria-label="Your tape">
+    <Caption side={:a} points={front_points(session.tape)}>
+      "The fronts play left to right" <Icon name={icons.arrow_right}/>
+    </Caption>
+    <div class="ribbon line">
       if not session.current.is_full() { <Slot end={:left}/> }
       if session.tape.is_empty() {
-        <p class="first-hint">
-          "Pick a card below, and add it to either end. The tape holds {side_length}."
-        </p>
+        <p class="first-hint">"Pick a card below, and add it to either end of the tape."</p>
       } else {
         <OpenStrip tape={session.tape} newest={session.current.newest()}/>
       }
       if not session.current.is_full() { <Slot end={:right}/> }
     </div>
-    <p class="caption for-b">
-      <span>
-        <Icon name={icons.arrow_left}/>"Tabs show the backs, which play in reverse for double"
-      </span>
-      <b class="letter">"B"</b>
-    </p>
-  </section>
+    <Caption side={:b} class="for-b">
+      <Icon name={icons.arrow_left}/>"Tabs show the backs, which play in reverse for double"
+    </Caption>
+  </Well>
 }
 
 view Slot(end: End) {

@@ -43,6 +43,18 @@
 .tab:not(:has(.range)) { justify-content: center }
 .range { font-size: clamp(0.58rem, 13cqw, 0.75rem); font-weight: 700; white-space: nowrap }
 
+.unheard {
+  grid-template-rows: auto auto;
+  place-content: center;
+  justify-items: center;
+  gap: 0.4rem;
+  background: repeating-linear-gradient(-45deg, #fff1 0 0.3rem, transparent 0 0.6rem) color-mix(in srgb, var(--mood) 25%, var(--night));
+  box-shadow: inset 0 0 0 2px var(--mood);
+  color: var(--mood);
+}
+
+.unheard b, .unheard :global(svg) { font-size: clamp(1rem, 32cqw, 1.8rem) }
+
 /* On a phone, a long tape leaves room only for what scores. */
 @container (width < 4.1rem) {
   .top { flex-direction: column; justify-content: center; gap: 0.1rem; height: 2.4rem; padding: 0 }

@@ -46,6 +46,19 @@ pub view Card(song: Song, other_mood: Mood, is_hidden: Bool = true) {
   </span>
 }
 
+// A back that has been turned up, but whose song hasn't begun.
+pub view UnheardCard(mood: Mood) {
+  <span
+    class="song-card unheard"
+    role="img"
+    aria-label="A {mood.label} song"
+    style.--mood={color(mood)}
+  >
+    <MoodIcon mood={mood}/>
+    <b>"?"</b>
+  </span>
+}
+
 // Side by side, these make a bar chart of the tape's tempos.
 view Meter(tempo: Tempo) {
   <svg class="meter" viewBox="0 0 60 59" preserveAspectRatio="none">

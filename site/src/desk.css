@@ -3,6 +3,10 @@
 .middle { width: 100% }
 .middle p { margin: 0.7rem 0 0; color: var(--faint); font-size: 0.88rem; text-align: center }
 
+.ready { display: grid; justify-items: center; align-content: center; min-height: 9.5rem }
+.ready h2 { margin: 0 0 0.8rem; font-size: 1.5rem }
+.ready button { height: 3.2rem; padding: 0 2rem; font-size: 1.15rem }
+
 @media (width < 64rem) {
   .desk { grid-template-columns: 100%; justify-items: center; gap: 0.6rem; padding: 0 0.3rem }
   .recorder { display: none }

@@ -1,4 +1,5 @@
 // What lies below the tape while it's being made.
+import icons { Icon }
 import ./cassette { Cassette }
 import ./daily { deal_name }
 import ./hand { Hand }
@@ -6,7 +7,7 @@ import ./pencils { Pencils }
 import ./runs { side_length }
 import ./session
 
-pub view Desk() {
+pub view Desk(on.play) {
   <div class="desk">
     <div class="recorder">
       <Cassette
@@ -17,11 +18,21 @@ pub view Desk() {
       />
     </div>
     <div class="middle">
-      <Hand/>
+      if session.current.is_full() { <Ready on.play={on.play()}/> } else { <Hand/> }
       <p id="progress" role="status">
         "{session.tape.size} of {side_length} on the tape · {session.current.undrawn()} still to draw"
       </p>
     </div>
     <Pencils/>
+  </div>
+}
+
+view Ready(on.play) {
+  <div class="ready">
+    <h2>"The tape is full"</h2>
+    <button class="primary" autofocus on.click={on.play()}>
+      <Icon name={icons.play} fill="currentColor"/>"Play the tape"
+    </button>
+    <p>"Once it plays, there's no rewinding."</p>
   </div>
 }

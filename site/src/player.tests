@@ -38,3 +38,27 @@ pub fn add_five(tab: BrowserTab) {
   add_card(tab, "Low Tide", "left")
   add_card(tab, "Teeth First", "right")
 }
+
+// This goes on to fill the tape, whose sides are then the two lists below.
+pub fn add_twelve(tab: BrowserTab) {
+  add_five(tab)
+  add_card(tab, "Wrong Number", "left")
+  add_card(tab, "Unsent Letters", "left")
+  add_card(tab, "Riot Diet", "right")
+  add_card(tab, "Sleep Walker", "right")
+  add_card(tab, "Soft Static", "right")
+  add_card(tab, "Half Asleep", "right")
+  add_card(tab, "Keep the Key", "left")
+}
+
+// Three Blue songs score 6, a Build of four 18, a Fierce pair 2 and three Dreamy songs 6, for 32.
+pub const side_a: List<Text> = [
+  "Keep the Key", "Unsent Letters", "Wrong Number", "Low Tide", "November Again", "Lilac Motel",
+  "Smoke Signal", "Teeth First", "Riot Diet", "Sleep Walker", "Soft Static", "Half Asleep",
+]
+
+// Two Sunny pairs score 2 each and three Fierce songs score 6, which is doubled to 20.
+pub const side_b: List<Text> = [
+  "Last Bus Home", "Peach Season", "Easy Does It", "Engine Fire", "Hey, Marisol!", "Windows Down",
+  "Night Swim", "Bad Penny", "Wolf at Noon", "Red Light Run", "Neon Tears", "Spit & Sparks",
+]

@@ -1,12 +1,12 @@
 // What the sides of a tape score, and what can be told of that before they're played.
-import ./game { End, SeenCard }
+import ./game { End, Game, SeenCard }
 import ./runs { Run, best_runs, is_best, side_length, total, worth }
 import ./songs { Song }
 
 // Side B is made half blind, so it pays double.
-pub table Side | letter: Str | multiplier: Int {
-  a            | "A"         | 1
-  b            | "B"         | 2
+pub table Side | letter: Str | multiplier: Int | description: Str {
+  a            | "A"         | 1               | "The fronts, in order"
+  b            | "B"         | 2               | "The backs, in reverse, for double"
 }
 
 // A side's songs in the order that they play, and the runs that they're divided into.
@@ -24,6 +24,44 @@ pub fn Scored.points(self) -> Int {
 
   total(@runs) * @side.multiplier
 }
+
+// The runs that lie within the first `count` songs, and what they score.
+pub fn Scored.runs_within(self, count: Int) -> List<Run> { @runs.filter(run => run.end <= count) }
+
+pub fn Scored.points_within(self, count: Int) -> Int {
+  total(@runs_within(count)) * @side.multiplier
+}
+
+pub data Outcome { a: Scored, b: Scored }
+
+// There's no outcome until the tape has been flipped.
+pub fn outcome(game: Game) -> Outcome? {
+  claim (result is none) == not game.is_flipped
+  claim if result is some(sides) {
+    sides.a.side == :a
+      and sides.a.songs == game.side_a()
+      and is_best(sides.a.songs, side_length, sides.a.runs)
+  }
+
+  claim if result is some(sides) {
+    sides.b.side == :b
+      and sides.b.songs == game.side_b()
+      and is_best(sides.b.songs, side_length, sides.b.runs)
+  }
+
+  Outcome { a: score(:a, game.side_a()), b: score(:b, try game.side_b()) }
+}
+
+pub fn Outcome.side(self, side: Side) -> Scored {
+  if side == :a { @a } else { @b }
+}
+
+// The song on the other face of the card that's at this position on `side`.
+pub fn Outcome.behind(self, side: Side, at: Int) -> Song {
+  @side(if side == :a { :b } else { :a }).songs[side_length - 1 - at]
+}
+
+pub fn Outcome.points(self) -> Int { @a.points() + @b.points() }
 
 pub fn front_points(tape: [SeenCard]) -> Int { total(best_runs(tape.map(card => card.front))) }
 

@@ -7,6 +7,7 @@ import ./daily
 import ./deck { DealNumber }
 import ./game { CardId, End, Move }
 import ./library { Library }
+import ./score
 
 live saved = storage.slot("tapes", Library {})
 
@@ -20,6 +21,7 @@ pub live number = @linked_deal else @opening_deal
 
 pub live mixtape = @saved.value.tape(@number)
 pub live current = @mixtape.game()
+pub live outcome = score.outcome(@current)
 pub live tape = @current.tape()
 pub live hand = @current.hand()
 
@@ -57,6 +59,8 @@ pub fn rewind() {
   @picked = newest
   wind_back()
 }
+
+pub fn flip() -> Bool { play(:flip) }
 
 // While this runs, the pencil is drawn in the cassette's reel.
 pub action wind_back() {

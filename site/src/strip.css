@@ -5,6 +5,11 @@
 .cards li { position: relative; margin: 0 }
 .newest { animation: land 0.3s ease-out }
 
+.played { justify-content: center }
+.played .cards li { border-radius: var(--card-radius, 0.5rem); transition: opacity 0.2s, box-shadow 0.2s }
+.waiting { opacity: 0.45 }
+.playing { box-shadow: 0 0 0 3px var(--orange), 0 0 1.5rem var(--orange); animation: pop 0.25s ease-out }
+
 .brackets { grid-template-columns: repeat(var(--count), minmax(0, 1fr)); height: 1.9rem }
 
 .brackets li {

@@ -1,8 +1,8 @@
 // A line of cards, with brackets for its runs.
-import ./cards { Card }
+import ./cards { Card, UnheardCard }
 import ./game { CardId, SeenCard }
 import ./runs { Run }
-import ./score { Scored, Side, hopes }
+import ./score { Outcome, Scored, Side, hopes }
 
 // The tape as it's being made: side A's runs above it, and side B's hopes below.
 pub view OpenStrip(tape: [SeenCard], newest: CardId?) {
@@ -29,6 +29,27 @@ pub view OpenStrip(tape: [SeenCard], newest: CardId?) {
         </li>
       }
     </ul>
+  </div>
+}
+
+// One side of a finished tape. While it's playing, `begun` is how many of its songs have.
+pub view PlayedStrip(outcome: Outcome, side: Side, begun: Int? = none) {
+  live scored = outcome.side(side)
+  live heard = begun else @scored.songs.size
+
+  <div class="strip played">
+    <Brackets scored={@scored} runs={@scored.runs_within(@heard)}/>
+    <ol class="cards" aria-label="Side {side.letter}">
+      for at, song in @scored.songs key at {
+        <li class.playing={begun == at + 1} class.waiting={side == :a and at >= @heard}>
+          if side == :b and at >= @heard {
+            <UnheardCard mood={song.mood}/>
+          } else {
+            <Card song={song} other_mood={outcome.behind(side, at).mood} is_hidden={false}/>
+          }
+        </li>
+      }
+    </ol>
   </div>
 }
 

@@ -1,0 +1,62 @@
+import test_tabs { css, wait }
+import ./player { add_twelve, open_deal_1, side_a, side_b, tape_titles }
+
+with test_tabs
+
+test "a full tape can still be rewound, and only a full one can be played" {
+  tab = open_deal_1()
+  add_twelve(tab)
+  expect tab.is_visible("Play the tape") and not tab.is_visible("Add to the left end")
+  tab.click("Rewind")
+  expect not tab.is_visible("Play the tape") and tab.is_visible("Add to the left end")
+}
+
+test "no back is on the page until side B plays it" {
+  tab = open_deal_1()
+  add_twelve(tab)
+  expect side_b.all(title => not tab.has_text(css("body"), title))
+  tab.click("Play the tape")
+  wait(13s)
+  expect tab.is_visible("And now, side B") and tab.count(css(".unheard")) == 12
+  expect side_b.all(title => not tab.has_text(css("body"), title))
+  wait(1s)
+  expect tab.has_text(css("body"), side_b[0]) and not tab.has_text(css("body"), side_b[1])
+}
+
+test "each side scores its runs as they finish" {
+  tab = open_deal_1()
+  add_twelve(tab)
+  tab.click("Play the tape")
+  wait(500ms)
+  expect tape_titles(tab) == side_a and tab.texts(css(".points")) == ["0 points"]
+  wait(6s)
+  expect tab.texts(css(".run")) == ["Mood +6", "Build +18"]
+  expect tab.texts(css(".points")) == ["24 points"]
+  expect tab.texts(css(".display h2")) == ["Smoke Signal"]
+
+  wait(18500ms)
+  expect tape_titles(tab) == side_b
+  expect tab.texts(css(".run")) == ["Mood +4", "Mood +4", "Mood +12"]
+  expect tab.texts(css(".points")) == ["20 points"]
+}
+
+test "a reload during side A can't get the pencils back" {
+  tab = open_deal_1()
+  add_twelve(tab)
+  expect tab.is_visible("Rewind")
+  tab.click("Play the tape")
+  tab.reload()
+  expect not tab.is_visible("Rewind") and not tab.is_visible("Skip to the sleeve")
+}
+
+test "leaving for another deal stops the music" {
+  tab = open_deal_1()
+  add_twelve(tab)
+  tab.click("Play the tape")
+  expect tab.is_visible("Skip to the sleeve")
+  tab.click("New deal")
+  wait(30s)
+  expect tab.is_visible("Add to the left end")
+  tab.back()
+  expect not tab.is_visible("Skip to the sleeve")
+}

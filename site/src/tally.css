@@ -1,0 +1,1 @@
+.ribbon { padding-bottom: 1rem }
