@@ -31,7 +31,7 @@ view Table() {
     if @is_listening {
       <Playback outcome={outcome} label={deal_name(session.number)} on.end={@is_listening = false}/>
     } else {
-      <Tally outcome={outcome}/>
+      <Tally outcome={outcome} dj_outcome={session.dj_outcome}/>
     }
   } else {
     <Board/>

@@ -3,6 +3,10 @@
 .middle { width: 100% }
 .middle p { margin: 0.7rem 0 0; color: var(--faint); font-size: 0.88rem; text-align: center }
 
+#target { color: var(--paper); font-size: 1rem }
+#target b { color: var(--orange); font: 700 1.2rem var(--font-heading) }
+#progress { margin-top: 0 }
+
 .ready { display: grid; justify-items: center; align-content: center; min-height: 9.5rem }
 .ready h2 { margin: 0 0 0.8rem; font-size: 1.5rem }
 .ready button { height: 3.2rem; padding: 0 2rem; font-size: 1.15rem }

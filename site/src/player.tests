@@ -51,6 +51,14 @@ pub fn add_twelve(tab: BrowserTab) {
   add_card(tab, "Keep the Key", "left")
 }
 
+pub fn finish_deal_1() -> BrowserTab {
+  tab = open_deal_1()
+  add_twelve(tab)
+  tab.click("Play the tape")
+  tab.click("Skip to the sleeve")
+  tab
+}
+
 // Three Blue songs score 6, a Build of four 18, a Fierce pair 2 and three Dreamy songs 6, for 32.
 pub const side_a: List<Text> = [
   "Keep the Key", "Unsent Letters", "Wrong Number", "Low Tide", "November Again", "Lilac Motel",

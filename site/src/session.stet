@@ -5,6 +5,7 @@ import storage
 import time
 import ./daily
 import ./deck { DealNumber }
+import ./dj
 import ./game { CardId, End, Move }
 import ./library { Library }
 import ./score
@@ -22,6 +23,7 @@ pub live number = @linked_deal else @opening_deal
 pub live mixtape = @saved.value.tape(@number)
 pub live current = @mixtape.game()
 pub live outcome = score.outcome(@current)
+pub live dj_outcome = dj.play(deck.deal(@number))
 pub live tape = @current.tape()
 pub live hand = @current.hand()
 

@@ -1,13 +1,36 @@
-// Both sides of a finished tape, with their runs.
+// Both sides of a finished tape with their runs, and the DJ's tape to compare.
+import widgets/tabs
 import ./score { Outcome, Side }
 import ./strip { PlayedStrip }
 import ./well { Caption, Well }
 
-pub view Tally(outcome: Outcome) {
-  <Well aria-label="Both sides">
-    for side in Side.all {
-      <Caption side={side} points={outcome.side(side).points()}>{side.description}</Caption>
-      <div class="ribbon"><PlayedStrip outcome={outcome} side={side}/></div>
-    }
-  </Well>
+table Maker | label: Str {
+  player    | "Your tape"
+  dj        | "The DJ's tape"
+}
+
+pub view Tally(outcome: Outcome, dj_outcome: Outcome) {
+  var maker = Maker.player
+
+  live shown = if @maker == :dj { dj_outcome } else { outcome }
+
+  <div>
+    <tabs.Tabs
+      id="makers"
+      aria-label="Whose tape"
+      items={Maker.all}
+      selected={@maker}
+      on.select={@maker = value}
+    >
+      view label(tab) { {tab.label} }
+    </tabs.Tabs>
+    <tabs.Panel id="makers">
+      <Well>
+        for side in Side.all {
+          <Caption side={side} points={@shown.side(side).points()}>{side.description}</Caption>
+          <div class="ribbon"><PlayedStrip outcome={@shown} side={side}/></div>
+        }
+      </Well>
+    </tabs.Panel>
+  </div>
 }

@@ -1,0 +1,50 @@
+// The DJ plays each deal too, and their score is the one to beat.
+import ./deck { Deck }
+import ./game { End, Game, Move, SeenCard }
+import ./runs { total }
+import ./score { Outcome, Side, front_points, hopes, with_card }
+
+// About seven in ten of side B's hopes come true.
+const hope_tenths = 7
+
+// This is in tenths of a point.
+fn promise(tape: [SeenCard]) -> Int {
+  10 * front_points(tape) + hope_tenths * Side.b.multiplier * total(hopes(tape))
+}
+
+// The DJ is given only what a player sees. They don't plan ahead, and they never rewind.
+fn choose(tape: [SeenCard], hand: [SeenCard]) -> Move {
+  choices = hand.flat_map(card => End.all.map(end => (card, end)))
+  (card, end) = choices.max_by(((card, end)) => promise(with_card(tape, card, end)))
+    else panic("the hand is empty")
+  :add(card.id, end)
+}
+
+pub fn play(deck: Deck) -> Outcome {
+  var game = Game(deck)
+  while not game.is_flipped {
+    move = if game.is_full() { Move.flip } else { choose(game.tape(), game.hand()) }
+    if not game.play(move) { panic("the DJ broke a rule") }
+  }
+
+  score.outcome(game) else panic("a flipped tape has an outcome")
+}
+
+pub const platinum_lead = 20
+pub const silver_gap = 15
+
+pub table Award | label: Str | color: Literal {
+  demo          | "Demo"     | "#e8dfcb"
+  silver        | "Silver"   | "#c5c9d1"
+  gold          | "Gold"     | "#f2c14e"
+  platinum      | "Platinum" | "#bfeaf0"
+}
+
+pub fn award(points: Int, dj_points: Int) -> Award {
+  claim (result is :gold | :platinum) == (points > dj_points)
+
+  lead = points - dj_points
+  if lead >= platinum_lead { return :platinum }
+  if lead > 0 { return :gold }
+  if lead >= -silver_gap { :silver } else { :demo }
+}
