@@ -22,8 +22,10 @@ body {
   color: var(--paper);
 }
 
-button:not(.plain, .primary, .ghost, .danger, [role="tab"]) { background: #f7eedb1f; color: var(--paper) }
-button:not(.plain, .primary, .ghost, .danger, [role="tab"], :disabled):hover { background: #f7eedb33 }
+h2, h3 { font-family: var(--font-heading) }
+
+button:not([class], [role], [aria-pressed]) { background: #f7eedb1f; color: var(--paper) }
+button:not([class], [role], [aria-pressed], :disabled):hover { background: #f7eedb33 }
 
 .caps {
   font-size: 0.72rem;

@@ -5,8 +5,8 @@ import ./daily { deal_name }
 import ./desk { Desk }
 import ./legend { Legend }
 import ./playback { Playback }
+import ./result { Result }
 import ./session
-import ./tally { Tally }
 
 const config = site.Config { base: "./" }
 
@@ -31,7 +31,7 @@ view Table() {
     if @is_listening {
       <Playback outcome={outcome} label={deal_name(session.number)} on.end={@is_listening = false}/>
     } else {
-      <Tally outcome={outcome} dj_outcome={session.dj_outcome}/>
+      <Result outcome={outcome}/>
     }
   } else {
     <Board/>

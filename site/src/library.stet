@@ -3,10 +3,21 @@
 import json { Json }
 import ./deck { DealNumber, deal }
 import ./game { Game, Move, replay }
+import ./label { Label, tidy }
 
-pub data Mixtape { key number: DealNumber, moves: List<Move> = [] }
+pub data Mixtape { key number: DealNumber, moves: List<Move> = [], label: Label = Label {} }
 
 pub fn Mixtape.game(self) -> Game { replay(deal(@number), @moves) }
+
+// A tape is named after its opening song until the player gives it a title.
+pub fn Mixtape.suggested_title(self) -> Text {
+  if @game().side_a().first() is some(song) { "{song.title} Mix" } else { "Blank tape" }
+}
+
+pub fn Mixtape.title(self) -> Text {
+  written = tidy(@label.title)
+  if written.is_empty() { @suggested_title() } else { written }
+}
 
 // There's one tape for each deal that has been begun, in the order that they were begun.
 pub data Library { tapes: List<Mixtape> = [] }
@@ -33,4 +44,8 @@ pub fn Library.play(edit self, number: DealNumber, move: Move) -> Bool {
   tape.moves.push(move)
   @put(tape)
   true
+}
+
+pub fn Library.relabel(edit self, number: DealNumber, label: Label) {
+  @put(Mixtape { ..@tape(number), label })
 }

@@ -25,6 +25,8 @@ pub fn Scored.points(self) -> Int {
   total(@runs) * @side.multiplier
 }
 
+pub fn Scored.points_for(self, run: Run) -> Int { run.points() * @side.multiplier }
+
 // The runs that lie within the first `count` songs, and what they score.
 pub fn Scored.runs_within(self, count: Int) -> List<Run> { @runs.filter(run => run.end <= count) }
 

@@ -7,6 +7,7 @@ import ./daily
 import ./deck { DealNumber }
 import ./dj
 import ./game { CardId, End, Move }
+import ./label { Label }
 import ./library { Library }
 import ./score
 
@@ -63,6 +64,11 @@ pub fn rewind() {
 }
 
 pub fn flip() -> Bool { play(:flip) }
+
+pub fn relabel(label: Label) {
+  deal = @number
+  @saved.change(library => library.relabel(deal, label))
+}
 
 // While this runs, the pencil is drawn in the cassette's reel.
 pub action wind_back() {

@@ -62,7 +62,7 @@ view Brackets(scored: Scored, runs: [Run]) {
     for run in runs key (run.start, run.end, run.kind) {
       <li class="run" style.grid-column="{run.start + 1} / {run.end + 1}">
         <span class="kind">"{run.kind.label} "</span>
-        <b>"+{run.points() * scored.side.multiplier}"</b>
+        <b>"+{scored.points_for(run)}"</b>
       </li>
     }
   </ul>

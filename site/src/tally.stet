@@ -14,7 +14,7 @@ pub view Tally(outcome: Outcome, dj_outcome: Outcome) {
 
   live shown = if @maker == :dj { dj_outcome } else { outcome }
 
-  <div>
+  <div class="tally">
     <tabs.Tabs
       id="makers"
       aria-label="Whose tape"

@@ -1,0 +1,38 @@
+// What a player writes on a sleeve, and how it's made to fit.
+import unicode
+
+// The most that either line's field takes.
+pub const longest_line = 24
+
+pub table Cover | label: Str {
+  skyline       | "Skyline"
+  sunburst      | "Sunburst"
+  bubbles       | "Bubbles"
+}
+
+pub data Label { title: Text = "", recipient: Text = "", cover: Cover = :skyline }
+
+// A control character can be pasted into a field, and would make a sleeve's SVG file unreadable.
+pub fn tidy(line: Str) -> Text {
+  var kept = ""
+  for char in line.chars {
+    kept.push_char(if char < ' ' { ' ' } else { char })
+  }
+
+  unicode.trim(kept)
+}
+
+// The font size at which a line of typewriter text fills no more than `width`. Each letter is 0.6
+// of that size wide, and East Asian letters and emoji are up to twice that.
+pub fn fitted_size(line: Str, width: F64, largest: F64) -> F64 {
+  var cells = 0
+  for char in line.chars {
+    cells += if Int(char) < 0x1100 { 1 } else { 2 }
+  }
+
+  min(largest, width / (0.6 * F64(max(cells, 1))))
+}
+
+expect tidy(" a\u{1}b ") == "a b"
+expect fitted_size("", 120.0, 30.0) == 30.0 and fitted_size("0123456789", 120.0, 30.0) == 20.0
+expect fitted_size("夏の終わり", 120.0, 30.0) == 20.0
