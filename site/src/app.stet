@@ -1,5 +1,7 @@
 import icons { Icon }
 import site
+import widgets/dialog
+import widgets/toasts
 import ./board { Board }
 import ./daily { deal_name }
 import ./desk { Desk }
@@ -19,8 +21,10 @@ view Page() {
           "That link doesn't name a deal, so here is today's."
         </p>
       }
-      <Table key={session.number}/>
+      <Table key={(session.number, session.mixtape.retakes)}/>
     </main>
+    <dialog.ConfirmDialog/>
+    <toasts.ToastList/>
   </div>
 }
 
@@ -29,9 +33,9 @@ view Table() {
 
   if session.outcome is some(outcome) {
     if @is_listening {
-      <Playback outcome={outcome} label={deal_name(session.number)} on.end={@is_listening = false}/>
+      <Playback outcome={outcome} label={session.mixtape.title()} on.end={@is_listening = false}/>
     } else {
-      <Result outcome={outcome}/>
+      <Result outcome={outcome} on.listen={@is_listening = true}/>
     }
   } else {
     <Board/>

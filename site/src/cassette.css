@@ -10,7 +10,7 @@
 .screw { fill: #6d6268 }
 
 .side-letter { fill: var(--paper); font: 800 22px var(--font-heading); text-anchor: middle }
-.name { fill: #24408e; font: 700 15.5px var(--typed) }
+.name { fill: #24408e; font-family: var(--typed); font-weight: 700 }
 .fine-print { fill: var(--ink); font-size: 8px; font-weight: 700; letter-spacing: 1.5px; text-anchor: middle }
 
 /* A song plays for a second, so the reels turn without a break from one to the next. */

@@ -1,5 +1,6 @@
 // The drawings of a cassette and of a pencil.
 import ./cards { color }
+import ./label { fitted_size }
 import ./runs { side_length }
 import ./score { Side }
 import ./songs { Mood }
@@ -29,7 +30,7 @@ pub view Cassette(label: Str, side: Side, wound: Int, has_pencil: Bool = false) 
     <rect class="ink" x="26" y="25" width="28" height="28" rx="4"/>
     <text class="side-letter" x="40" y="47">{side.letter}</text>
     <path class="rule" d="M 64 53 H 294"/>
-    <text class="name" x="66" y="47">{label}</text>
+    <text class="name" x="66" y="47" font-size={fitted_size(label, 226.0, 17.0)}>{label}</text>
     <text class="fine-print" x="160" y="139">"C-{side_length} · BOTH SIDES · NORMAL BIAS"</text>
     <Window wound={wound}/>
     <Underside/>

@@ -5,7 +5,12 @@ import ./deck { DealNumber, deal }
 import ./game { Game, Move, replay }
 import ./label { Label, tidy }
 
-pub data Mixtape { key number: DealNumber, moves: List<Move> = [], label: Label = Label {} }
+pub data Mixtape {
+  key number: DealNumber,
+  moves: List<Move> = [],
+  label: Label = Label {},
+  retakes: Int = 0,
+}
 
 pub fn Mixtape.game(self) -> Game { replay(deal(@number), @moves) }
 
@@ -48,4 +53,13 @@ pub fn Library.play(edit self, number: DealNumber, move: Move) -> Bool {
 
 pub fn Library.relabel(edit self, number: DealNumber, label: Label) {
   @put(Mixtape { ..@tape(number), label })
+}
+
+// Starts a finished tape again with the same cards. An unfinished one is left as it is, since that
+// would be a way to rewind without a pencil.
+pub fn Library.record_over(edit self, number: DealNumber) {
+  tape = @tape(number)
+  if tape.game().is_flipped {
+    @put(Mixtape { ..tape, moves: [], retakes: tape.retakes + 1 })
+  }
 }

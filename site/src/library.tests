@@ -11,3 +11,10 @@ test "no list of moves gets more than three rewinds" (moves: List<Move>) {
   for move in moves { _ = library.play(1, move) }
   expect library.tape(1).moves.count(move => move == :rewind) <= 3
 }
+
+test "an unfinished tape can't be recorded over" {
+  var library = Library {}
+  expect library.play(7, :add(2, :left))
+  library.record_over(7)
+  expect library.tape(7) == Mixtape { number: 7, moves: [:add(2, :left)] }
+}

@@ -20,6 +20,10 @@ input { background: var(--well); font: 700 1rem var(--typed) }
 .segmented button { flex: 1; background: none; color: var(--faint) }
 .segmented button[aria-pressed="true"] { background: var(--paper); color: var(--ink) }
 
+.actions { display: grid; grid-template-columns: 1fr 1fr; gap: 0.5rem; margin-top: 0.5rem }
+.actions button { padding-inline: 0.4rem }
+.actions .primary { grid-column: 1 / 3; height: 2.75rem; font-size: 1rem }
+
 @keyframes slide-in { from { opacity: 0; translate: 0 2rem; rotate: -2deg } }
 
 @media (width < 60rem) {

@@ -1,12 +1,15 @@
 // The end of a game: its sleeve, its score, and the fields that label it.
+import icons { Icon }
+import widgets/dialog
 import ./dj
 import ./label { Cover, Label, longest_line }
 import ./score { Outcome }
 import ./session
+import ./sharing
 import ./sleeve { Sleeve }
 import ./tally { Tally }
 
-pub view Result(outcome: Outcome) {
+pub view Result(outcome: Outcome, on.listen) {
   live dj_points = session.dj_outcome.points()
   live award = dj.award(outcome.points(), @dj_points)
 
@@ -20,6 +23,7 @@ pub view Result(outcome: Outcome) {
         </p>
       </div>
       <LabelFields/>
+      <Actions points={outcome.points()} on.listen={on.listen()}/>
     </div>
   </div>
   <Tally outcome={outcome} dj_outcome={session.dj_outcome}/>
@@ -64,4 +68,32 @@ view LabelFields() {
       </button>
     }
   </div>
+}
+
+view Actions(points: Int, on.listen) {
+  <div class="actions">
+    <button on.click={sharing.download_sleeve(session.mixtape.title())}>
+      <Icon name={icons.download}/>"Save the sleeve"
+    </button>
+    <button on.click={sharing.copy_challenge(session.number, points)}>
+      <Icon name={icons.link}/>"Challenge a friend"
+    </button>
+    <button on.click={on.listen()}><Icon name={icons.play}/>"Listen again"</button>
+    <button on.click={ask_to_record_over()}><Icon name={icons.rotate_ccw}/>"Record over it"</button>
+    <button class="primary" on.click={session.open_random()}>"Make another tape"</button>
+  </div>
+}
+
+action ask_to_record_over() {
+  skip if running
+
+  number = session.number
+  is_sure = await dialog.confirm(
+    "Record over this tape?",
+    detail: "You'll get the same cards, and lose this running order. The new sleeve will say which take it is.",
+    accept: "Record over",
+    decline: "Keep it",
+    is_destructive: true,
+  )
+  if is_sure { session.record_over(number) }
 }

@@ -1,5 +1,5 @@
-import test_tabs { css }
-import ./player { finish_deal_1, side_a, side_b }
+import test_tabs { css, wait }
+import ./player { add_twelve, finish_deal_1, open_deal_1, side_a, side_b, tape_titles }
 
 with test_tabs
 
@@ -45,4 +45,59 @@ test "the skyline's buildings are side A's tempos" {
   for at, tempo in [3, 3, 2, 1, 2, 3, 4, 6, 6, 4, 3, 2] {
     expect tab.attribute(css(".front[x=\"{22 * at - 131}\"]"), "height") == "{20 * tempo}"
   }
+}
+
+test "the sleeve downloads as an SVG file, with its title escaped" {
+  tab = finish_deal_1()
+  tab.type("Title", "R&B <3")
+  tab.click("Save the sleeve")
+  [file] = tab.downloads() else panic("there should be one download")
+  svg = file.body.utf8_lossy()
+  expect file.name.ends_with(".svg") and svg.contains(`xmlns="http://www.w3.org/2000/svg"`)
+  expect svg.contains("R&amp;B &lt;3") and svg.contains("Last Bus Home")
+}
+
+test "a challenge has the score and a link to the deal" {
+  tab = finish_deal_1()
+  tab.click("Challenge a friend")
+  copied = tab.copied() else panic("nothing was copied")
+  expect copied.starts_with("I scored 52 at Both Sides of the Tape (Deal no. 1). Your turn: http")
+  expect copied.ends_with("/?deal=1")
+}
+
+test "listening again plays the whole tape, and comes back to the same sleeve" {
+  tab = finish_deal_1()
+  tab.type("Title", "Encore")
+  tab.click("Listen again")
+  wait(26s)
+  expect tab.is_visible("Side B, track 12") and tab.texts(css(".cassette .name")) == ["Encore"]
+  wait(1s)
+  expect tab.is_visible("Demo tape: 52")
+}
+
+test "recording over a tape asks first, and the next sleeve says that it's a second take" {
+  tab = finish_deal_1()
+  tab.click("Record over it")
+  tab.click("Keep it")
+  expect tab.is_visible("Demo tape: 52")
+
+  tab.click("Record over it")
+  tab.click("Record over")
+  expect tape_titles(tab) == []
+  add_twelve(tab)
+  tab.click("Rewind")
+  tab.click("Add to the left end")
+  tab.click("Play the tape")
+  tab.click("Skip to the sleeve")
+  expect tab.texts(css(".tracks-b .track")) == side_b
+  expect tab.texts(css(".footnote")) == ["Deal no. 1 · 1 rewind · take 2"]
+}
+
+test "a tape that another tab records over stops playing" {
+  (first, second) = (finish_deal_1(), open_deal_1())
+  first.click("Listen again")
+  second.click("Record over it")
+  second.click("Record over")
+  wait(30s)
+  expect first.is_visible("Add to the left end")
 }

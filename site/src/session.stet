@@ -70,6 +70,8 @@ pub fn relabel(label: Label) {
   @saved.change(library => library.relabel(deal, label))
 }
 
+pub fn record_over(deal: DealNumber) { @saved.change(library => library.record_over(deal)) }
+
 // While this runs, the pencil is drawn in the cassette's reel.
 pub action wind_back() {
   restart if running

@@ -37,7 +37,8 @@ pub view Sleeve(mixtape: Mixtape, outcome: Outcome, award: Award) {
 
 fn footnote(mixtape: Mixtape) -> Text {
   rewinds = pencil_count - mixtape.game().pencils
-  "{deal_name(mixtape.number)} · {rewinds.with_noun("rewind", "rewinds")}"
+  note = "{deal_name(mixtape.number)} · {rewinds.with_noun("rewind", "rewinds")}"
+  if mixtape.retakes == 0 { note } else { "{note} · take {mixtape.retakes + 1}" }
 }
 
 view Tracks(scored: Scored) {

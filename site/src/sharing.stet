@@ -1,0 +1,25 @@
+// Ways to show a finished tape to a friend.
+import browser
+import widgets/toasts
+import ./daily { deal_name }
+import ./deck { DealNumber }
+
+// The browser mends a file's name if the title has characters that the device doesn't allow.
+pub fn download_sleeve(title: Str) {
+  sleeve = document.element("svg#sleeve")
+  svg = XMLSerializer().serialize_to_string(sleeve)
+  Files.download(Files.from_bytes("{title}.svg", "image/svg+xml", svg))
+}
+
+// The link holds only the deal, so it gives away none of the backs.
+pub action copy_challenge(number: DealNumber, points: Int) {
+  skip if running
+
+  link = "{window.origin}{window.location.pathname}?deal={number}"
+  challenge = "I scored {points} at Both Sides of the Tape ({deal_name(number)}). Your turn: {link}"
+  if await Clipboard.write(challenge) {
+    toasts.show("Copied a link to this deal.", kind: :success)
+  } else {
+    toasts.show("This browser wouldn't copy it. The link is {link}", kind: :warning, duration: 0s)
+  }
+}
