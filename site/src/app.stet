@@ -9,8 +9,11 @@ import ./legend { Legend }
 import ./playback { Playback }
 import ./result { Result }
 import ./session
+import ./shelf { Shelf }
 
 const config = site.Config { base: "./" }
+
+var is_shelf_open = false
 
 view Page() {
   <div class="page dark">
@@ -23,6 +26,7 @@ view Page() {
       }
       <Table key={(session.number, session.mixtape.retakes)}/>
     </main>
+    if @is_shelf_open { <Shelf on.close={@is_shelf_open = false}/> }
     <dialog.ConfirmDialog/>
     <toasts.ToastList/>
   </div>
@@ -52,6 +56,7 @@ view Header() {
     </hgroup>
     <Tool label="Today" icon={icons.calendar} on.click={session.open(session.todays_deal())}/>
     <Tool label="New deal" icon={icons.shuffle} on.click={session.open_random()}/>
+    <Tool label="Shelf" icon={icons.library} on.click={@is_shelf_open = true}/>
   </header>
 }
 

@@ -21,6 +21,7 @@ live linked_deal = read_deal(router.query("deal"))
 pub live has_bad_link = router.query("deal") is not none and @linked_deal is none
 pub live number = @linked_deal else @opening_deal
 
+pub live all_tapes = @saved.value.tapes
 pub live mixtape = @saved.value.tape(@number)
 pub live current = @mixtape.game()
 pub live outcome = score.outcome(@current)

@@ -1,0 +1,29 @@
+ul { margin: 0; padding: 0; list-style: none }
+li { margin: 0; padding: 4px 0 }
+
+.spine {
+  display: grid;
+  grid-template-columns: 4rem minmax(0, 1fr) 3.8rem;
+  align-items: stretch;
+  gap: 0;
+  width: 100%;
+  height: 64px;
+  padding: 0;
+  overflow: hidden;
+  border-radius: 0.3rem;
+  background: var(--paper);
+  color: var(--ink);
+  cursor: pointer;
+  transition: translate 0.15s;
+}
+
+.spine:hover { translate: -0.3rem }
+.spine[aria-current="true"] { box-shadow: 0 0 0 2px var(--orange) }
+svg { width: 100%; height: 100%; padding: 0.5rem; background: var(--well) }
+
+.words { display: grid; align-content: center; padding: 0 0.7rem; font-family: var(--typed); text-align: start }
+.words b { overflow: hidden; color: #24408e; text-overflow: ellipsis; white-space: nowrap }
+.words small { color: inherit }
+
+.standing { display: grid; align-content: center; border-left: 1px dashed #0005; font-size: 0.72rem; line-height: 1.15; text-align: center }
+.standing b { font: 700 1.2rem var(--font-heading) }

@@ -1,0 +1,68 @@
+// Every tape that the player has begun, as a stack of spines.
+import icons { Icon }
+import widgets/dialog
+import ./cards { color }
+import ./daily { deal_name }
+import ./deck { deal }
+import ./dj
+import ./library { Mixtape }
+import ./runs { side_length }
+import ./score
+import ./session
+
+pub view Shelf(on.close) {
+  <dialog.Sheet side={:right} aria-label="Your shelf" on.close={on.close()}>
+    <div class="dialog-title">
+      <h2>"Your shelf"</h2>
+      <button class="ghost icon" aria-label="Close" on.click={on.close()}>
+        <Icon name={icons.x}/>
+      </button>
+    </div>
+    if session.all_tapes.is_empty() {
+      <p class="empty">"Nothing here yet. A tape is kept from its first card on."</p>
+    }
+    <ul>
+      for mixtape in session.all_tapes.reversed() row_height 72 {
+        <li>
+          <Spine
+            mixtape={mixtape}
+            on.click={
+              session.open(mixtape.number)
+              on.close()
+            }
+          />
+        </li>
+      }
+    </ul>
+  </dialog.Sheet>
+}
+
+view Spine(mixtape: Mixtape, ...button) {
+  live game = mixtape.game()
+
+  <button class="plain spine" aria-current={mixtape.number == session.number} ...>
+    <svg viewBox="0 0 48 30" aria-hidden="true">
+      for at, song in @game.side_a() key at {
+        <rect
+          x={4 * at}
+          y={30 - 5 * song.tempo}
+          width="3.2"
+          height={5 * song.tempo}
+          fill={color(song.mood)}
+        />
+      }
+    </svg>
+    <span class="words">
+      <b>{mixtape.title()}</b>
+      <small>{deal_name(mixtape.number)}</small>
+    </span>
+    if score.outcome(@game) is some(outcome) {
+      award = dj.award(outcome.points(), dj.play(deal(mixtape.number)).points())
+      <span class="standing" style.background={award.color}>
+        <b>{outcome.points()}</b>" {award.label}"
+      </span>
+    } else {
+      <span class="standing"><b>{@game.line.size}</b>" of {side_length}"</span>
+    }
+  </button>
+}

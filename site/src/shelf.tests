@@ -1,0 +1,24 @@
+import test_tabs { css }
+import ./player { finish_deal_1, open_deal_1 }
+
+with test_tabs
+
+test "a deal that hasn't been begun isn't on the shelf" {
+  tab = open_deal_1()
+  tab.click("Shelf")
+  expect tab.is_visible("Nothing here yet. A tape is kept from its first card on.")
+}
+
+test "the shelf has finished and unfinished tapes, newest first, and opens them" {
+  tab = finish_deal_1()
+  tab.type("Title", "First try")
+  tab.visit("/?deal=2")
+  tab.click("Add to the left end")
+  tab.click("Shelf")
+  expect tab.texts(css(".spine small")) == ["Deal no. 2", "Deal no. 1"]
+  expect tab.texts(css(".standing")) == ["1 of 12", "52 Demo"]
+
+  tab.click(css(".spine b", text: "First try"))
+  expect tab.address() == "/?deal=1" and tab.is_visible("Demo tape: 52")
+  expect tab.count(css(".spine")) == 0
+}
