@@ -10,6 +10,7 @@ import ./playback { Playback }
 import ./result { Result }
 import ./session
 import ./shelf { Shelf }
+import ./sound
 
 const config = site.Config { base: "./" }
 
@@ -57,6 +58,12 @@ view Header() {
     <Tool label="Today" icon={icons.calendar} on.click={session.open(session.todays_deal())}/>
     <Tool label="New deal" icon={icons.shuffle} on.click={session.open_random()}/>
     <Tool label="Shelf" icon={icons.library} on.click={@is_shelf_open = true}/>
+    <Tool
+      label="Sound"
+      icon={if sound.is_on { icons.volume_2 } else { icons.volume_x }}
+      aria-pressed={sound.is_on}
+      on.click={sound.toggle()}
+    />
   </header>
 }
 

@@ -21,6 +21,7 @@ test "cards go on either end, and the hand is refilled" {
 }
 
 test "brackets mark side A's runs and side B's hopes" {
+  set_time_limit(120s)
   tab = open_deal_1()
   expect tab.texts(css(".points-a")) == ["0 points"]
   add_five(tab)

@@ -4,6 +4,7 @@ import ./cassette { Cassette }
 import ./runs { side_length }
 import ./score { Outcome, Side }
 import ./songs { bpm }
+import ./sound
 import ./strip { PlayedStrip }
 import ./well { Caption, Well }
 
@@ -22,6 +23,7 @@ pub view Playback(outcome: Outcome, label: Str, on.end) {
   fn play_side() {
     for at in 0..side_length {
       @begun = at + 1
+      sound.play_song(@scored.songs[at])
       await sleep(song_time)
     }
   }

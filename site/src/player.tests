@@ -19,7 +19,12 @@
 //   Blown Fuse      Fierce 140    Kick the Door  Fierce 140
 import test_tabs { BrowserTab, css, open_tab }
 
-pub fn open_deal_1() -> BrowserTab { open_tab("/?deal=1") }
+// The sound is off, since it would move a test to Chromium, which is far slower.
+pub fn open_deal_1() -> BrowserTab {
+  tab = open_tab("/?deal=1")
+  tab.store(:local, "sound", "false")
+  tab
+}
 
 pub fn add_card(tab: BrowserTab, title: Str, end: Str) {
   tab.click(css(".held[aria-label^=\"{title},\"]"))

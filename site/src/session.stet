@@ -10,6 +10,7 @@ import ./game { CardId, End, Move }
 import ./label { Label }
 import ./library { Library }
 import ./score
+import ./sound
 
 live saved = storage.slot("tapes", Library {})
 
@@ -54,13 +55,17 @@ fn play(move: Move) -> Bool {
 pub fn pick(id: CardId) { @picked = id }
 
 pub fn add(id: CardId, end: End) {
-  if play(:add(id, end)) { @picked = none }
+  card = @hand.first_where(held => held.id == id) else return
+  if not play(:add(id, end)) { return }
+  @picked = none
+  sound.play_song(card.front)
 }
 
 pub fn rewind() {
   newest = @current.newest()
   if not play(:rewind) { return }
   @picked = newest
+  sound.play_rewind()
   wind_back()
 }
 

@@ -4,12 +4,14 @@ import ./player { finish_deal_1, open_deal_1 }
 with test_tabs
 
 test "a deal that hasn't been begun isn't on the shelf" {
+  set_time_limit(120s)
   tab = open_deal_1()
   tab.click("Shelf")
   expect tab.is_visible("Nothing here yet. A tape is kept from its first card on.")
 }
 
 test "the shelf has finished and unfinished tapes, newest first, and opens them" {
+  set_time_limit(120s)
   tab = finish_deal_1()
   tab.type("Title", "First try")
   tab.visit("/?deal=2")
