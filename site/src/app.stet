@@ -5,6 +5,8 @@ import widgets/toasts
 import ./board { Board }
 import ./daily { deal_name }
 import ./desk { Desk }
+import ./help { Help }
+import ./keys
 import ./legend { Legend }
 import ./playback { Playback }
 import ./result { Result }
@@ -15,9 +17,10 @@ import ./sound
 const config = site.Config { base: "./" }
 
 var is_shelf_open = false
+var is_help_open = false
 
 view Page() {
-  <div class="page dark">
+  <div class="page dark" on.keydown={keys.hear(event)}>
     <Header/>
     <main>
       if session.has_bad_link {
@@ -28,6 +31,7 @@ view Page() {
       <Table key={(session.number, session.mixtape.retakes)}/>
     </main>
     if @is_shelf_open { <Shelf on.close={@is_shelf_open = false}/> }
+    if @is_help_open { <Help on.close={@is_help_open = false}/> }
     <dialog.ConfirmDialog/>
     <toasts.ToastList/>
   </div>
@@ -55,6 +59,7 @@ view Header() {
       <h1>"Both Sides " <i>"of the"</i> " Tape"</h1>
       <p id="deal-name">{deal_name(session.number)}</p>
     </hgroup>
+    <Tool label="How to play" icon={icons.circle_help} on.click={@is_help_open = true}/>
     <Tool label="Today" icon={icons.calendar} on.click={session.open(session.todays_deal())}/>
     <Tool label="New deal" icon={icons.shuffle} on.click={session.open_random()}/>
     <Tool label="Shelf" icon={icons.library} on.click={@is_shelf_open = true}/>

@@ -63,3 +63,12 @@ test "the legend gives each kind's points" {
   expect tab.texts(css(".legend b")) == ["Mood", "Groove", "Fade", "Build"]
   expect tab.texts(css(".ladder")) == [usual, usual, usual, "3 · 9 · 18 · 30 …"]
 }
+
+test "a double click adds one card, and spends one pencil" {
+  tab = open_deal_1()
+  add_five(tab)
+  tab.double_click("Add to the left end")
+  expect tape_titles(tab).size == 6
+  tab.double_click("Rewind")
+  expect tape_titles(tab).size == 5
+}

@@ -2,6 +2,7 @@
 import icons { Icon }
 import ./cards { Card }
 import ./game { End }
+import ./runs { side_length }
 import ./score { front_points, gain }
 import ./session
 import ./strip { OpenStrip }
@@ -15,7 +16,9 @@ pub view Board() {
     <div class="ribbon line">
       if not session.current.is_full() { <Slot end={:left}/> }
       if session.tape.is_empty() {
-        <p class="first-hint">"Pick a card below, and add it to either end of the tape."</p>
+        <p class="first-hint">
+          "Make a mixtape of {side_length} cards. Pick one below, and add it to either end."
+        </p>
       } else {
         <OpenStrip tape={session.tape} newest={session.current.newest()}/>
       }
@@ -27,6 +30,7 @@ pub view Board() {
   </Well>
 }
 
+// The second click of a double click is ignored, or it would add a card that nobody chose.
 view Slot(end: End) {
   live card = session.chosen
   live points = gain(session.tape, @card, end)
@@ -36,7 +40,7 @@ view Slot(end: End) {
     class.scores={@points > 0}
     aria-label="Add to the {end.name} end"
     aria-describedby="gain-{end.name}"
-    on.click={session.add(@card.id, end)}
+    on.click={if event.click_count <= 1 { session.add(@card.id, end) }}
   >
     <span class="ghost-card"><Card song={@card.front} other_mood={@card.back_mood}/></span>
     <span class="offer">

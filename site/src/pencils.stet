@@ -3,6 +3,7 @@ import ./cassette { Pencil }
 import ./game { pencil_count }
 import ./session
 
+// A double click spends only one.
 pub view Pencils() {
   live left = session.current.pencils
   live newest = session.tape.first_where(card => card.id == session.current.newest())
@@ -14,7 +15,10 @@ pub view Pencils() {
       }
     </div>
     <div class="control">
-      <button disabled={not session.current.can_rewind()} on.click={session.rewind()}>
+      <button
+        disabled={not session.current.can_rewind()}
+        on.click={if event.click_count <= 1 { session.rewind() }}
+      >
         "Rewind"
       </button>
       <small id="rewind-hint">

@@ -1,0 +1,8 @@
+.help { width: min(38rem, 100vw - 1.5rem); max-width: none }
+.anatomy { --card-height: 10.75rem; display: grid; grid-template-columns: 7rem 1fr; gap: 1.25rem }
+.anatomy div { display: grid; align-content: space-between; gap: 0.5rem }
+p { margin: 0 }
+b { color: var(--orange) }
+ol { display: grid; gap: 0.5rem; margin: 1.25rem 0; padding-left: 1.25rem }
+li { margin: 0 }
+h3 { margin: 0 0 0.25rem }
