@@ -39,6 +39,9 @@
 .gain { font: 700 1.5rem var(--font-heading) }
 .scores { color: var(--orange) }
 
+.aimed { color: var(--paper); box-shadow: 0 0 1.5rem var(--orange) }
+.aimed .ghost-card { opacity: 1 }
+
 @media (hover: hover) {
   .slot:hover .ghost-card { opacity: 1 }
   .slot:hover { color: var(--paper) }

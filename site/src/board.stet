@@ -2,6 +2,7 @@
 import icons { Icon }
 import ./cards { Card }
 import ./game { End }
+import ./hand
 import ./runs { side_length }
 import ./score { front_points, gain }
 import ./session
@@ -9,7 +10,7 @@ import ./strip { OpenStrip }
 import ./well { Caption, Well }
 
 pub view Board() {
-  <Well aria-label="Your tape">
+  <Well id="board" aria-label="Your tape">
     <Caption side={:a} points={front_points(session.tape)}>
       "The fronts play left to right" <Icon name={icons.arrow_right}/>
     </Caption>
@@ -38,6 +39,7 @@ view Slot(end: End) {
   <button
     class="plain slot {end.name}"
     class.scores={@points > 0}
+    class.aimed={hand.aimed == end}
     aria-label="Add to the {end.name} end"
     aria-describedby="gain-{end.name}"
     on.click={if event.click_count <= 1 { session.add(@card.id, end) }}

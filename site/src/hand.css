@@ -20,6 +20,19 @@
 
 .held[aria-pressed="true"] { translate: 0 -0.6rem; box-shadow: 0 0 0 2px var(--night), 0 0 0 5px var(--orange) }
 
+.lifted { opacity: 0.3 }
+
+.carried {
+  --card-height: 9.75rem;
+  position: fixed;
+  z-index: 1;
+  width: 6rem;
+  translate: -50% -40%;
+  rotate: 5deg;
+  filter: drop-shadow(0 0.8rem 0.8rem #000a);
+  pointer-events: none;
+}
+
 @media (hover: hover) {
   .held[aria-pressed="false"]:hover { translate: 0 -0.25rem }
 }
