@@ -35,9 +35,19 @@ test "brackets mark side A's runs and side B's hopes" {
 test "each end says what the chosen card would add there" {
   tab = open_deal_1()
   add_card(tab, "Lilac Motel", "right")
-  expect tab.texts(css(".gain")) == ["+2", "+3"]
+  expect tab.texts(css(".gain")) == ["A +2", "A +3"] and tab.count(css(".hope-gain")) == 0
   tab.click(css(".held:nth-child(3)"))
-  expect tab.texts(css(".gain")) == ["+3", "+2"]
+  expect tab.texts(css(".gain")) == ["A +3", "A +2"]
+}
+
+test "each end says what the chosen card's back might add there" {
+  tab = open_deal_1()
+  add_five(tab)
+  tab.click(css(".held:nth-child(3)"))
+
+  // Wrong Number has a Fierce back, and a third of those would raise a hope from 4 to 12.
+  expect tab.texts(css(".left .hope-gain")) == ["B +8?"]
+  expect tab.texts(css(".right .hope-gain")) == []
 }
 
 test "each pencil pulls back the newest card, until there are none" {

@@ -17,12 +17,9 @@
 }
 
 /* Only the card's top and its tab show, to compare with its neighbor's. */
-.ghost-card {
-  display: block;
-  opacity: 0.6;
-  mask: linear-gradient(#000 1.9rem, transparent 0 calc(100% - 1.7rem), #000 0);
-  transition: opacity 0.15s;
-}
+.ghost-card { display: block; opacity: 0.6; transition: opacity 0.15s }
+.ghost-card :global(.song-card) { background: none }
+.ghost-card :global(:is(.meter, .title)) { opacity: 0 }
 
 .offer {
   position: absolute;
@@ -35,8 +32,9 @@
   border-radius: inherit;
 }
 
-.offer .caps { letter-spacing: 0.02em; text-align: center }
-.gain { font: 700 1.5rem var(--font-heading) }
+.offer .caps { letter-spacing: 0.02em; line-height: 1.2; text-align: center }
+.gains { display: grid; justify-items: center; font: 700 clamp(0.8rem, 1.5vw, 1.2rem) / 1.3 var(--font-heading); white-space: nowrap }
+.gains small { color: inherit; font-size: 0.65em }
 .scores { color: var(--orange) }
 
 .aimed { color: var(--paper); box-shadow: 0 0 1.5rem var(--orange) }
@@ -60,5 +58,5 @@
   .slot { grid-row: 2; width: 100%; height: 2.8rem; margin-bottom: 0.5rem }
   .ghost-card { display: none }
   .offer { grid-auto-flow: column; align-items: center; gap: 0.5rem }
-  .gain { font-size: 1.15rem }
+  .gains { grid-auto-flow: column; gap: 0.4rem; font-size: 0.9rem }
 }

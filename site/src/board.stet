@@ -4,7 +4,7 @@ import ./cards { Card }
 import ./game { End }
 import ./hand
 import ./runs { side_length }
-import ./score { front_points, gain }
+import ./score { front_points, gain, hope_gain }
 import ./session
 import ./strip { OpenStrip }
 import ./well { Caption, Well }
@@ -35,10 +35,11 @@ pub view Board() {
 view Slot(end: End) {
   live card = session.chosen
   live points = gain(session.tape, @card, end)
+  live hoped = hope_gain(session.tape, @card, end)
 
   <button
     class="plain slot {end.name}"
-    class.scores={@points > 0}
+    class.scores={@points > 0 or @hoped > 0}
     class.aimed={hand.aimed == end}
     aria-label="Add to the {end.name} end"
     aria-describedby="gain-{end.name}"
@@ -46,9 +47,15 @@ view Slot(end: End) {
   >
     <span class="ghost-card"><Card song={@card.front} other_mood={@card.back_mood}/></span>
     <span class="offer">
-      <Icon name={if end == :left { icons.arrow_left_to_line } else { icons.arrow_right_to_line }}/>
       <span class="caps">"Add {end.name}"</span>
-      <b class="gain" id="gain-{end.name}">"+{@points}"</b>
+      <span class="gains" id="gain-{end.name}">
+        <span class="gain"><small>"A "</small>"+{@points}"</span>
+        if @hoped > 0 {
+          <span class="hope-gain" style.color={cards.color(@card.back_mood)}>
+            <small>"B "</small>"+{@hoped}?"
+          </span>
+        }
+      </span>
     </span>
   </button>
 }

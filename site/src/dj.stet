@@ -1,16 +1,13 @@
 // The DJ plays each deal too, and their score is the one to beat.
 import ./deck { Deck }
 import ./game { End, Game, Move, SeenCard }
-import ./runs { total }
-import ./score { Outcome, Side, front_points, hopes, with_card }
+import ./score { Outcome, front_points, hoped_points, with_card }
 
 // About seven in ten of side B's hopes come true.
 const hope_tenths = 7
 
 // This is in tenths of a point.
-fn promise(tape: [SeenCard]) -> Int {
-  10 * front_points(tape) + hope_tenths * Side.b.multiplier * total(hopes(tape))
-}
+fn promise(tape: [SeenCard]) -> Int { 10 * front_points(tape) + hope_tenths * hoped_points(tape) }
 
 // The DJ is given only what a player sees. They don't plan ahead, and they never rewind.
 fn choose(tape: [SeenCard], hand: [SeenCard]) -> Move {

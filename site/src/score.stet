@@ -88,3 +88,10 @@ pub fn hopes(tape: [SeenCard]) -> List<Run> {
 
   found
 }
+
+// What side B would score for its hopes, if they all came true.
+pub fn hoped_points(tape: [SeenCard]) -> Int { total(hopes(tape)) * Side.b.multiplier }
+
+pub fn hope_gain(tape: [SeenCard], card: SeenCard, end: End) -> Int {
+  hoped_points(with_card(tape, card, end)) - hoped_points(tape)
+}
