@@ -12,9 +12,9 @@
 header { display: flex; align-items: center; gap: 0.4rem; padding: 1.1rem 0 0.75rem }
 hgroup { display: flex; flex-wrap: wrap; align-items: baseline; gap: 0 1rem; margin-right: auto }
 hgroup p { margin: 0; color: var(--faint); font: 700 0.9rem var(--typed) }
-header button { color: var(--paper) }
+header button { flex: none; color: var(--paper) }
 header button[aria-pressed]:not(:hover) { background: none }
-h1 { margin: 0; font-size: clamp(1rem, 4.2vw, 1.7rem); white-space: nowrap }
+h1 { margin: 0; font-size: clamp(0.9rem, 4vw, 1.7rem); line-height: 1.15 }
 h1 i { color: var(--orange); font-weight: 400 }
 main { display: grid; grid-template-columns: 100%; gap: 1rem }
 

@@ -2,6 +2,7 @@ import icons { Icon }
 import site
 import widgets/dialog
 import widgets/toasts
+import widgets/tooltips
 import ./board { Board }
 import ./daily { deal_name }
 import ./desk { Desk }
@@ -34,6 +35,7 @@ view Page() {
     if @is_help_open { <Help on.close={@is_help_open = false}/> }
     <dialog.ConfirmDialog/>
     <toasts.ToastList/>
+    <tooltips.Tooltips/>
   </div>
 }
 
@@ -59,12 +61,33 @@ view Header() {
       <h1>"Both Sides " <i>"of the"</i> " Tape"</h1>
       <p id="deal-name">{deal_name(session.number)}</p>
     </hgroup>
-    <Tool label="How to play" icon={icons.circle_help} on.click={@is_help_open = true}/>
-    <Tool label="Today" icon={icons.calendar} on.click={session.open(session.todays_deal())}/>
-    <Tool label="New deal" icon={icons.shuffle} on.click={session.open_random()}/>
-    <Tool label="Shelf" icon={icons.library} on.click={@is_shelf_open = true}/>
+    <Tool
+      label="How to play"
+      data-tip="The rules, and the keys"
+      icon={icons.circle_help}
+      on.click={@is_help_open = true}
+    />
+    <Tool
+      label="Today"
+      data-tip="The deal that everyone has today"
+      icon={icons.calendar}
+      on.click={session.open(session.todays_deal())}
+    />
+    <Tool
+      label="New deal"
+      data-tip="Shuffle again. This tape will wait on the shelf"
+      icon={icons.shuffle}
+      on.click={session.open_random()}
+    />
+    <Tool
+      label="Shelf"
+      data-tip="The tapes that you've made"
+      icon={icons.library}
+      on.click={@is_shelf_open = true}
+    />
     <Tool
       label="Sound"
+      data-tip="Turn the music on or off"
       icon={if sound.is_on { icons.volume_2 } else { icons.volume_x }}
       aria-pressed={sound.is_on}
       on.click={sound.toggle()}

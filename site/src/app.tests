@@ -1,4 +1,4 @@
-import test_tabs { css, role }
+import test_tabs { css, role, wait }
 import ./player { add_card, add_five, hand_titles, open_deal_1, tape_titles }
 
 with test_tabs
@@ -81,4 +81,20 @@ test "a double click adds one card, and spends one pencil" {
   expect tape_titles(tab).size == 6
   tab.double_click("Rewind")
   expect tape_titles(tab).size == 5
+}
+
+test "every screen fits a small phone" {
+  set_time_limit(120s)
+  tab = open_deal_1()
+  tab.resize(320, 640)
+  for _ in 0..11 {
+    expect not tab.overflows_horizontally(css("html"))
+    tab.press("right")
+  }
+
+  for step in ["Add to the left end", "Play the tape", "Skip to the sleeve", "How to play"] {
+    tab.click(step)
+    wait(1s)
+    expect not tab.overflows_horizontally(css("html"))
+  }
 }

@@ -55,8 +55,8 @@
   }
 
   .line > :global(:not(button)) { grid-area: 1 / 1 / 2 / 3; justify-self: center; max-width: 100% }
-  .slot { grid-row: 2; width: 100%; height: 2.8rem; margin-bottom: 0.5rem }
+  .slot { grid-row: 2; width: 100%; height: 3rem; margin-bottom: 0.3rem }
   .ghost-card { display: none }
-  .offer { grid-auto-flow: column; align-items: center; gap: 0.5rem }
+  .offer { gap: 0 }
   .gains { grid-auto-flow: column; gap: 0.4rem; font-size: 0.9rem }
 }

@@ -40,7 +40,7 @@ pub view Card(song: Song, other_mood: Mood, is_hidden: Bool = true) {
     <span class="tab" style.--mood={color(other_mood)}>
       <MoodIcon mood={other_mood}/>
       if is_hidden {
-        <span class="range">"{bpm(other_mood.slowest)}–{bpm(other_mood.fastest)}"</span>
+        <span class="range">{other_mood.tempo_range()}</span>
       }
     </span>
   </span>

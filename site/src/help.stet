@@ -2,11 +2,11 @@
 import icons { Icon }
 import widgets/dialog
 import widgets/shortcuts
-import ./cards { Card }
+import ./cards { Card, MoodIcon, color }
 import ./dj { platinum_lead, silver_gap }
 import ./keys
 import ./runs { side_length }
-import ./songs { Song }
+import ./songs { Mood, Song }
 
 pub view Help(on.close) {
   <dialog.Dialog class="help" aria-label="How to play" on.close={on.close()}>
@@ -26,6 +26,13 @@ pub view Help(on.close) {
         <p>
           "The tab gives only the back's mood. A Blue song is 60, 80 or 100 BPM, and the deal has already settled which."
         </p>
+        <ul class="moods">
+          for mood in Mood.all {
+            <li style.color={color(mood)}>
+              <MoodIcon mood={mood}/>"{mood.label} {mood.tempo_range()}"
+            </li>
+          }
+        </ul>
       </div>
     </div>
     <ol>

@@ -13,4 +13,6 @@ pub table Mood | label: Str | slowest: Tempo | fastest: Tempo {
   fierce       | "Fierce"   | 4              | 6
 }
 
+pub fn Mood.tempo_range(self) -> Text { "{bpm(@slowest)}–{bpm(@fastest)}" }
+
 pub data Song { title: Text, mood: Mood, tempo: Tempo }

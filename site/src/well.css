@@ -38,7 +38,7 @@
 }
 
 @media (width < 46rem) {
-  .well { --card-width: 4.6rem; --card-height: 7.5rem; --card-gap: 2px; --card-radius: 0.3rem; --edge: 0.4rem }
+  .well { --card-width: 4rem; --card-height: 7.5rem; --card-gap: 2px; --card-radius: 0.3rem; --edge: 0.4rem }
   .caption { gap: 0.4rem; font-size: 0.72rem }
   .points { font-size: 1rem }
 }
