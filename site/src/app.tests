@@ -1,5 +1,5 @@
 import test_tabs { css, role, wait }
-import ./player { add_card, add_five, hand_titles, open_deal_1, tape_titles }
+import ./player { add_card, add_five, finish_deal_1, hand_titles, open_deal_1, tape_titles }
 
 with test_tabs
 
@@ -97,4 +97,10 @@ test "every screen fits a small phone" {
     wait(1s)
     expect not tab.overflows_horizontally(css("html"))
   }
+}
+
+test "random clicks never break the page, during a game or after one" {
+  set_time_limit(300s)
+  open_deal_1().run_random_steps(60)
+  finish_deal_1().run_random_steps(60)
 }

@@ -49,7 +49,14 @@ fn Game.seen(self, id: CardId) -> SeenCard {
 
 pub fn Game.holds(self, id: CardId) -> Bool { id < @drawn and not @line.has(id) }
 
+// Whether this shows the front that was dealt, and the true mood of its back.
+spec fn Game.is_faithful(self, card: SeenCard) -> Bool {
+  card.front == @deck[card.id].front and card.back_mood == @deck[card.id].back.mood
+}
+
 pub fn Game.hand(self) -> List<SeenCard> {
+  claim every card in result { @is_faithful(card) and not @line.has(card.id) }
+
   var cards = List<SeenCard>()
   for id in 0..deck_size {
     if @holds(id) { cards.push(@seen(id)) }
@@ -58,7 +65,12 @@ pub fn Game.hand(self) -> List<SeenCard> {
   cards
 }
 
-pub fn Game.tape(self) -> List<SeenCard> { @line.map(id => @seen(id)) }
+pub fn Game.tape(self) -> List<SeenCard> {
+  claim result.size == @line.size
+  claim every at, card in result { card.id == @line[at] and @is_faithful(card) }
+
+  @line.map(id => @seen(id))
+}
 
 pub fn Game.undrawn(self) -> Int { deck_size - @drawn }
 

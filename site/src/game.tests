@@ -59,3 +59,12 @@ test "side B has the backs that were dealt, in reverse" (number: DealNumber) {
   expect game.side_a() == [14, 9, 6, 3, 0, 1, 2, 4, 5, 7, 8, 10].map(id => cards[id].front)
   expect game.side_b() == [10, 8, 7, 5, 4, 2, 1, 0, 3, 6, 9, 14].map(id => cards[id].back)
 }
+
+test "there are always four to seven cards to choose from" (moves: List<Move>) {
+  var game = Game(deal(1))
+  for move in moves {
+    _ = game.play(move)
+    expect 4 <= game.hand().size <= 7
+    expect game.hand().size + game.tape().size + game.undrawn() == 16
+  }
+}

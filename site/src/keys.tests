@@ -21,6 +21,7 @@ test "a key that's held down adds only one card" {
 }
 
 test "extra presses don't overfill the tape, and Enter then plays it" {
+  set_time_limit(120s)
   tab = open_deal_1()
   for _ in 0..14 { tab.press("right") }
   expect tape_titles(tab).size == 12

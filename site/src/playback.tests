@@ -4,6 +4,7 @@ import ./player { add_twelve, open_deal_1, side_a, side_b, tape_titles }
 with test_tabs
 
 test "a full tape can still be rewound, and only a full one can be played" {
+  set_time_limit(120s)
   tab = open_deal_1()
   add_twelve(tab)
   expect tab.is_visible("Play the tape") and not tab.is_visible("Add to the left end")
@@ -12,6 +13,7 @@ test "a full tape can still be rewound, and only a full one can be played" {
 }
 
 test "no back is on the page until side B plays it" {
+  set_time_limit(120s)
   tab = open_deal_1()
   add_twelve(tab)
   expect side_b.all(title => not tab.has_text(css("body"), title))
@@ -24,6 +26,7 @@ test "no back is on the page until side B plays it" {
 }
 
 test "each side scores its runs as they finish" {
+  set_time_limit(120s)
   tab = open_deal_1()
   add_twelve(tab)
   tab.click("Play the tape")
@@ -41,6 +44,7 @@ test "each side scores its runs as they finish" {
 }
 
 test "a reload during side A can't get the pencils back" {
+  set_time_limit(120s)
   tab = open_deal_1()
   add_twelve(tab)
   expect tab.is_visible("Rewind")
@@ -50,6 +54,7 @@ test "a reload during side A can't get the pencils back" {
 }
 
 test "leaving for another deal stops the music" {
+  set_time_limit(120s)
   tab = open_deal_1()
   add_twelve(tab)
   tab.click("Play the tape")

@@ -56,11 +56,21 @@ pub fn add_twelve(tab: BrowserTab) {
   add_card(tab, "Keep the Key", "left")
 }
 
+// The same tape once it has been played. Loading it is much quicker than making it again.
 pub fn finish_deal_1() -> BrowserTab {
   tab = open_deal_1()
-  add_twelve(tab)
-  tab.click("Play the tape")
-  tab.click("Skip to the sleeve")
+  tab.store(
+    :local,
+    "tapes",
+    """
+      \{"tapes": [\{"number": 1, "moves": [
+        \{"add": [0, "right"]}, \{"add": [1, "right"]}, \{"add": [3, "left"]}, \{"add": [6, "left"]},
+        \{"add": [5, "right"]}, \{"add": [7, "left"]}, \{"add": [2, "left"]}, \{"add": [10, "right"]},
+        \{"add": [4, "right"]}, \{"add": [9, "right"]}, \{"add": [8, "right"]}, \{"add": [12, "left"]},
+        "flip"
+      ]}]}
+      """,
+  )
   tab
 }
 

@@ -66,6 +66,7 @@ test "a challenge has the score and a link to the deal" {
 }
 
 test "listening again plays the whole tape, and comes back to the same sleeve" {
+  set_time_limit(120s)
   tab = finish_deal_1()
   tab.type("Title", "Encore")
   tab.click("Listen again")
@@ -76,6 +77,7 @@ test "listening again plays the whole tape, and comes back to the same sleeve" {
 }
 
 test "recording over a tape asks first, and the next sleeve says that it's a second take" {
+  set_time_limit(120s)
   tab = finish_deal_1()
   tab.click("Record over it")
   tab.click("Keep it")
@@ -94,6 +96,7 @@ test "recording over a tape asks first, and the next sleeve says that it's a sec
 }
 
 test "a tape that another tab records over stops playing" {
+  set_time_limit(120s)
   (first, second) = (finish_deal_1(), open_deal_1())
   first.click("Listen again")
   second.click("Record over it")

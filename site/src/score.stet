@@ -63,7 +63,11 @@ pub fn Outcome.behind(self, side: Side, at: Int) -> Song {
   @side(if side == :a { :b } else { :a }).songs[side_length - 1 - at]
 }
 
-pub fn Outcome.points(self) -> Int { @a.points() + @b.points() }
+pub fn Outcome.points(self) -> Int {
+  claim if @a.side == :a and @b.side == :b { result == worth(@a.runs) + 2 * worth(@b.runs) }
+
+  @a.points() + @b.points()
+}
 
 pub fn front_points(tape: [SeenCard]) -> Int { total(best_runs(tape.map(card => card.front))) }
 
