@@ -66,6 +66,8 @@ pub spec fn is_best(songs: [Song], end: Int, runs: [Run]) -> Bool {
 pub fn best_runs(songs: [Song]) -> List<Run> {
   require songs.size <= side_length
   claim is_best(songs, songs.size, result)
+
+  // No song is counted twice.
   claim every at in 0..songs.size {
     every i, a in result {
       every j, b in result {
@@ -112,6 +114,7 @@ fn best_with_next_song(songs: [Song], best: [List<Run>]) -> List<Run> {
   winner
 }
 
+// Any rival division either ends with a run that was tried above, or leaves the last song out.
 proof fn last_song_is_in_last_run_or_none(songs: [Song], end: Int, runs: [Run]) {
   require is_division(songs, end, runs)
   claim if runs.last() is some(last) and last.end == end {
@@ -131,7 +134,6 @@ fn runs_ending_at(songs: [Song], end: Position) -> List<Run> {
 
   var found = List<Run>()
   for done, kind in Kind.all {
-    invariant every run in found { run.end == end and is_smooth(songs, run) }
     invariant every run: Run {
       if Int(run.kind) < done and run.end == end and is_smooth(songs, run) { found.has(run) }
     }
