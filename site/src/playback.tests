@@ -12,6 +12,15 @@ test "a full tape can still be rewound, and only a full one can be played" {
   expect not tab.is_visible("Play the tape") and tab.is_visible("Add to the left end")
 }
 
+test "the tape winds from the left reel to the right one" {
+  set_time_limit(120s)
+  tab = open_deal_1()
+  reels = ["96", "224"].map(x => css(".wound[cx='{x}']"))
+  expect reels.map(reel => tab.attribute(reel, "r")) == [some("59"), some("31")]
+  add_twelve(tab)
+  expect reels.map(reel => tab.attribute(reel, "r")) == [some("31"), some("59")]
+}
+
 test "no back is on the page until side B plays it" {
   set_time_limit(120s)
   tab = open_deal_1()

@@ -56,22 +56,31 @@ pub fn add_twelve(tab: BrowserTab) {
   add_card(tab, "Keep the Key", "left")
 }
 
-// The same tape once it has been played. Loading it is much quicker than making it again.
-pub fn finish_deal_1() -> BrowserTab {
+// Loading a finished tape is much quicker than making it. Each card is given by its row in the list
+// above, from 0, and `ends` has an L or an R for each.
+fn load_deal_1(cards: [Int], ends: Str) -> BrowserTab {
+  adds = List.filled_by(cards.size, at => {
+    "\{\"add\": [{cards[at]}, \"{if ends[at] == 'L' { "left" } else { "right" }}\"]}"
+  })
+
   tab = open_deal_1()
   tab.store(
     :local,
     "tapes",
-    """
-      \{"tapes": [\{"number": 1, "moves": [
-        \{"add": [0, "right"]}, \{"add": [1, "right"]}, \{"add": [3, "left"]}, \{"add": [6, "left"]},
-        \{"add": [5, "right"]}, \{"add": [7, "left"]}, \{"add": [2, "left"]}, \{"add": [10, "right"]},
-        \{"add": [4, "right"]}, \{"add": [9, "right"]}, \{"add": [8, "right"]}, \{"add": [12, "left"]},
-        "flip"
-      ]}]}
-      """,
+    `{"tapes": [{"number": 1, "moves": [` + adds.join(",") + `, "flip"]}]}`,
   )
   tab
+}
+
+// This is the tape that add_twelve makes.
+pub fn finish_deal_1() -> BrowserTab {
+  load_deal_1([0, 1, 3, 6, 5, 7, 2, 10, 4, 9, 8, 12], "RRLLRLLRRRRL")
+}
+
+// Side A has a Build of four and two pairs, for 22. Side B has a Groove of five, a Mood run of five
+// and a pair, for 42, which is doubled.
+pub fn win_deal_1() -> BrowserTab {
+  load_deal_1([0, 4, 3, 6, 7, 2, 9, 10, 11, 12, 1, 5], "RRLLLRRLRLLL")
 }
 
 // Three Blue songs score 6, a Build of four 18, a Fierce pair 2 and three Dreamy songs 6, for 32.

@@ -1,5 +1,5 @@
 import test_tabs { css, wait }
-import ./player { add_twelve, finish_deal_1, open_deal_1, side_a, side_b, tape_titles }
+import ./player { add_twelve, finish_deal_1, open_deal_1, side_a, side_b, tape_titles, win_deal_1 }
 
 with test_tabs
 
@@ -22,8 +22,33 @@ test "the verdict compares the total with the DJ's" {
   tab = finish_deal_1()
   expect tab.is_visible("Demo tape: 52")
   expect tab.is_visible("32 on side A and 20 on side B. The DJ's 87 wins by 35.")
-  expect verdict(90, 87) == "You beat the DJ's 87 by 3."
+
   expect verdict(87, 87) == "You tied with the DJ."
+}
+
+test "a tape that beats the DJ over both sides is Gold" {
+  tab = win_deal_1()
+  expect tab.is_visible("Gold tape: 106") and tab.texts(css(".sticker text")) == ["106", "Gold"]
+  expect tab.is_visible("22 on side A and 84 on side B. You beat the DJ's 87 by 19.")
+}
+
+test "the sleeve's dots have the colors of its moods" {
+  tab = finish_deal_1()
+
+  // These are Blue, Dreamy, Sunny and Fierce.
+  colors = ["#5aa2ee", "#c49af2", "#f7c948", "#f4694f"]
+  expect colors.map(fill => tab.count(css(".tracks-a circle[fill='{fill}']"))) == [5, 4, 0, 3]
+  expect colors.map(fill => tab.count(css(".tracks-b circle[fill='{fill}']"))) == [2, 1, 4, 5]
+}
+
+test "the sunburst has a ray for each song, which is longer for a faster one" {
+  tab = finish_deal_1()
+  tab.click("Sunburst")
+  expect tab.count(css(".art path")) == 24
+
+  // Low Tide is fourth, at 60 BPM, and Engine Fire is sixteenth, at 160.
+  expect tab.attribute(css(".art path:nth-of-type(4)"), "d")?.contains(" -57 H") == true
+  expect tab.attribute(css(".art path:nth-of-type(16)"), "d")?.contains(" -132 H") == true
 }
 
 test "the sleeve is labeled as the player types, and a reload keeps that" {

@@ -1,5 +1,5 @@
 import test_tabs { css }
-import ./player { finish_deal_1, open_deal_1 }
+import ./player { open_deal_1, win_deal_1 }
 
 with test_tabs
 
@@ -12,15 +12,15 @@ test "a deal that hasn't been begun isn't on the shelf" {
 
 test "the shelf has finished and unfinished tapes, newest first, and opens them" {
   set_time_limit(120s)
-  tab = finish_deal_1()
+  tab = win_deal_1()
   tab.type("Title", "First try")
   tab.visit("/?deal=2")
   tab.click("Add to the left end")
   tab.click("Shelf")
   expect tab.texts(css(".spine small")) == ["Deal no. 2", "Deal no. 1"]
-  expect tab.texts(css(".standing")) == ["1 of 12", "52 Demo"]
+  expect tab.texts(css(".standing")) == ["1 of 12", "106 Gold"]
 
   tab.click(css(".spine b", text: "First try"))
-  expect tab.address() == "/?deal=1" and tab.is_visible("Demo tape: 52")
+  expect tab.address() == "/?deal=1" and tab.is_visible("Gold tape: 106")
   expect tab.count(css(".spine")) == 0
 }
