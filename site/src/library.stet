@@ -1,6 +1,6 @@
 // The tapes that a player has made. Each is kept as its deal's number and its moves, so a reload
 // can't change a hidden tempo or give back a pencil.
-import json { Json }
+import json { Json, RawJson }
 import ./deck { DealNumber, deal }
 import ./game { Game, Move, replay }
 import ./label { Label, tidy }
@@ -11,6 +11,8 @@ pub data Mixtape {
   label: Label = Label {},
   retakes: Int = 0,
 }
+
+Mixtape is Json
 
 pub fn Mixtape.game(self) -> Game { replay(deal(@number), @moves) }
 
@@ -25,9 +27,48 @@ pub fn Mixtape.title(self) -> Text {
 }
 
 // There's one tape for each deal that has been begun, in the order that they were begun.
-pub data Library { tapes: List<Mixtape> = [] }
+pub type Library {
+  pub readonly tapes: List<Mixtape> = [],
+  // The JSON of each saved tape that couldn't be read. It's saved again, so that it can be mended.
+  pub readonly set_aside: List<Text> = [],
+}
 
 pub Library is Json
+
+pub fn Library.new() -> Library { Library {} }
+
+// A saved Library, with each of its tapes still to be read.
+data Unopened is Json { tapes: List<RawJson> = [], set_aside: List<Text> = [] }
+
+// If the whole can't be read, this reads one tape at a time. So one that's damaged doesn't take the
+// others with it.
+pub fn read(saved: Str) -> Library? {
+  if json.try_decode<Library>(saved) is some(whole) { return whole }
+  json.try_decode<Unopened>(saved)?.open()
+}
+
+fn Unopened.open(self) -> Library {
+  // Every tape that can be read is kept, whatever is beside it, and the rest are set aside.
+  claim every entry in @tapes {
+    match json.try_decode<Mixtape>(entry.text()) {
+      some(tape) => result.tapes.has(tape)
+      none => result.set_aside.has(entry.text())
+    }
+  }
+
+  claim every text in @set_aside { result.set_aside.has(text) }
+  claim result.tapes.size + result.set_aside.size == @tapes.size + @set_aside.size
+
+  var library = Library { set_aside: @set_aside }
+  for entry in @tapes {
+    match json.try_decode<Mixtape>(entry.text()) {
+      some(tape) => library.tapes.push(tape)
+      none => library.set_aside.push(entry.text())
+    }
+  }
+
+  library
+}
 
 // A deal that hasn't been begun gives a blank tape.
 pub fn Library.tape(self, number: DealNumber) -> Mixtape {

@@ -18,3 +18,28 @@ test "an unfinished tape can't be recorded over" {
   library.record_over(7)
   expect library.tape(7) == Mixtape { number: 7, moves: [:add(2, :left)] }
 }
+
+const sound_tape = `{"number":1,"moves":[{"add":[2,"left"]}]}`
+
+test "a tape that can't be read is set aside, and the others are read" {
+  damaged = each(
+    `{"number":2,"moves":[{"add":[99,"left"]}]}`,
+    `{"number":2,"moves":["shuffle"]}`,
+    `{"number":2,"label":{"cover":"plaid"}}`,
+    `{"number":0}`,
+    `{"moves":[]}`,
+    `null`,
+  )
+  library = read(`{"tapes":[` + sound_tape + "," + damaged + `,{"number":3}]}`)
+    else panic("nothing was read")
+  expect library.tapes == [Mixtape { number: 1, moves: [:add(2, :left)] }, Mixtape { number: 3 }]
+  expect library.set_aside == [damaged]
+}
+
+test "whatever is saved reads back the same" (library: Library) {
+  expect read(json.encode(library)) == library
+}
+
+test "text that isn't a library at all is refused" {
+  expect read(each("", "[]", `{"tapes":7}`, `{"tapes":[` + sound_tape)) is none
+}

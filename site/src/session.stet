@@ -12,7 +12,7 @@ import ./library { Library }
 import ./score
 import ./sound
 
-live saved = storage.slot("tapes", Library {})
+live saved = storage.slot("tapes", Library(), from_text: library.read)
 
 // This is read once, so midnight doesn't take a tape away from someone who's making it.
 var opening_deal = todays_deal()
@@ -23,6 +23,7 @@ pub live has_bad_link = router.query("deal") is not none and @linked_deal is non
 pub live number = @linked_deal else @opening_deal
 
 pub live all_tapes = @saved.value.tapes
+pub live has_damaged_tapes = @saved.is_unreadable or not @saved.value.set_aside.is_empty()
 pub live mixtape = @saved.value.tape(@number)
 pub live current = @mixtape.game()
 pub live outcome = score.outcome(@current)
@@ -49,7 +50,7 @@ pub fn open_random() { open(1 + Random.below(daily.last_random_deal)) }
 
 fn play(move: Move) -> Bool {
   deal = @number
-  @saved.change(library => library.play(deal, move))
+  @saved.change(tapes => tapes.play(deal, move))
 }
 
 pub fn pick(id: CardId) { @picked = id }
@@ -73,10 +74,10 @@ pub fn flip() -> Bool { play(:flip) }
 
 pub fn relabel(label: Label) {
   deal = @number
-  @saved.change(library => library.relabel(deal, label))
+  @saved.change(tapes => tapes.relabel(deal, label))
 }
 
-pub fn record_over(deal: DealNumber) { @saved.change(library => library.record_over(deal)) }
+pub fn record_over(deal: DealNumber) { @saved.change(tapes => tapes.record_over(deal)) }
 
 // While this runs, the pencil is drawn in the cassette's reel.
 pub action wind_back() {

@@ -1,6 +1,6 @@
 import messages
 import test_tabs { css, open_tab, role }
-import ./player { add_card, add_five, hand_titles, open_deal_1, tape_titles }
+import ./player { add_card, add_five, finish_deal_1, hand_titles, open_deal_1, tape_titles }
 
 with test_tabs
 
@@ -53,6 +53,22 @@ test "saved moves that break the rules are skipped" {
   moves = `["flip", {"add": [9, "left"]}, {"add": [1, "left"]}, {"add": [1, "right"]}]`
   tab.store(:local, "tapes", `{"tapes": [{"number": 1, "moves": ` + moves + `}]}`)
   expect tape_titles(tab) == ["Smoke Signal"]
+}
+
+test "a damaged tape takes no other with it, and isn't erased by the next save" {
+  tab = finish_deal_1()
+  finished = tab.stored(:local, "tapes")?.strip_suffix("]}") else panic("no tape was saved")
+  damaged = `{"number":2,"moves":[{"add":[99,"left"]}]}`
+  tab.store(:local, "tapes", finished + "," + damaged + "]}")
+  expect tab.is_visible("Demo tape: 52")
+
+  tab.visit("/?deal=2")
+  expect tape_titles(tab) == []
+  tab.click("Add to the left end")
+  tab.visit("/?deal=1")
+  expect tab.is_visible("Demo tape: 52")
+  kept = library.read(tab.stored(:local, "tapes") else "") else panic("the save can't be read")
+  expect kept.tapes.map(tape => Int(tape.number)) == [1, 2] and kept.set_aside == [damaged]
 }
 
 test "the game goes on when nothing can be saved" {

@@ -18,6 +18,11 @@ pub view Shelf(on.close) {
         <Icon name={icons.x}/>
       </button>
     </div>
+    if session.has_damaged_tapes {
+      <p class="alert warning">
+        "Something that was saved here is damaged, and has been set aside."
+      </p>
+    }
     if session.all_tapes.is_empty() {
       <p class="empty">"Nothing here yet. A tape is kept from its first card on."</p>
     }

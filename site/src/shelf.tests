@@ -24,3 +24,17 @@ test "the shelf has finished and unfinished tapes, newest first, and opens them"
   expect tab.address() == "/?deal=1" and tab.is_visible("Gold tape: 106")
   expect tab.count(css(".spine")) == 0
 }
+
+test "the shelf says when something that was saved is damaged" {
+  set_time_limit(120s)
+  notice = "Something that was saved here is damaged, and has been set aside."
+  tab = win_deal_1()
+  tab.click("Shelf")
+  expect not tab.is_visible(notice)
+  tab.store(:local, "tapes", `{"tapes": [{"number": 1}, {"number": "two"}]}`)
+  expect tab.is_visible(notice) and tab.texts(css(".spine small")) == ["Deal no. 1"]
+  tab.store(:local, "tapes", `{"tapes": [{"numb`)
+  tab.reload()
+  tab.click("Shelf")
+  expect tab.is_visible(notice) and tab.count(css(".spine")) == 0
+}
