@@ -43,3 +43,14 @@ test "whatever is saved reads back the same" (library: Library) {
 test "text that isn't a library at all is refused" {
   expect read(each("", "[]", `{"tapes":7}`, `{"tapes":[` + sound_tape)) is none
 }
+
+test "a library that the first release saved is read as it was meant" {
+  moves = `[{"add":[3,"left"]},{"add":[0,"right"]},"rewind",{"add":[5,"left"]}]`
+  label = `{"title":"Hi","recipient":"Robin","cover":"bubbles"}`
+  library = read(
+    `{"tapes":[{"number":4711,"moves":` + moves + `,"label":` + label + `,"retakes":2}]}`
+  ) else panic("nothing was read")
+  tape = library.tape(4711)
+  expect tape.game().line == [5, 3] and tape.game().pencils == 2 and tape.retakes == 2
+  expect tape.label == Label { title: "Hi", recipient: "Robin", cover: :bubbles }
+}

@@ -39,6 +39,17 @@ test "the page opens on the day's deal, and so does a link that names none"
   expect tab.texts(css("#deal-name")) == [name]
 }
 
+// The other pins run as native code, and this one checks the page's JavaScript against them.
+test "a link gives the cards and the score to beat that it always has" {
+  (linked, titles, target) = each(
+    (4711, "Bad Penny/Low Tide/Your Old Coat/Teeth First", 82),
+    (20270108, "Last Bus Home/Lemon Soda/Windows Down/Iron Tango", 122),
+    (99_999_999, "Wrong Number/Smoke Signal/Bad Penny/Half Asleep", 81),
+  )
+  tab = open_tab("/?deal={linked}")
+  expect hand_titles(tab).join("/") == titles and tab.texts(css("#target b")) == ["{target}"]
+}
+
 test "two tabs make one tape, and share its pencils" {
   (first, second) = (open_deal_1(), open_deal_1())
   add_card(first, "Smoke Signal", "left")
