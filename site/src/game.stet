@@ -29,6 +29,7 @@ pub type Game {
 }
   claim @line.size == @ends.size and @line.size <= side_length
   claim @line.size + hand_size <= @drawn <= deck_size
+  claim @drawn <= @line.size + hand_size + pencil_count - @pencils
   claim every id in @line { id < @drawn }
   claim every later in 0..@line.size {
     every earlier in 0..later { @line[earlier] != @line[later] }
@@ -57,12 +58,38 @@ spec fn Game.is_faithful(self, card: SeenCard) -> Bool {
 pub fn Game.hand(self) -> List<SeenCard> {
   claim every card in result { @is_faithful(card) and not @line.has(card.id) }
 
+  // It has just the cards that have been drawn and aren't on the tape, in the order that they came.
+  claim every id: CardId {
+    (any card in result { card.id == id }) == (id < @drawn and not @line.has(id))
+  }
+
+  claim every at in 1..result.size { result[at - 1].id < result[at].id }
+
+  // No card is lost, and there's always a choice.
+  claim result.size + @line.size + @undrawn() == 16
+  claim 4 <= result.size <= 7
+
   var cards = List<SeenCard>()
   for id in 0..deck_size {
+    invariant cards.size + count_below(@line, id) == min(id, @drawn)
+
+    proof counts_each_once(@line, id)
     if @holds(id) { cards.push(@seen(id)) }
   }
 
   cards
+}
+
+spec fn count_below(line: [CardId], limit: Int) -> Int { line.count(id => id < limit) }
+
+proof fn counts_each_once(line: [CardId], id: CardId) {
+  require every later in 0..line.size {
+    every earlier in 0..later { line[earlier] != line[later] }
+  }
+
+  claim count_below(line, id + 1) == count_below(line, id) + Int(line.has(id))
+
+  if line.size > 0 { counts_each_once(line[..line.size - 1], id) }
 }
 
 pub fn Game.tape(self) -> List<SeenCard> {
@@ -84,7 +111,8 @@ pub fn Game.add(edit self, id: CardId, end: End) -> Bool {
     @line == if end == :left { [id] + old @line } else { old @line + [id] }
   }
 
-  claim if result { @ends == old @ends + [end] }
+  claim if result { @ends == old @ends + [end] and @newest() == id }
+  claim if result { @drawn == max(old @drawn, @line.size + 4) }
   claim @deck == old @deck and @pencils == old @pencils and @is_flipped == old @is_flipped
 
   if not @holds(id) or @is_full() { return false }
@@ -100,6 +128,11 @@ pub fn Game.add(edit self, id: CardId, end: End) -> Bool {
 
 // The card that a rewind would pull back.
 pub fn Game.newest(self) -> CardId? {
+  claim (result is none) == @line.is_empty()
+  claim if result is some(id) {
+    id == @line[if @ends.last() == :left { 0 } else { @line.size - 1 }]
+  }
+
   match try @ends.last() {
     :left => @line.first()
     :right => @line.last()
@@ -188,5 +221,8 @@ pub fn rewind_undoes_add(before: Game, id: CardId, end: End) -> Bool {
 
   var game = copy before
   if not game.add(id, end) or not game.rewind() { return true }
-  game.line == before.line and game.ends == before.ends and game.holds(id)
+  game.line == before.line
+    and game.ends == before.ends
+    and game.newest() == before.newest()
+    and game.holds(id)
 }
