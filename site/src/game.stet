@@ -1,5 +1,6 @@
 // One game: what the player may do, and what they may see.
-import ./deck { Deck, deck_size }
+import ./deck { Card, Deck, deck_size }
+import ./rulebook { Progress, laid_out, progress }
 import ./runs { side_length }
 import ./songs { Mood, Song }
 
@@ -36,6 +37,17 @@ pub type Game {
   }
   claim 0 <= @pencils <= pencil_count
   claim if @is_flipped { @line.size == side_length }
+
+// Whether the game stands just where the rulebook says.
+pub spec fn Game.is_at(self, book: Progress) -> Bool {
+  @line == laid_out(book.turns)
+    and @ends == book.turns.map(turn => turn.end)
+    and @drawn == book.drawn
+    and @pencils == 3 - book.rewinds
+    and @is_flipped == book.is_flipped
+}
+
+pub spec fn Game.dealt(self) -> [Card] { @deck }
 
 pub fn Game.new(take deck: Deck) -> Game {
   claim result.deck == deck and result.line.is_empty()
@@ -139,7 +151,13 @@ pub fn Game.newest(self) -> CardId? {
   }
 }
 
-pub fn Game.can_rewind(self) -> Bool { @pencils > 0 and not @line.is_empty() and not @is_flipped }
+pub fn Game.can_rewind(self) -> Bool {
+  claim every book: Progress {
+    if @is_at(book) { result == book.allows(:rewind) }
+  }
+
+  @pencils > 0 and not @line.is_empty() and not @is_flipped
+}
 
 // Spends a pencil to pull the newest card back into the hand. What was drawn meanwhile stays there.
 pub fn Game.rewind(edit self) -> Bool {
@@ -153,7 +171,13 @@ pub fn Game.rewind(edit self) -> Bool {
     every id: CardId { @holds(id) == (old @holds(id) or old @newest() == id) }
   }
 
-  claim @deck == old @deck and @is_flipped == old @is_flipped
+  claim if result {
+    @ends == (old @ends)[..@ends.size]
+      and @line
+        == if (old @ends).last() == :left { (old @line)[1..] } else { (old @line)[..@line.size] }
+  }
+
+  claim @deck == old @deck and @drawn == old @drawn and @is_flipped == old @is_flipped
 
   if not @can_rewind() { return false }
   match @ends.remove(@ends.size - 1) {
@@ -179,6 +203,12 @@ pub fn Game.flip(edit self) -> Bool {
 pub fn Game.play(edit self, move: Move) -> Bool {
   claim if old @is_flipped { not result }
   claim if not result { identical(self, old self) }
+  claim @deck == old @deck
+
+  // It takes just the moves that the rulebook allows, and each does just what the rulebook says.
+  claim every book: Progress {
+    if (old self).is_at(book) { result == book.allows(move) and @is_at(book.after(move)) }
+  }
 
   match move {
     :add(id, end) => @add(id, end)
@@ -189,10 +219,19 @@ pub fn Game.play(edit self, move: Move) -> Bool {
 
 pub fn replay(deck: Deck, moves: [Move]) -> Game {
   // Whatever is played, every song stays on the face that it was dealt to.
-  claim result.deck == deck
+  claim result.dealt() == deck
+  claim result.is_at(progress(moves))
+
+  // The card that a pencil would pull back is the last one added that hasn't been pulled back.
+  claim result.newest() == progress(moves).turns.last()?.card
 
   var game = Game(deck)
-  for move in moves { _ = game.play(move) }
+  for at, move in moves {
+    invariant game.is_at(progress(moves[..at]))
+
+    _ = game.play(move)
+  }
+
   game
 }
 
