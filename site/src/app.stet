@@ -9,6 +9,7 @@ import ./desk { Desk }
 import ./help { Help }
 import ./keys
 import ./legend { Legend }
+import ./library { Library }
 import ./playback { Playback }
 import ./result { Result }
 import ./session
@@ -16,6 +17,9 @@ import ./shelf { Shelf }
 import ./sound
 
 const config = site.Config { base: "./" }
+
+// Recording over is the one step that erases anything, and no handler takes it without asking.
+claim before Library.record_over() { dialog.confirm returned true }
 
 var is_shelf_open = false
 var is_help_open = false

@@ -4,6 +4,7 @@ import json { Json, RawJson }
 import ./deck { DealNumber, deal }
 import ./game { Game, Move, replay }
 import ./label { Label, tidy }
+import ./rulebook { progress }
 
 pub data Mixtape {
   key number: DealNumber,
@@ -14,7 +15,11 @@ pub data Mixtape {
 
 Mixtape is Json
 
-pub fn Mixtape.game(self) -> Game { replay(deal(@number), @moves) }
+pub fn Mixtape.game(self) -> Game {
+  claim result.dealt() == deal(@number) and result.is_at(progress(@moves))
+
+  replay(deal(@number), @moves)
+}
 
 // A tape is named after its opening song until the player gives it a title.
 pub fn Mixtape.suggested_title(self) -> Text {
@@ -32,8 +37,36 @@ pub type Library {
   // The JSON of each saved tape that couldn't be read. It's saved again, so that it can be mended.
   pub readonly set_aside: List<Text> = [],
 }
+  // This covers a method that's added later too. `put` is private, and only the others call it.
+  claim every method except [put] { loses_nothing(old self, self) }
 
 pub Library is Json
+
+// No tape is removed, and none loses a move unless it was finished and is now on its next take.
+spec fn loses_nothing(was: Library, now: Library) -> Bool {
+  now.set_aside == was.set_aside
+    and now.tapes.size >= was.tapes.size
+    and every at, tape in was.tapes {
+      now.tapes[at].number == tape.number
+        and if now.tapes[at].retakes == tape.retakes {
+          now.tapes[at].moves.size >= tape.moves.size
+            and now.tapes[at].moves[..tape.moves.size] == tape.moves
+        } else {
+          now.tapes[at].retakes == tape.retakes + 1 and progress(tape.moves).is_flipped
+        }
+    }
+}
+
+// Every other deal's tape is as it was, and in its place. At most this deal's first tape is new.
+spec fn leaves_others_alone(was: Library, now: Library, number: DealNumber) -> Bool {
+  was.tapes.size <= now.tapes.size <= was.tapes.size + 1 and every at, tape in now.tapes {
+    if at < was.tapes.size {
+      tape == was.tapes[at] or (tape.number == number and was.tapes[at].number == number)
+    } else {
+      tape.number == number and every other in was.tapes { other.number != number }
+    }
+  }
+}
 
 pub fn Library.new() -> Library { Library {} }
 
@@ -72,6 +105,13 @@ fn Unopened.open(self) -> Library {
 
 // A deal that hasn't been begun gives a blank tape.
 pub fn Library.tape(self, number: DealNumber) -> Mixtape {
+  claim result.number == number
+  claim if any tape in @tapes { tape.number == number } {
+    @tapes.has(result)
+  } else {
+    result == Mixtape { number }
+  }
+
   @tapes.first_where(tape => tape.number == number) else Mixtape { number }
 }
 
@@ -84,6 +124,15 @@ fn Library.put(edit self, take tape: Mixtape) {
 
 // Keeps the move if the rules allow it.
 pub fn Library.play(edit self, number: DealNumber, move: Move) -> Bool {
+  spec was = old @tape(number)
+  claim result == progress(was.moves).allows(move)
+  claim if not result { identical(self, old self) }
+  claim if result { @tape(number).moves == was.moves + [move] }
+  claim @tape(number) == Mixtape { ..was, moves: @tape(number).moves }
+  claim progress(@tape(number).moves) == progress(was.moves).after(move)
+  claim leaves_others_alone(old self, self, number)
+  claim every other: DealNumber { other == number or @tape(other) == old @tape(other) }
+
   var tape = @tape(number)
   var game = tape.game()
   if not game.play(move) { return false }
@@ -93,12 +142,28 @@ pub fn Library.play(edit self, number: DealNumber, move: Move) -> Bool {
 }
 
 pub fn Library.relabel(edit self, number: DealNumber, label: Label) {
+  claim @tape(number) == Mixtape { ..old @tape(number), label }
+  claim leaves_others_alone(old self, self, number)
+  claim every other: DealNumber { other == number or @tape(other) == old @tape(other) }
+
   @put(Mixtape { ..@tape(number), label })
 }
 
 // Starts a finished tape again with the same cards. An unfinished one is left as it is, since that
 // would be a way to rewind without a pencil.
 pub fn Library.record_over(edit self, number: DealNumber) {
+  spec was = old @tape(number)
+  claim if progress(was.moves).is_flipped {
+    @tape(number).moves.is_empty()
+      and @tape(number).retakes == was.retakes + 1
+      and @tape(number).label == was.label
+  } else {
+    identical(self, old self)
+  }
+
+  claim leaves_others_alone(old self, self, number)
+  claim every other: DealNumber { other == number or @tape(other) == old @tape(other) }
+
   tape = @tape(number)
   if tape.game().is_flipped {
     @put(Mixtape { ..tape, moves: [], retakes: tape.retakes + 1 })

@@ -59,6 +59,34 @@ test "two tabs make one tape, and share its pencils" {
   expect tape_titles(first) == [] and first.is_visible(role(:img, "1 pencil left"))
 }
 
+test "a label or a retake in one tab leaves the tape that another tab is making" {
+  set_time_limit(120s)
+  (first, second) = (finish_deal_1(), open_tab("/?deal=4711"))
+  add_card(second, "Low Tide", "left")
+  first.type("Title", "Keeper")
+  add_card(second, "Bad Penny", "right")
+  expect first.texts(css(".sleeve-title")) == ["Keeper"] and first.is_visible("Demo tape: 52")
+
+  first.click("Record over it")
+  add_card(second, "Teeth First", "left")
+  first.click("Record over")
+  second.reload()
+  expect tape_titles(second) == ["Teeth First", "Low Tide", "Bad Penny"]
+  expect tape_titles(first) == [] and first.is_visible("Add to the left end")
+}
+
+test "a tab that missed another's save moves on what's saved, and not on what it shows" {
+  tab = open_deal_1()
+  add_card(tab, "Lilac Motel", "left")
+  spent = `{"add": [0, "left"]}, "rewind", `.repeat(3)
+  tapes = `{"tapes": [{"number": 1, "moves": [` + spent + `{"add": [1, "left"]}]}, {"number": 2}]}`
+  tab.store(:local, "tapes", tapes, is_heard: false)
+  tab.click("Rewind")
+  tab.reload()
+  expect tape_titles(tab) == ["Smoke Signal"] and tab.is_visible("No pencils left.")
+  expect tab.stored(:local, "tapes")?.contains("\{\"number\": 2\}") == true
+}
+
 test "saved moves that break the rules are skipped" {
   tab = open_deal_1()
   moves = `["flip", {"add": [9, "left"]}, {"add": [1, "left"]}, {"add": [1, "right"]}]`
