@@ -39,6 +39,8 @@ pub table Award | label: Str | color: Literal {
 
 pub fn award(points: Int, dj_points: Int) -> Award {
   claim (result is :gold | :platinum) == (points > dj_points)
+  claim (result == :platinum) == (points >= dj_points + 20)
+  claim (result == :demo) == (points < dj_points - 15)
 
   lead = points - dj_points
   if lead >= platinum_lead { return :platinum }

@@ -1,5 +1,5 @@
 // How one side of a tape is scored.
-import ./songs { Song }
+import ./songs { Song, bpm }
 
 // `rate` is what a run earns for each pair of songs that it holds.
 pub table Kind | label: Str | rate: Int {
@@ -19,7 +19,14 @@ pub data Run { kind: Kind, start: Position, end: Position }
 
 pub fn Run.size(self) -> Int { @end - @start }
 
-pub fn Run.points(self) -> Int { @kind.rate * (@size() * (@size() - 1) / 2) }
+pub fn Run.points(self) -> Int {
+  // A run of n songs scores n(n - 1), and a Build half as much again.
+  spec n = @end - @start
+  claim 2 * result == n * (n - 1) * if @kind == :build { 3 } else { 2 }
+  claim if n >= 2 { result > 0 }
+
+  @kind.rate * (@size() * (@size() - 1) / 2)
+}
 
 pub spec fn worth(runs: [Run]) -> Int { runs.sum(run => run.points()) }
 
@@ -31,6 +38,14 @@ pub fn total(runs: [Run]) -> Int {
 
 // Whether `next` can follow `song` in a run of this kind.
 fn flows(kind: Kind, song: Song, next: Song) -> Bool {
+  spec faster_by = bpm(next.tempo) - bpm(song.tempo)
+  claim result == match kind {
+    :mood => song.mood == next.mood and -20 <= faster_by <= 20
+    :groove => faster_by == 0
+    :fade => faster_by == -20
+    :build => faster_by == 20
+  }
+
   // No run ever has a jolt in it.
   claim if result { song.tempo - 1 <= next.tempo <= song.tempo + 1 }
 

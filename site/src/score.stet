@@ -10,7 +10,12 @@ pub table Side | letter: Str | multiplier: Int | description: Str {
 }
 
 // A side's songs in the order that they play, and the runs that they're divided into.
-pub data Scored { side: Side, songs: List<Song>, runs: List<Run> }
+pub type Scored {
+  pub readonly side: Side,
+  pub readonly songs: List<Song>,
+  pub readonly runs: List<Run>,
+}
+  claim @songs.size <= side_length and is_best(@songs, @songs.size, @runs)
 
 pub fn score(side: Side, songs: [Song]) -> Scored {
   require songs.size <= side_length
@@ -22,19 +27,43 @@ pub fn score(side: Side, songs: [Song]) -> Scored {
 pub fn Scored.points(self) -> Int {
   claim result == worth(@runs) * if @side == :b { 2 } else { 1 }
 
+  // The points on its brackets come to the total.
+  claim result == @runs.sum(run => @points_for(run))
+
   total(@runs) * @side.multiplier
 }
 
-pub fn Scored.points_for(self, run: Run) -> Int { run.points() * @side.multiplier }
+pub fn Scored.points_for(self, run: Run) -> Int {
+  claim result == run.points() * if @side == :b { 2 } else { 1 }
+
+  run.points() * @side.multiplier
+}
 
 // The runs that lie within the first `count` songs, and what they score.
-pub fn Scored.runs_within(self, count: Int) -> List<Run> { @runs.filter(run => run.end <= count) }
+pub fn Scored.runs_within(self, count: Int) -> List<Run> {
+  claim every run: Run { result.has(run) == (@runs.has(run) and run.end <= count) }
+  claim if count >= @songs.size { result == @runs }
+
+  @runs.filter(run => run.end <= count)
+}
 
 pub fn Scored.points_within(self, count: Int) -> Int {
+  // The running score is what the brackets so far come to. It starts at 0 and ends at the total.
+  claim result == @runs_within(count).sum(run => @points_for(run))
+  claim if count <= 1 { result == 0 }
+  claim if count >= @songs.size { result == @points() }
+
   total(@runs_within(count)) * @side.multiplier
 }
 
-pub data Outcome { a: Scored, b: Scored }
+pub proof fn running_score_never_falls(scored: Scored, count: Int, later: Int) {
+  require count <= later
+  claim scored.points_within(count) <= scored.points_within(later)
+}
+
+pub type Outcome { pub readonly a: Scored, pub readonly b: Scored }
+  claim @a.side == :a and @a.songs.size == side_length
+  claim @b.side == :b and @b.songs.size == side_length
 
 // There's no outcome until the tape has been flipped.
 pub fn outcome(game: Game) -> Outcome? {
@@ -55,6 +84,8 @@ pub fn outcome(game: Game) -> Outcome? {
 }
 
 pub fn Outcome.side(self, side: Side) -> Scored {
+  claim result.side == side and (result == @a or result == @b)
+
   if side == :a { @a } else { @b }
 }
 
@@ -63,13 +94,33 @@ pub fn Outcome.behind(self, side: Side, at: Int) -> Song {
   @side(if side == :a { :b } else { :a }).songs[side_length - 1 - at]
 }
 
+pub proof fn behind_is_the_same_card(game: Game, at: Int) {
+  require game.is_flipped and 0 <= at < side_length
+  claim if outcome(game) is some(sides) {
+    sides.behind(:a, at) == game.dealt()[game.line[at]].back
+      and sides.behind(:b, at) == game.dealt()[game.line[side_length - 1 - at]].front
+  }
+}
+
 pub fn Outcome.points(self) -> Int {
-  claim if @a.side == :a and @b.side == :b { result == worth(@a.runs) + 2 * worth(@b.runs) }
+  claim result == worth(@a.runs) + 2 * worth(@b.runs)
 
   @a.points() + @b.points()
 }
 
-pub fn front_points(tape: [SeenCard]) -> Int { total(best_runs(tape.map(card => card.front))) }
+pub fn front_points(tape: [SeenCard]) -> Int {
+  claim result == score(:a, tape.map(card => card.front)).points()
+
+  total(best_runs(tape.map(card => card.front)))
+}
+
+// The points that the board shows for a full tape are the ones that side A goes on to score.
+pub proof fn side_a_scores_as_shown(game: Game) {
+  claim if outcome(game) is some(sides) { sides.a.points() == front_points(game.tape()) }
+
+  // Both are scored from the same songs.
+  prove game.tape().map(card => card.front) == game.side_a()
+}
 
 pub fn with_card(tape: [SeenCard], card: SeenCard, end: End) -> List<SeenCard> {
   if end == :left { [card] + tape } else { tape + [card] }
