@@ -28,14 +28,52 @@ const catalog: List<Song> = [
   recorded(:fierce, 6, ["Riot Diet", "Teeth First", "Engine Fire", "Too Loud!"]),
 ].flat_map(songs => songs)
 
+// The build works this out, since a proof can't run so long a loop.
+const is_catalog_sound = is_sound(catalog)
+
+fn is_sound(songs: [Song]) -> Bool {
+  claim result == (songs.all(song => song.is_in_range()) and songs.all_distinct(song => song.title))
+
+  for at, song in songs {
+    if not song.is_in_range() or songs[..at].any(other => other.title == song.title) {
+      return false
+    }
+  }
+
+  true
+}
+
 fn recorded(mood: Mood, tempo: Tempo, titles: [Str]) -> List<Song> {
   titles.map(title => Song { title, mood, tempo })
 }
 
 // Both faces of every card are settled here, before the first move.
 pub fn deal(number: DealNumber) -> Deck {
+  // A back's mood is an honest hint at its tempo.
+  claim every card in result { card.front.is_in_range() and card.back.is_in_range() }
+  claim has_no_song_twice(result)
+
+  prove is_catalog_sound
   var songs = copy catalog
   var rng = random.new(number)
   rng.shuffle(edit songs)
+  proof permutation_distinct(songs, catalog, song => song.title)
+  proof permutation_all(songs, catalog, song => song.is_in_range())
+  prove every song in songs { song.is_in_range() }
+  paired(songs)
+}
+
+spec fn has_no_song_twice(cards: [Card]) -> Bool {
+  cards.all_distinct(card => card.front.title)
+    and cards.all_distinct(card => card.back.title)
+    and every card in cards {
+      every other in cards { card.front.title != other.back.title }
+    }
+}
+
+fn paired(songs: [Song]) -> Deck {
+  proved require songs.size >= 2 * deck_size and songs.all_distinct(song => song.title)
+  claim has_no_song_twice(result)
+
   List.filled_by(deck_size, i => Card { front: songs[2 * i], back: songs[2 * i + 1] })
 }

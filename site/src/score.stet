@@ -131,11 +131,38 @@ pub fn gain(tape: [SeenCard], card: SeenCard, end: End) -> Int {
   front_points(with_card(tape, card, end)) - front_points(tape)
 }
 
+// Whether these two or more backs share a mood that neither of their neighbors has.
+spec fn is_hope(tape: [SeenCard], run: Run) -> Bool {
+  run.kind == :mood
+    and run.start + 2 <= run.end <= tape.size
+    and (every at in run.start..run.end { tape[at].back_mood == tape[run.start].back_mood })
+    and (run.start == 0 or tape[run.start - 1].back_mood != tape[run.start].back_mood)
+    and (run.end == tape.size or tape[run.end].back_mood != tape[run.start].back_mood)
+}
+
 // The stretches of backs that share a mood, from left to right. Each is a Mood run on side B unless
 // a hidden tempo jolts it.
 pub fn hopes(tape: [SeenCard]) -> List<Run> {
+  claim every run in result { is_hope(tape, run) }
+  claim every at in 1..result.size { result[at - 1].end <= result[at].start }
+  claim every at in 1..tape.size {
+    if tape[at - 1].back_mood == tape[at].back_mood {
+      any run in result { run.start < at < run.end }
+    }
+  }
+
   var found = List<Run>(), start = 0
   for end in 1..=tape.size {
+    invariant 0 <= start < end
+    invariant every at in start + 1..end { tape[at].back_mood == tape[start].back_mood }
+    invariant start == 0 or tape[start - 1].back_mood != tape[start].back_mood
+    invariant every run in found { is_hope(tape, run) and run.end <= start }
+    invariant every at in 1..start {
+      if tape[at - 1].back_mood == tape[at].back_mood {
+        any run in found { run.start < at < run.end }
+      }
+    }
+
     if end < tape.size and tape[end].back_mood == tape[start].back_mood { continue }
     if end - start >= 2 { found.push(Run { kind: :mood, start, end }) }
     start = end
@@ -145,8 +172,24 @@ pub fn hopes(tape: [SeenCard]) -> List<Run> {
 }
 
 // What side B would score for its hopes, if they all came true.
-pub fn hoped_points(tape: [SeenCard]) -> Int { total(hopes(tape)) * Side.b.multiplier }
+pub fn hoped_points(tape: [SeenCard]) -> Int {
+  claim result == 2 * worth(hopes(tape))
+
+  total(hopes(tape)) * Side.b.multiplier
+}
 
 pub fn hope_gain(tape: [SeenCard], card: SeenCard, end: End) -> Int {
   hoped_points(with_card(tape, card, end)) - hoped_points(tape)
+}
+
+// An end's hints are just what side A's points and side B's hopes rise by when the card goes there.
+pub fn hint_comes_true(before: Game, card: SeenCard, end: End) -> Bool {
+  claim result
+
+  var game = copy before
+  if not before.hand().has(card) or not game.add(card.id, end) { return true }
+  prove game.tape() == with_card(before.tape(), card, end)
+  front_points(game.tape()) == front_points(before.tape()) + gain(before.tape(), card, end)
+    and hoped_points(game.tape())
+      == hoped_points(before.tape()) + hope_gain(before.tape(), card, end)
 }

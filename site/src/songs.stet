@@ -16,3 +16,5 @@ pub table Mood | label: Str | slowest: Tempo | fastest: Tempo {
 pub fn Mood.tempo_range(self) -> Text { "{bpm(@slowest)}–{bpm(@fastest)}" }
 
 pub data Song { title: Text, mood: Mood, tempo: Tempo }
+
+pub fn Song.is_in_range(self) -> Bool { @mood.slowest <= @tempo <= @mood.fastest }
