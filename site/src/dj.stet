@@ -17,11 +17,14 @@ fn choose(tape: [SeenCard], hand: [SeenCard]) -> Move {
   :add(card.id, end)
 }
 
+pub fn next_move(game: Game) -> Move {
+  if game.is_full() { :flip } else { choose(game.tape(), game.hand()) }
+}
+
 pub fn play(deck: Deck) -> Outcome {
   var game = Game(deck)
   while not game.is_flipped {
-    move = if game.is_full() { Move.flip } else { choose(game.tape(), game.hand()) }
-    if not game.play(move) { panic("the DJ broke a rule") }
+    if not game.play(next_move(game)) { panic("the DJ broke a rule") }
   }
 
   score.outcome(game) else panic("a flipped tape has an outcome")

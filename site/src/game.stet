@@ -67,6 +67,12 @@ spec fn Game.is_faithful(self, card: SeenCard) -> Bool {
   card.front == @deck[card.id].front and card.back_mood == @deck[card.id].back.mood
 }
 
+pub spec fn is_in_dealt_order(cards: [SeenCard]) -> Bool {
+  every later in 0..cards.size {
+    every earlier in 0..later { cards[earlier].id < cards[later].id }
+  }
+}
+
 pub fn Game.hand(self) -> List<SeenCard> {
   claim every card in result { @is_faithful(card) and not @line.has(card.id) }
 
@@ -75,7 +81,7 @@ pub fn Game.hand(self) -> List<SeenCard> {
     (any card in result { card.id == id }) == (id < @drawn and not @line.has(id))
   }
 
-  claim every at in 1..result.size { result[at - 1].id < result[at].id }
+  claim is_in_dealt_order(result)
 
   // No card is lost, and there's always a choice.
   claim result.size + @line.size + @undrawn() == 16
