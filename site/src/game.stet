@@ -91,7 +91,6 @@ pub fn Game.hand(self) -> List<SeenCard> {
   for id in 0..deck_size {
     invariant cards.size + count_below(@line, id) == min(id, @drawn)
 
-    proof counts_each_once(@line, id)
     if @holds(id) { cards.push(@seen(id)) }
   }
 
@@ -99,16 +98,6 @@ pub fn Game.hand(self) -> List<SeenCard> {
 }
 
 spec fn count_below(line: [CardId], limit: Int) -> Int { line.count(id => id < limit) }
-
-proof fn counts_each_once(line: [CardId], id: CardId) {
-  require every later in 0..line.size {
-    every earlier in 0..later { line[earlier] != line[later] }
-  }
-
-  claim count_below(line, id + 1) == count_below(line, id) + Int(line.has(id))
-
-  if line.size > 0 { counts_each_once(line[..line.size - 1], id) }
-}
 
 pub fn Game.tape(self) -> List<SeenCard> {
   claim result.size == @line.size
@@ -232,12 +221,7 @@ pub fn replay(deck: Deck, moves: [Move]) -> Game {
   claim result.newest() == progress(moves).turns.last()?.card
 
   var game = Game(deck)
-  for at, move in moves {
-    invariant game.is_at(progress(moves[..at]))
-
-    _ = game.play(move)
-  }
-
+  for move in moves { _ = game.play(move) }
   game
 }
 

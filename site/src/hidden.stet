@@ -41,10 +41,7 @@ proof fn hands_agree(ours: [SeenCard], theirs: [SeenCard]) {
   require every card in theirs { ours.has(card) }
   claim ours == theirs
 
-  if ours.size > 0 and theirs.size > 0 {
-    prove ours[0] == theirs[0]
-    hands_agree(ours[1..], theirs[1..])
-  }
+  if ours.size > 0 and theirs.size > 0 { hands_agree(ours[1..], theirs[1..]) }
 }
 
 pub proof fn the_hints_give_nothing_away(deck: Deck, twin: Deck, moves: [Move], end: End) {

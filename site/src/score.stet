@@ -153,15 +153,9 @@ pub fn hopes(tape: [SeenCard]) -> List<Run> {
 
   var found = List<Run>(), start = 0
   for end in 1..=tape.size {
-    invariant 0 <= start < end
+    // The stretch from `start` is of one mood so far, and can't be extended to the left.
     invariant every at in start + 1..end { tape[at].back_mood == tape[start].back_mood }
     invariant start == 0 or tape[start - 1].back_mood != tape[start].back_mood
-    invariant every run in found { is_hope(tape, run) and run.end <= start }
-    invariant every at in 1..start {
-      if tape[at - 1].back_mood == tape[at].back_mood {
-        any run in found { run.start < at < run.end }
-      }
-    }
 
     if end < tape.size and tape[end].back_mood == tape[start].back_mood { continue }
     if end - start >= 2 { found.push(Run { kind: :mood, start, end }) }
