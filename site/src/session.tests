@@ -75,6 +75,25 @@ test "a label or a retake in one tab leaves the tape that another tab is making"
   expect tape_titles(first) == [] and first.is_visible("Add to the left end")
 }
 
+// Most tests finish only deal 1, and so wouldn't notice a change that went to the wrong tape.
+test "a label and a retake go to the tape that's on the table" {
+  set_time_limit(120s)
+  tab = finish_deal_1()
+  tab.visit("/?deal=4711")
+  for _ in 0..12 { tab.press("right") }
+  tab.click("Play the tape")
+  tab.click("Skip to the sleeve")
+  tab.type("Title", "Second")
+  expect tab.texts(css(".sleeve-title")) == ["Second"]
+  tab.click("Record over it")
+  tab.click("Record over")
+  expect tape_titles(tab) == []
+
+  tab.visit("/?deal=1")
+  expect tab.texts(css(".sleeve-title")) == ["Keep the Key Mix"]
+  expect tab.is_visible("Demo tape: 52") and tab.is_visible("Deal no. 1 · 0 rewinds")
+}
+
 test "a tab that missed another's save moves on what's saved, and not on what it shows" {
   tab = open_deal_1()
   add_card(tab, "Lilac Motel", "left")
