@@ -19,7 +19,7 @@ pub view Desk(on.play) {
     </div>
     <div class="middle">
       if session.current.is_full() { <Ready on.play={on.play()}/> } else { <Hand/> }
-      <p id="target">"Beat the DJ's " <b>{session.dj_outcome.points()}</b> ", over both sides"</p>
+      <p id="target">"Beat the DJ's " <b>{session.dj_points}</b> ", over both sides"</p>
       <p id="progress" role="status">
         "{session.tape.size} of {side_length} on the tape · {session.current.undrawn()} still to draw"
       </p>

@@ -10,7 +10,7 @@ import ./sleeve { Sleeve }
 import ./tally { Tally }
 
 pub view Result(outcome: Outcome, on.listen) {
-  live dj_points = session.dj_outcome.points()
+  live dj_points = session.dj_points
   live award = dj.award(outcome.points(), @dj_points)
 
   <div class="result">
@@ -26,7 +26,7 @@ pub view Result(outcome: Outcome, on.listen) {
       <Actions points={outcome.points()} on.listen={on.listen()}/>
     </div>
   </div>
-  <Tally outcome={outcome} dj_outcome={session.dj_outcome}/>
+  if session.dj_outcome is some(theirs) { <Tally outcome={outcome} dj_outcome={theirs}/> }
 }
 
 fn verdict(points: Int, dj_points: Int) -> Text {

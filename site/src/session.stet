@@ -27,9 +27,13 @@ pub live has_damaged_tapes = @saved.is_unreadable or not @saved.value.set_aside.
 pub live mixtape = @saved.value.tape(@number)
 pub live current = @mixtape.game()
 pub live outcome = score.outcome(@current)
-pub live dj_outcome = dj.play(deck.deal(@number))
 pub live tape = @current.tape()
 pub live hand = @current.hand()
+
+// The DJ's tape has this deal's backs on it, so until the flip the views get only its total.
+live dj_tape = dj.play(deck.deal(@number))
+pub live dj_points = @dj_tape.points()
+pub live dj_outcome = if @current.is_flipped { some(@dj_tape) } else { none }
 
 // The card that goes on next. It's the first in the hand until the player picks another.
 pub live chosen = @hand.first_where(card => card.id == @picked) else @hand[0]
