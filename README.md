@@ -42,34 +42,65 @@ SPEC.md leaves these open.
 - The browser keeps one tape for each deal that you've begun, on the shelf. None can be removed, or
   started again before it's finished. A finished one can be recorded over, and its sleeve then says
   which take it is.
+- A saved move that breaks the rules is skipped. A saved tape that can't be read is set aside in the
+  browser's storage, its deal starts afresh, and the shelf says so. If the saved text can't even be
+  split into tapes, the shelf starts empty, and the next save keeps that text under `tapes.unread`.
 - There's no server, so someone who edits the browser's storage or reads the code can cheat.
 
 ## The rules that it keeps
 
-These are proved, for every deck and every sequence of moves, in `game.stet`, `runs.stet` and
-`score.stet`.
+### Proved
 
+These hold for every deck and every sequence of moves, whether the rules allow them or not.
+
+- **The game takes just the moves that the rules allow, and each does what they say.** A card goes
+  from the hand to an end, and none is on the tape twice. The hand has just the cards that are drawn
+  and not on the tape, which is always four to seven. `rulebook.stet` states the rules apart from the
+  code, and a move, a replay and a saved tape are all proved against it.
+- **There are three rewinds.** Each costs a pencil, and returns the newest card to the hand. No move
+  gives a pencil back, or takes a card off in any other way.
 - **Side B is the exact reverse of side A's cards, showing their other faces.** The game doesn't
   give out side B until a full tape has been flipped, and no move is allowed after that.
 - **Hidden tempos are fixed at the deal.** No move changes any face of any card. A card in the hand
-  or on the tape gives its true front, and the true mood of its back.
-- **Each side is divided into its best-scoring runs, and no song is counted twice.** Every run is
-  smooth, and no other division scores more. The total is side A's points plus twice side B's. The
-  proof takes the table above as the code gives it, and that the two agree is only tested.
-- **A card goes only on an end,** and none is on the tape twice.
-- **There are three rewinds.** Each costs a pencil, puts the tape back as it was before its newest
-  card, and returns that card to the hand.
+  or on the tape gives its true front, and the true mood of its back. A back's tempo is within its
+  mood's range, and no song is dealt twice.
+- **Hidden tempos stay hidden.** Two decks that differ only in their backs' tempos and titles give
+  the same hand, tape, points and hints until the flip, and the same next move by the DJ.
+  `hidden.stet` lists what's compared, and doesn't cover a method that's added to `Game` later.
+- **Each side is divided into its best-scoring runs, and no song is counted twice.** Runs are smooth
+  and score as the table above says, and no other division scores more. The total is side A's points
+  plus twice side B's, and the awards fall where they're said to.
+- **The figures agree.** A side's brackets come to its total. Its running score is what the brackets
+  so far come to, never falls, and reaches that total at the last song. Side A scores what the board
+  gave for the full tape. An end's hints are what side A and the hopes rise by if the card goes there.
+- **A move, a label or a retake changes only its own tape.** A move is kept just when it's allowed,
+  and a label changes nothing else. No method of the library removes a tape, or drops a move except
+  to record over a finished tape. The page records over one only after a yes in a dialog.
+- **A damaged tape takes no other with it.** Once the saved text has been split into tapes, each that
+  can be read is kept, and the rest are set aside. Splitting it is only tested.
 
-The rest is only tested.
+The proofs are about calls that return, so they don't rule out a panic. They stop at the values that
+the views are given: none says what's drawn, or that `session.stet` passes the right deal and move,
+and saves only through the library's methods. The one about the dialog relies on Stet's experimental
+model of a page. Nothing is left to a `tested claim`.
 
-- A number always gives the same deal, and no song is dealt twice.
+### Checked as it runs
+
+- The DJ makes only legal moves. The page would panic at one that wasn't.
+- A saved deal's number and a saved move's card are in range, or the tape is set aside.
+
+### Only tested
+
+- A number always gives the same cards, and the DJ the same tape and score. 537 deals are pinned,
+  which use all 48 songs. For three of them, the page's own first hand and score to beat are too.
 - Scores agree with a slow model that tries every way to cut up a side.
-- The DJ's moves don't depend on hidden tempos, and the awards fall where they're said to.
 - What the page shows: the cards, brackets, hints, playback, sleeve and shelf are read back and
-  compared with answers that were worked out apart from the code. No back's song is on the page
-  before side B plays it, or you skip ahead.
-- Saving, reloading, two tabs on one tape, full storage, bad links, double clicks, held keys,
-  interrupted drags, and a screen 320 pixels wide.
+  compared with answers that were worked out apart from the code.
+- The page draws no hidden tempo. Two deals whose first six cards look alike give the same page,
+  but for their numbers and the DJ's totals, with up to two cards on the tape. A full tape is read
+  back whole. No back's song is on the page before side B plays it, or you skip ahead.
+- Saving, reloading, damaged saves, two tabs on one tape or on two, full storage, bad links, double
+  clicks, held keys, interrupted drags, and a screen 320 pixels wide.
 
 The music is tested for its timing, and for the browser taking every note, but nobody has listened
 to it. Dragging is tested with a mouse, and not with a finger.
@@ -81,13 +112,15 @@ It's all in `site/src`, where a file's styles and tests have its name.
 | | Files |
 |-|-|
 | Rules, with no vars or views | `songs`, `deck`, `game`, `runs`, `score`, `dj`, `library`, `label`, `daily`, `music` |
+| Only for proofs | `rulebook`, `hidden` |
 | State and the browser | `session`, `keys`, `sound`, `sharing` |
 | Making a tape | `board`, `desk`, `hand`, `pencils`, `legend` |
 | Hearing it, and its sleeve | `playback`, `result`, `sleeve`, `covers`, `tally` |
 | The frame, and shared drawings | `app`, `help`, `shelf`, `well`, `strip`, `cards`, `cassette` |
 
 A saved tape is just its deal's number, its moves and its label. So a change to the catalog in
-`deck.stet`, to the scoring or to the DJ would change the tapes that people already have.
+`deck.stet`, to the scoring or to the DJ would change the tapes that people already have. The pins
+in `deck.tests` and `dj.tests` are there to stop that.
 
 It uses Stet's look, icons, dialogs, tabs, toasts, tooltips and shortcuts, and the drag of
 extra/sortable. Three parts were left:
