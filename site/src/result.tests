@@ -129,3 +129,18 @@ test "a tape that another tab records over stops playing" {
   wait(30s)
   expect first.is_visible("Add to the left end")
 }
+
+test "a yes that was about one take doesn't erase the next, which another tab has made since" {
+  set_time_limit(120s)
+  (first, second) = (finish_deal_1(), open_deal_1())
+  first.click("Record over it")
+  second.click("Record over it")
+  second.click("Record over")
+  for _ in 0..12 { second.press("right") }
+  second.click("Play the tape")
+  second.click("Skip to the sleeve")
+
+  first.click("Record over")
+  expect second.texts(css(".footnote")) == ["Deal no. 1 · 0 rewinds · take 2"]
+  expect first.is_visible("That tape has changed in another tab, so it was kept.")
+}
