@@ -151,20 +151,23 @@ pub fn Library.relabel(edit self, number: DealNumber, label: Label) {
 
 // Starts a finished tape again with the same cards. An unfinished one is left as it is, since that
 // would be a way to rewind without a pencil.
-pub fn Library.record_over(edit self, number: DealNumber) {
-  spec was = old @tape(number)
+pub fn Library.record_over(edit self, shown: Mixtape) {
+  spec was = old @tape(shown.number)
+
+  // Nothing is lost but the take that the player was looking at when they were asked.
+  claim identical(self, old self) or (was.retakes == shown.retakes and was.moves == shown.moves)
   claim if progress(was.moves).is_flipped {
-    @tape(number).moves.is_empty()
-      and @tape(number).retakes == was.retakes + 1
-      and @tape(number).label == was.label
+    @tape(shown.number).moves.is_empty()
+      and @tape(shown.number).retakes == was.retakes + 1
+      and @tape(shown.number).label == was.label
   } else {
     identical(self, old self)
   }
 
-  claim leaves_others_alone(old self, self, number)
-  claim every other: DealNumber { other == number or @tape(other) == old @tape(other) }
+  claim leaves_others_alone(old self, self, shown.number)
+  claim every other: DealNumber { other == shown.number or @tape(other) == old @tape(other) }
 
-  tape = @tape(number)
+  tape = @tape(shown.number)
   if tape.game().is_flipped {
     @put(Mixtape { ..tape, moves: [], retakes: tape.retakes + 1 })
   }

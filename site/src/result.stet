@@ -87,7 +87,7 @@ view Actions(points: Int, on.listen) {
 action ask_to_record_over() {
   skip if running
 
-  number = session.number
+  shown = session.mixtape
   is_sure = await dialog.confirm(
     "Record over this tape?",
     detail: "You'll get the same cards, and lose this running order. The new sleeve will say which take it is.",
@@ -95,5 +95,5 @@ action ask_to_record_over() {
     decline: "Keep it",
     is_destructive: true,
   )
-  if is_sure { session.record_over(number) }
+  if is_sure { session.record_over(shown) }
 }

@@ -8,7 +8,7 @@ import ./deck { DealNumber }
 import ./dj
 import ./game { CardId, End, Move }
 import ./label { Label }
-import ./library { Library }
+import ./library { Library, Mixtape }
 import ./score
 import ./sound
 
@@ -81,7 +81,7 @@ pub fn relabel(label: Label) {
   @saved.change(tapes => tapes.relabel(deal, label))
 }
 
-pub fn record_over(deal: DealNumber) { @saved.change(tapes => tapes.record_over(deal)) }
+pub fn record_over(shown: Mixtape) { @saved.change(tapes => tapes.record_over(shown)) }
 
 // While this runs, the pencil is drawn in the cassette's reel.
 pub action wind_back() {
