@@ -150,13 +150,16 @@ pub fn Library.relabel(edit self, number: DealNumber, label: Label) {
 }
 
 // Starts a finished tape again with the same cards. An unfinished one is left as it is, since that
-// would be a way to rewind without a pencil.
-pub fn Library.record_over(edit self, shown: Mixtape) {
+// would be a way to rewind without a pencil. So is any take but the one `shown`, which another tab
+// may have replaced by now.
+pub fn Library.record_over(edit self, shown: Mixtape) -> Bool {
   spec was = old @tape(shown.number)
+  spec is_as_shown = was.retakes == shown.retakes and was.moves == shown.moves
 
   // Nothing is lost but the take that the player was looking at when they were asked.
-  claim identical(self, old self) or (was.retakes == shown.retakes and was.moves == shown.moves)
-  claim if progress(was.moves).is_flipped {
+  claim identical(self, old self) or is_as_shown
+  claim result == (is_as_shown and progress(was.moves).is_flipped)
+  claim if result {
     @tape(shown.number).moves.is_empty()
       and @tape(shown.number).retakes == was.retakes + 1
       and @tape(shown.number).label == was.label
@@ -168,7 +171,8 @@ pub fn Library.record_over(edit self, shown: Mixtape) {
   claim every other: DealNumber { other == shown.number or @tape(other) == old @tape(other) }
 
   tape = @tape(shown.number)
-  if tape.game().is_flipped {
-    @put(Mixtape { ..tape, moves: [], retakes: tape.retakes + 1 })
-  }
+  if tape.retakes != shown.retakes or tape.moves != shown.moves { return false }
+  if not tape.game().is_flipped { return false }
+  @put(Mixtape { ..tape, moves: [], retakes: tape.retakes + 1 })
+  true
 }

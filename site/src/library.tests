@@ -15,7 +15,7 @@ test "no list of moves gets more than three rewinds" (moves: List<Move>) {
 test "an unfinished tape can't be recorded over" {
   var library = Library {}
   expect library.play(7, :add(2, :left))
-  library.record_over(library.tape(7))
+  expect not library.record_over(library.tape(7))
   expect library.tape(7) == Mixtape { number: 7, moves: [:add(2, :left)] }
 }
 

@@ -1,6 +1,7 @@
 // The end of a game: its sleeve, its score, and the fields that label it.
 import icons { Icon }
 import widgets/dialog
+import widgets/toasts
 import ./dj
 import ./label { Cover, Label, longest_line }
 import ./score { Outcome }
@@ -95,5 +96,7 @@ action ask_to_record_over() {
     decline: "Keep it",
     is_destructive: true,
   )
-  if is_sure { session.record_over(shown) }
+  if is_sure and not session.record_over(shown) {
+    toasts.show("That tape has changed in another tab, so it was kept.", kind: :warning)
+  }
 }

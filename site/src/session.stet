@@ -81,7 +81,7 @@ pub fn relabel(label: Label) {
   @saved.change(tapes => tapes.relabel(deal, label))
 }
 
-pub fn record_over(shown: Mixtape) { @saved.change(tapes => tapes.record_over(shown)) }
+pub fn record_over(shown: Mixtape) -> Bool { @saved.change(tapes => tapes.record_over(shown)) }
 
 // While this runs, the pencil is drawn in the cassette's reel.
 pub action wind_back() {
