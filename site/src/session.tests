@@ -136,3 +136,24 @@ test "the game goes on when nothing can be saved" {
   add_card(tab, "Lilac Motel", "left")
   expect tape_titles(tab) == ["Lilac Motel", "Smoke Signal"]
 }
+
+test "a tab that missed another's label changes only the part that's edited in it" {
+  set_time_limit(120s)
+  (control, title, dedication, cover) = each(
+    ("Title", "New", "for Robin", "Bubbles"),
+    ("Made for", "Keeper", "for New", "Bubbles"),
+    ("Sunburst", "Keeper", "for Robin", "Sunburst"),
+  )
+  tab = finish_deal_1()
+  label = `"label": {"title": "Keeper", "recipient": "Robin", "cover": "bubbles"}, "moves"`
+  tab.store(
+    :local,
+    "tapes",
+    tab.stored(:local, "tapes")?.replace(`"moves"`, label),
+    is_heard: false,
+  )
+  if control == "Sunburst" { tab.click(control) } else { tab.type(control, "New") }
+  tab.reload()
+  expect tab.texts(css(".sleeve-title, .dedication, .segmented [aria-pressed=true]"))
+    == [title, dedication, cover]
+}
