@@ -141,7 +141,15 @@ pub fn Library.play(edit self, number: DealNumber, move: Move) -> Bool {
   true
 }
 
+spec fn parts_changed(was: Label, now: Label) -> Int {
+  (if was.title == now.title { 0 } else { 1 })
+    + (if was.recipient == now.recipient { 0 } else { 1 })
+    + (if was.cover == now.cover { 0 } else { 1 })
+}
+
 pub fn Library.relabel(edit self, number: DealNumber, label: Label) {
+  // Whatever the caller last saw, one edit loses nothing in the label's other two parts.
+  claim parts_changed(old @tape(number).label, @tape(number).label) <= 1
   claim @tape(number) == Mixtape { ..old @tape(number), label }
   claim leaves_others_alone(old self, self, number)
   claim every other: DealNumber { other == number or @tape(other) == old @tape(other) }
