@@ -12,6 +12,17 @@ pub table Cover | label: Str {
 
 pub data Label { title: Text = "", recipient: Text = "", cover: Cover = :skyline }
 
+// An edit names just one part, so that it can't undo what another tab has done to the others.
+pub type LabelEdit = title(Text) | recipient(Text) | cover(Cover)
+
+pub fn Label.edited(self, change: LabelEdit) -> Label {
+  match change {
+    :title(title) => Label { ..self, title }
+    :recipient(recipient) => Label { ..self, recipient }
+    :cover(cover) => Label { ..self, cover }
+  }
+}
+
 // A control character can be pasted into a field, and would make a sleeve's SVG file unreadable.
 pub fn tidy(line: Str) -> Text {
   var kept = ""

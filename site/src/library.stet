@@ -3,7 +3,7 @@
 import json { Json, RawJson }
 import ./deck { DealNumber, deal }
 import ./game { Game, Move, replay }
-import ./label { Label, tidy }
+import ./label { Label, LabelEdit, tidy }
 import ./rulebook { progress }
 
 pub data Mixtape {
@@ -147,14 +147,17 @@ spec fn parts_changed(was: Label, now: Label) -> Int {
     + (if was.cover == now.cover { 0 } else { 1 })
 }
 
-pub fn Library.relabel(edit self, number: DealNumber, label: Label) {
+pub fn Library.relabel(edit self, number: DealNumber, change: LabelEdit) {
+  spec was = old @tape(number)
+  claim @tape(number) == Mixtape { ..was, label: was.label.edited(change) }
+
   // Whatever the caller last saw, one edit loses nothing in the label's other two parts.
-  claim parts_changed(old @tape(number).label, @tape(number).label) <= 1
-  claim @tape(number) == Mixtape { ..old @tape(number), label }
+  claim parts_changed(was.label, @tape(number).label) <= 1
   claim leaves_others_alone(old self, self, number)
   claim every other: DealNumber { other == number or @tape(other) == old @tape(other) }
 
-  @put(Mixtape { ..@tape(number), label })
+  tape = @tape(number)
+  @put(Mixtape { ..tape, label: tape.label.edited(change) })
 }
 
 // Starts a finished tape again with the same cards. An unfinished one is left as it is, since that

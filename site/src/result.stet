@@ -3,7 +3,7 @@ import icons { Icon }
 import widgets/dialog
 import widgets/toasts
 import ./dj
-import ./label { Cover, Label, longest_line }
+import ./label { Cover, longest_line }
 import ./score { Outcome }
 import ./session
 import ./sharing
@@ -46,7 +46,7 @@ view LabelFields() {
       autocomplete="off"
       placeholder={session.mixtape.suggested_title()}
       value={@written.title}
-      on.input={session.relabel(Label { ..@written, title: value })}
+      on.input={session.relabel(:title(value))}
     />
   </label>
   <label>
@@ -56,15 +56,12 @@ view LabelFields() {
       autocomplete="off"
       placeholder="Someone special"
       value={@written.recipient}
-      on.input={session.relabel(Label { ..@written, recipient: value })}
+      on.input={session.relabel(:recipient(value))}
     />
   </label>
   <div class="segmented" role="group" aria-label="Cover">
     for cover in Cover.all {
-      <button
-        aria-pressed={cover == @written.cover}
-        on.click={session.relabel(Label { ..@written, cover })}
-      >
+      <button aria-pressed={cover == @written.cover} on.click={session.relabel(:cover(cover))}>
         {cover.label}
       </button>
     }

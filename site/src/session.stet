@@ -7,7 +7,7 @@ import ./daily
 import ./deck { DealNumber }
 import ./dj
 import ./game { CardId, End, Move }
-import ./label { Label }
+import ./label { LabelEdit }
 import ./library { Library, Mixtape }
 import ./score
 import ./sound
@@ -76,9 +76,9 @@ pub fn rewind() {
 
 pub fn flip() -> Bool { play(:flip) }
 
-pub fn relabel(label: Label) {
+pub fn relabel(change: LabelEdit) {
   deal = @number
-  @saved.change(tapes => tapes.relabel(deal, label))
+  @saved.change(tapes => tapes.relabel(deal, change))
 }
 
 pub fn record_over(shown: Mixtape) -> Bool { @saved.change(tapes => tapes.record_over(shown)) }
