@@ -82,6 +82,17 @@ test "the sleeve downloads as an SVG file, with its title escaped" {
   expect svg.contains("R&amp;B &lt;3") and svg.contains("Last Bus Home")
 }
 
+test "a pasted character that an SVG file can't hold is left out of the saved sleeve" {
+  set_time_limit(120s)
+  tab = finish_deal_1()
+  tab.paste("Title", "Road\u{ffff}trip")
+  tab.paste("Made for", "Jo\u{fffe}Ann")
+  tab.click("Save the sleeve")
+  [file] = tab.downloads() else panic("there should be one download")
+  expect not file.text().contains("\u{ffff}") and not file.text().contains("\u{fffe}")
+  expect file.text().contains(">Road trip<") and file.text().contains(">for Jo Ann<")
+}
+
 test "a challenge has the score and a link to the deal" {
   tab = finish_deal_1()
   tab.click("Challenge a friend")
