@@ -47,3 +47,12 @@ pub fn fitted_size(line: Str, width: F64, largest: F64) -> F64 {
 expect tidy(" a\u{1}b ") == "a b"
 expect fitted_size("", 120.0, 30.0) == 30.0 and fitted_size("0123456789", 120.0, 30.0) == 20.0
 expect fitted_size("夏の終わり", 120.0, 30.0) == 20.0
+
+// The ranges are XML 1.0's, without its tab and line breaks, since a label is one line.
+test "a tidy line has only characters that an SVG file can hold, and loses no other" {
+  for code in 0..=0x10ffff {
+    char = Char.of(code) else continue
+    is_allowed = code is 0x20..=0xd7ff | 0xe000..=0xfffd | 0x10000..=0x10ffff
+    expect tidy("a{char}b") == if is_allowed { "a{char}b" } else { "a b" }
+  }
+}
