@@ -23,11 +23,12 @@ pub fn Label.edited(self, change: LabelEdit) -> Label {
   }
 }
 
-// A control character can be pasted into a field, and would make a sleeve's SVG file unreadable.
+// A control character, U+FFFE or U+FFFF can be pasted into a field, and would make a sleeve's SVG
+// file unreadable.
 pub fn tidy(line: Str) -> Text {
   var kept = ""
   for char in line.chars {
-    kept.push_char(if char < ' ' { ' ' } else { char })
+    kept.push_char(if char < ' ' or char is '\u{fffe}' | '\u{ffff}' { ' ' } else { char })
   }
 
   unicode.trim(kept)
