@@ -1,4 +1,5 @@
 import test_tabs { css }
+import ./library
 import ./player { open_deal_1, win_deal_1 }
 
 with test_tabs
@@ -37,4 +38,16 @@ test "the shelf says when something that was saved is damaged" {
   tab.reload()
   tab.click("Shelf")
   expect tab.is_visible(notice) and tab.count(css(".spine")) == 0
+}
+
+test "of two saved tapes for one deal, the shelf has the one that opens, and the other is kept" {
+  set_time_limit(120s)
+  tab = open_deal_1()
+  (first, second) = (`{"number":1,"label":{"title":"One"}}`, `{"number":1,"label":{"title":"Two"}}`)
+  tab.store(:local, "tapes", `{"tapes":[` + first + "," + second + "]}")
+  tab.click("Add to the left end")
+  tab.click("Shelf")
+  expect tab.texts(css(".words b")) == ["One"]
+  expect tab.is_visible("Something that was saved here is damaged, and has been set aside.")
+  expect library.read(tab.stored(:local, "tapes") else "")?.set_aside == [second]
 }
