@@ -37,6 +37,11 @@ pub type Library {
   // The JSON of each saved tape that couldn't be read. It's saved again, so that it can be mended.
   pub readonly set_aside: List<Text> = [],
 }
+  // allow(slow-guard): ten years of daily tapes are only 3,650.
+  claim every later in 0..@tapes.size {
+    every earlier in 0..later { @tapes[earlier].number != @tapes[later].number }
+  }
+
   // This covers a method that's added later too. `put` is private, and only the others call it.
   claim every method except [put] { loses_nothing(old self, self) }
 
