@@ -34,7 +34,8 @@ pub fn Mixtape.title(self) -> Text {
 // There's one tape for each deal that has been begun, in the order that they were begun.
 pub type Library {
   pub readonly tapes: List<Mixtape> = [],
-  // The JSON of each saved tape that couldn't be read. It's saved again, so that it can be mended.
+  // The JSON of each saved tape that couldn't be read, or was a second one for its deal. It's saved
+  // again, so that it can be mended.
   pub readonly set_aside: List<Text> = [],
 }
   // allow(slow-guard): ten years of daily tapes are only 3,650.
@@ -86,11 +87,13 @@ pub fn read(saved: Str) -> Library? {
 }
 
 fn Unopened.open(self) -> Library {
-  // Every tape that can be read is kept, whatever is beside it, and the rest are set aside.
-  claim every entry in @tapes {
-    match json.try_decode<Mixtape>(entry.text()) {
-      some(tape) => result.tapes.has(tape)
-      none => result.set_aside.has(entry.text())
+  // Each deal's first tape that can be read is kept, whatever is beside it. The rest are set aside.
+  claim every at, entry in @tapes {
+    if json.try_decode<Mixtape>(entry.text()) is some(tape)
+        and not has_deal(@tapes[..at], tape.number) {
+      result.tapes.has(tape)
+    } else {
+      result.set_aside.has(entry.text())
     }
   }
 
@@ -98,14 +101,23 @@ fn Unopened.open(self) -> Library {
   claim result.tapes.size + result.set_aside.size == @tapes.size + @set_aside.size
 
   var library = Library { set_aside: @set_aside }
-  for entry in @tapes {
+  for at, entry in @tapes {
+    invariant every number: DealNumber {
+      library.tapes.any(tape => tape.number == number) == has_deal(@tapes[..at], number)
+    }
+
     match json.try_decode<Mixtape>(entry.text()) {
-      some(tape) => library.tapes.push(tape)
-      none => library.set_aside.push(entry.text())
+      some(tape) if library.tapes.all(kept => kept.number != tape.number) =>
+        library.tapes.push(tape)
+      else => library.set_aside.push(entry.text())
     }
   }
 
   library
+}
+
+spec fn has_deal(entries: [RawJson], number: DealNumber) -> Bool {
+  any entry in entries { json.try_decode<Mixtape>(entry.text())?.number == number }
 }
 
 // A deal that hasn't been begun gives a blank tape.

@@ -21,12 +21,13 @@ test "an unfinished tape can't be recorded over" {
 
 const sound_tape = `{"number":1,"moves":[{"add":[2,"left"]}]}`
 
-test "a tape that can't be read is set aside, and the others are read" {
+test "a tape that can't be read, or repeats a deal, is set aside, and the others are read" {
   damaged = each(
     `{"number":2,"moves":[{"add":[99,"left"]}]}`,
     `{"number":2,"moves":["shuffle"]}`,
     `{"number":2,"label":{"cover":"plaid"}}`,
     `{"number":0}`,
+    `{"number":1}`,
     `{"moves":[]}`,
     `null`,
   )
