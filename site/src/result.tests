@@ -1,4 +1,5 @@
 import test_tabs { css, wait }
+import ./library
 import ./player { add_twelve, finish_deal_1, open_deal_1, side_a, side_b, tape_titles, win_deal_1 }
 
 with test_tabs
@@ -154,4 +155,12 @@ test "a yes that was about one take doesn't erase the next, which another tab ha
   first.click("Record over")
   expect second.texts(css(".footnote")) == ["Deal no. 1 · 0 rewinds · take 2"]
   expect first.is_visible("That tape has changed in another tab, so it was kept.")
+}
+
+test "a saved count of takes that no play could reach is treated as damage" {
+  count = each("9223372036854775807", "-5")
+  tab = finish_deal_1()
+  damaged = tab.stored(:local, "tapes")?.replace(`"moves"`, `"retakes": ` + count + `, "moves"`)
+  tab.store(:local, "tapes", damaged)
+  expect tape_titles(tab) == [] and library.read(damaged else "")?.set_aside.size == 1
 }
