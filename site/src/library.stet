@@ -6,14 +6,18 @@ import ./game { Game, Move, replay }
 import ./label { Label, LabelEdit, tidy }
 import ./rulebook { progress }
 
-pub data Mixtape {
-  key number: DealNumber,
-  moves: List<Move> = [],
-  label: Label = Label {},
-  retakes: Int = 0,
-}
+// Nobody could play this many. The limit is there so that a damaged count is noticed.
+pub const most_retakes = 999_999_999
 
-Mixtape is Json
+pub type Mixtape {
+  pub readonly key number: DealNumber,
+  pub readonly moves: List<Move> = [],
+  pub readonly label: Label = Label {},
+  pub readonly retakes: Int = 0,
+}
+  claim 0 <= @retakes <= most_retakes
+
+pub Mixtape is Json
 
 pub fn Mixtape.game(self) -> Game {
   claim result.dealt() == deal(@number) and result.is_at(progress(@moves))
