@@ -190,7 +190,7 @@ pub fn Library.record_over(edit self, shown: Mixtape) -> Bool {
 
   // Nothing is lost but the take that the player was looking at when they were asked.
   claim identical(self, old self) or is_as_shown
-  claim result == (is_as_shown and progress(was.moves).is_flipped)
+  claim result == (is_as_shown and progress(was.moves).is_flipped and was.retakes < most_retakes)
   claim if result {
     @tape(shown.number).moves.is_empty()
       and @tape(shown.number).retakes == was.retakes + 1
@@ -204,7 +204,7 @@ pub fn Library.record_over(edit self, shown: Mixtape) -> Bool {
 
   tape = @tape(shown.number)
   if tape.retakes != shown.retakes or tape.moves != shown.moves { return false }
-  if not tape.game().is_flipped { return false }
+  if not tape.game().is_flipped or tape.retakes == most_retakes { return false }
   @put(Mixtape { ..tape, moves: [], retakes: tape.retakes + 1 })
   true
 }

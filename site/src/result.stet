@@ -4,6 +4,7 @@ import widgets/dialog
 import widgets/toasts
 import ./dj
 import ./label { Cover, longest_line }
+import ./library { most_retakes }
 import ./score { Outcome }
 import ./session
 import ./sharing
@@ -77,7 +78,9 @@ view Actions(points: Int, on.listen) {
       <Icon name={icons.link}/>"Challenge a friend"
     </button>
     <button on.click={on.listen()}><Icon name={icons.play}/>"Listen again"</button>
-    <button on.click={ask_to_record_over()}><Icon name={icons.rotate_ccw}/>"Record over it"</button>
+    <button disabled={session.mixtape.retakes == most_retakes} on.click={ask_to_record_over()}>
+      <Icon name={icons.rotate_ccw}/>"Record over it"
+    </button>
     <button class="primary" on.click={session.open_random()}>"Make another tape"</button>
   </div>
 }

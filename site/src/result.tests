@@ -164,3 +164,11 @@ test "a saved count of takes that no play could reach is treated as damage" {
   tab.store(:local, "tapes", damaged)
   expect tape_titles(tab) == [] and library.read(damaged else "")?.set_aside.size == 1
 }
+
+test "a tape on the last take that can be counted is shown, and can't be recorded over" {
+  tab = finish_deal_1()
+  last = tab.stored(:local, "tapes")?.replace(`"moves"`, `"retakes": 999999999, "moves"`)
+  tab.store(:local, "tapes", last)
+  expect tab.texts(css(".footnote")) == ["Deal no. 1 · 0 rewinds · take 1000000000"]
+  expect tab.is_disabled("Record over it")
+}
