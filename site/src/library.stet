@@ -47,8 +47,17 @@ pub type Library {
     every earlier in 0..later { @tapes[earlier].number != @tapes[later].number }
   }
 
-  // This covers a method that's added later too. `put` is private, and only the others call it.
+  // These cover a method that's added later too. `put` is private, and only the others call it.
   claim every method except [put] { loses_nothing(old self, self) }
+
+  // No other method starts a new take, so the page's question can't be skipped, or changes a label.
+  claim every method except [put, record_over] {
+    every at, tape in old @tapes { @tapes.get(at)?.retakes == tape.retakes }
+  }
+
+  claim every method except [put, relabel] {
+    every at, tape in old @tapes { @tapes.get(at)?.label == tape.label }
+  }
 
 pub Library is Json
 
