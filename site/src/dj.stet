@@ -1,5 +1,5 @@
 // The DJ plays each deal too, and their score is the one to beat.
-import ./deck { Deck }
+import ./deck { DealNumber, Deck, deal }
 import ./game { End, Game, Move, SeenCard }
 import ./score { Outcome, front_points, hoped_points, with_card }
 
@@ -29,6 +29,8 @@ pub fn play(deck: Deck) -> Outcome {
 
   score.outcome(game) else panic("a flipped tape has an outcome")
 }
+
+pub fn score_to_beat(number: DealNumber) -> Int { play(deal(number)).points() }
 
 pub const platinum_lead = 20
 pub const silver_gap = 15

@@ -3,7 +3,6 @@ import icons { Icon }
 import widgets/dialog
 import ./cards { color }
 import ./daily { deal_name }
-import ./deck { deal }
 import ./dj
 import ./library { Mixtape }
 import ./runs { side_length }
@@ -62,7 +61,7 @@ view Spine(mixtape: Mixtape, ...button) {
       <small>{deal_name(mixtape.number)}</small>
     </span>
     if score.outcome(@game) is some(outcome) {
-      award = dj.award(outcome.points(), dj.play(deal(mixtape.number)).points())
+      award = dj.award(outcome.points(), dj.score_to_beat(mixtape.number))
       <span class="standing" style.background={award.color}>
         <b>{outcome.points()}</b>" {award.label}"
       </span>
