@@ -21,6 +21,14 @@ const config = site.Config { base: "./" }
 // Recording over is the one step that erases anything, and no handler takes it without asking.
 claim before Library.record_over() { dialog.confirm returned true }
 
+// No handler writes over the saved tapes by another way.
+claim never uses Storage.set except [
+  session.play,
+  session.relabel,
+  session.record_over,
+  sound.toggle,
+]
+
 var is_shelf_open = false
 var is_help_open = false
 
