@@ -1,4 +1,4 @@
-import test_tabs { BrowserTab, css }
+import test_tabs { BrowserTab, css, open_blank_tab, wait }
 import ./player { add_card, open_deal_1, tape_titles }
 
 with test_tabs
@@ -54,4 +54,21 @@ test "a drag leaves no mark when a key fills the tape during it" {
   tab.pointer_up()
   tab.press("r")
   expect tape_titles(tab).size == 11 and tab.count(css(".aimed, .carried")) == 0
+}
+
+test "a finger drags a card once it has rested on it, and before that it only scrolls" {
+  set_time_limit(120s)
+  tab = open_blank_tab()
+  tab.add_touch_screen()
+  tab.resize(390, 800)
+  tab.visit("/?deal=1")
+  for (rest, card_count) in [(0ms, 0), (600ms, 1)] {
+    tab.finger_down(css(".held:nth-child(2)"), 30.0, 60.0)
+    wait(rest)
+    tab.finger_move(css("#board"), 60.0, 100.0)
+    tab.finger_up()
+    expect tape_titles(tab).size == card_count
+  }
+
+  expect tape_titles(tab) == ["Smoke Signal"] and tab.count(css(".aimed, .carried")) == 0
 }

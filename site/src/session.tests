@@ -129,6 +129,16 @@ test "a damaged tape takes no other with it, and isn't erased by the next save" 
   expect kept.tapes.map(tape => Int(tape.number)) == [1, 2] and kept.set_aside == [damaged]
 }
 
+test "saved text that can't be split into tapes is kept when the next save replaces it" {
+  tab = open_deal_1()
+  cut_short = `{"tapes": [{"number": 1}, {"numb`
+  tab.store(:local, "tapes", cut_short)
+  tab.reload()
+  add_card(tab, "Smoke Signal", "left")
+  tab.reload()
+  expect tape_titles(tab) == ["Smoke Signal"] and tab.stored(:local, "tapes.unread") == cut_short
+}
+
 test "the game goes on when nothing can be saved" {
   tab = open_deal_1()
   tab.set_storage_full(true)
