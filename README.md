@@ -11,6 +11,22 @@ and the backs play in reverse as side B. You end with a cassette sleeve to label
 
 It's written in Stet, whose pages are experimental. It has been tried only in Chromium.
 
+## Questions for the owner
+
+- **Should a second take count as a first does?** By then every hidden tempo on the first has been
+  seen, and the DJ's tape too. The sleeve says which take it is, but the award, the shelf and
+  "Challenge a friend" don't. They could say so, or only a first take could earn an award.
+- **Should the DJ's total be shown before the flip?** It is, and it's worked out from hidden tempos.
+  It could wait for the sleeve, but then there'd be no score to aim at.
+- **Is the browser's plain storage safe enough?** A browser that's killed can lose its last minute
+  of saves, and two tabs that save at the same instant can lose one. If a save fails and another tab
+  then saves, the first says that it can't save until it's reloaded, which loses its unsaved moves.
+  Keeping each tape as a record of its own should help, but today's saves would have to be moved.
+- **Should a reload after midnight keep yesterday's deal on the table?** With no `?deal=` in the
+  address it opens the new day's, and the unfinished tape waits on the shelf.
+- **Should the card that a pencil would pull back be marked?** It's named by its title, which a
+  long tape hides on a phone or a tablet.
+
 ## How to play
 
 Pick one of the cards in your hand and click an end of the tape, or drag it there. By the keyboard,
@@ -41,10 +57,11 @@ SPEC.md leaves these open.
 - The page opens on the day's deal, by the device's date. `?deal=4711` opens any other.
 - The browser keeps one tape for each deal that you've begun, on the shelf. None can be removed, or
   started again before it's finished. A finished one can be recorded over, and its sleeve then says
-  which take it is.
+  which take it is. If another tab has replaced that take by the time of the yes, nothing is erased.
 - A saved move that breaks the rules is skipped. A saved tape that can't be read is set aside in the
-  browser's storage, its deal starts afresh, and the shelf says so. If the saved text can't even be
-  split into tapes, the shelf starts empty, and the next save keeps that text under `tapes.unread`.
+  browser's storage, its deal starts afresh, and the shelf says so. A second tape for one deal is
+  set aside too. If the saved text can't even be split into tapes, the shelf starts empty, and the
+  next save keeps that text under `tapes.unread`.
 - There's no server, so someone who edits the browser's storage or reads the code can cheat.
 
 ## The rules that it keeps
@@ -74,20 +91,26 @@ These hold for every deck and every sequence of moves, whether the rules allow t
   so far come to, never falls, and reaches that total at the last song. Side A scores what the board
   gave for the full tape. An end's hints are what side A and the hopes rise by if the card goes there.
 - **A move, a label or a retake changes only its own tape.** A move is kept just when it's allowed,
-  and a label changes nothing else. No method of the library removes a tape, or drops a move except
-  to record over a finished tape. The page records over one only after a yes in a dialog.
-- **A damaged tape takes no other with it.** Once the saved text has been split into tapes, each that
-  can be read is kept, and the rest are set aside. Splitting it is only tested.
+  and an edit changes at most one of a label's three parts and nothing else. No method of the
+  library removes a tape. Only recording over drops a move, and only from a finished tape whose take
+  and moves are the ones that it's given. The page records over one only after a yes in a dialog.
+  That it passes the take that the dialog was about is only tested.
+- **A damaged tape takes no other with it.** Once the saved text has been split into tapes, each
+  deal's first that can be read is kept, and the rest are set aside. Splitting it is only tested.
+  No deal ever has two tapes.
 
 The proofs are about calls that return, so they don't rule out a panic. They stop at the values that
-the views are given: none says what's drawn, or that `session.stet` passes the right deal and move,
-and saves only through the library's methods. The one about the dialog relies on Stet's experimental
-model of a page. Nothing is left to a `tested claim`.
+the views are given: none says what's drawn, or that `session.stet` passes the right deal and move.
+The compiler checks that only a move, a label, a retake and the sound's switch write to storage, but
+not what they write. It also checks that no view calls `deal`, though one could still get at a deck's
+backs by flipping a copy of the game. The claim about the dialog relies on Stet's experimental model
+of a page. Nothing is left to a `tested claim`.
 
 ### Checked as it runs
 
 - The DJ makes only legal moves. The page would panic at one that wasn't.
-- A saved deal's number and a saved move's card are in range, or the tape is set aside.
+- A saved deal's number, a saved move's card and a saved count of takes are in range, or the tape is
+  set aside. The count stops at a billion takes.
 
 ### Only tested
 
@@ -98,12 +121,13 @@ model of a page. Nothing is left to a `tested claim`.
   compared with answers that were worked out apart from the code.
 - The page draws no hidden tempo. Two deals whose first six cards look alike give the same page,
   but for their numbers and the DJ's totals, with up to two cards on the tape. A full tape is read
-  back whole. No back's song is on the page before side B plays it, or you skip ahead.
+  back whole. No back's song is on the page before side B plays it, unless you skip or reload.
+- Whatever is typed or pasted into a label, the saved sleeve gets only characters that SVG allows.
 - Saving, reloading, damaged saves, two tabs on one tape or on two, full storage, bad links, double
   clicks, held keys, interrupted drags, and a screen 320 pixels wide.
 
 The music is tested for its timing, and for the browser taking every note, but nobody has listened
-to it. Dragging is tested with a mouse, and not with a finger.
+to it. Dragging is tested with a mouse and with Chromium's simulated finger, but not on a phone.
 
 ## The code
 
