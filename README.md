@@ -11,22 +11,6 @@ and the backs play in reverse as side B. You end with a cassette sleeve to label
 
 It's written in Stet, whose pages are experimental. It has been tried only in Chromium.
 
-## Questions for the owner
-
-- **Should a second take count as a first does?** By then every hidden tempo on the first has been
-  seen, and the DJ's tape too. The sleeve says which take it is, but the award, the shelf and
-  "Challenge a friend" don't. They could say so, or only a first take could earn an award.
-- **Should the DJ's total be shown before the flip?** It is, and it's worked out from hidden tempos.
-  It could wait for the sleeve, but then there'd be no score to aim at.
-- **Is the browser's plain storage safe enough?** A browser that's killed can lose its last minute
-  of saves, and two tabs that save at the same instant can lose one. If a save fails and another tab
-  then saves, the first says that it can't save until it's reloaded, which loses its unsaved moves.
-  Keeping each tape as a record of its own should help, but today's saves would have to be moved.
-- **Should a reload after midnight keep yesterday's deal on the table?** With no `?deal=` in the
-  address it opens the new day's, and the unfinished tape waits on the shelf.
-- **Should the card that a pencil would pull back be marked?** It's named by its title, which a
-  long tape hides on a phone or a tablet.
-
 ## How to play
 
 Pick one of the cards in your hand and click an end of the tape, or drag it there. By the keyboard,
@@ -51,13 +35,25 @@ SPEC.md leaves these open.
 - A deal has 16 cards, and you draw back up to four after each move.
 - A pencil pulls back the newest card, and the next pencil the one before. You keep what you've drawn
   meanwhile. A rewind shows nothing of a back, and there's none once you've pressed Play.
+  Whenever a rewind is allowed, the card that it would pull back is outlined and has a pencil below it.
 - The score to beat is that of a DJ, who plays the same deal, sees what you see and never rewinds.
   Up to 15 behind or level is Silver, ahead is Gold, 20 ahead is Platinum, and the rest are Demos.
-  The DJ's total is shown from the start, and is the only figure there that depends on hidden tempos.
-- The page opens on the day's deal, by the device's date. `?deal=4711` opens any other.
+  The DJ's total is shown from the start, since it's the score to aim at. Until the flip, nothing
+  else on the page depends on a hidden tempo.
+- The page opens on the day's deal, by the device's date. `?deal=4711` opens any other. With no deal
+  in the address, a reload after midnight opens the new day's, and the old tape waits on the shelf.
 - The browser keeps one tape for each deal that you've begun, on the shelf. None can be removed, or
-  started again before it's finished. A finished one can be recorded over, and its sleeve then says
-  which take it is. If another tab has replaced that take by the time of the yes, nothing is erased.
+  started again before it's finished. A finished one can be recorded over. If another tab has
+  replaced that take by the time of the yes, nothing is erased.
+- A retake keeps its points and its award, but it's played with the hidden tempos known. So from take
+  2 on, the sleeve, the result's heading, the shelf and the challenge say which take it is.
+- If a save fails, the page says so and the game goes on. Once there's room, that tab's next move,
+  label or retake saves all of its unsaved work, and keeps what other tabs have saved. If another tab
+  saves a change to the same tape first, that tape stands. The first tab takes it up as soon as it
+  hears of it, and says that its own unsaved changes to that tape were dropped.
+- The tapes are in the browser's plain storage. A browser that's killed can lose its last minute of
+  saves, and two tabs that save at the same instant can lose one. A tab that's closed or reloaded
+  loses what it couldn't save.
 - A saved move that breaks the rules is skipped. A saved tape that can't be read is set aside in the
   browser's storage, its deal starts afresh, and the shelf says so. A second tape for one deal is
   set aside too. If the saved text can't even be split into tapes, the shelf starts empty, and the
