@@ -1,5 +1,5 @@
 import messages
-import test_tabs { css, open_tab, role }
+import test_tabs { BrowserTab, css, open_tab, role }
 import ./player { add_card, add_five, finish_deal_1, hand_titles, open_deal_1, tape_titles }
 
 with test_tabs
@@ -145,6 +145,49 @@ test "the game goes on when nothing can be saved" {
   add_card(tab, "Smoke Signal", "left")
   add_card(tab, "Lilac Motel", "left")
   expect tape_titles(tab) == ["Lilac Motel", "Smoke Signal"]
+}
+
+const not_saved = "Your changes couldn't be saved on this device."
+
+// Lilac Motel is saved and Smoke Signal isn't, and there's room again.
+fn fail_to_save() -> BrowserTab {
+  tab = open_deal_1()
+  add_card(tab, "Lilac Motel", "right")
+  tab.set_storage_full(true)
+  add_card(tab, "Smoke Signal", "right")
+  expect tab.has_text(css("body"), not_saved)
+  tab.set_storage_full(false)
+  tab
+}
+
+test "after a failed save, the next move saves it all, and keeps another tab's tape" {
+  (first, second) = (fail_to_save(), open_tab("/?deal=4711"))
+  add_card(second, "Low Tide", "left")
+  add_card(first, "November Again", "left")
+  expect not first.has_text(css("body"), not_saved) and first.count(css("[data-kind]")) == 0
+
+  for tab in [first, second] { tab.reload() }
+  expect tape_titles(first) == ["November Again", "Lilac Motel", "Smoke Signal"]
+  expect tape_titles(second) == ["Low Tide"]
+}
+
+test "a tape that another tab has saved stands, and the tab that couldn't save says so" {
+  (first, second) = (fail_to_save(), open_deal_1())
+  expect tape_titles(second) == ["Lilac Motel"]
+  add_card(second, "Unsent Letters", "left")
+  add_card(first, "November Again", "left")
+  expect first.texts(css("[data-kind=warning]")) == [
+    "Another tab has saved a tape (Deal no. 1), so your unsaved changes to it here were dropped.",
+  ]
+  expect not first.has_text(css("body"), not_saved)
+
+  for _ in 0..2 {
+    for tab in [first, second] {
+      expect tape_titles(tab) == ["November Again", "Unsent Letters", "Lilac Motel"]
+      expect hand_titles(tab).has("Smoke Signal") and tab.is_visible(role(:img, "3 pencils left"))
+      tab.reload()
+    }
+  }
 }
 
 test "a tab that missed another's label changes only the part that's edited in it" {
