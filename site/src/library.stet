@@ -217,3 +217,71 @@ pub fn Library.record_over(edit self, shown: Mixtape) -> Bool {
   @put(Mixtape { ..tape, moves: [], retakes: tape.retakes + 1 })
   true
 }
+
+// What a tab has changed and couldn't save. It's kept apart from what is saved, tape by tape, since
+// other tabs may go on saving.
+pub type Backlog { saved: Library, unsaved: Map<DealNumber, Mixtape> = Map() }
+  claim every number, tape in @unsaved { tape.number == number }
+
+pub fn Backlog.new(take saved: Library) -> Backlog {
+  claim result.saved == saved and result.unsaved.is_empty()
+
+  Backlog { saved }
+}
+
+// What the tab shows, and will save when it can.
+pub fn Backlog.library(self) -> Library {
+  claim every number: DealNumber {
+    result.tape(number) == (@unsaved.get(number) else @saved.tape(number))
+  }
+
+  claim every tape in @saved.tapes { @unsaved.has(tape.number) or result.tapes.has(tape) }
+  claim result.set_aside == @saved.set_aside
+
+  var library = copy @saved
+  for _, tape in @unsaved { library.put(tape) }
+  library
+}
+
+// Keeps this tab's version of a tape. One that's the same as the saved one has nothing to lose.
+pub fn Backlog.hold(edit self, take tape: Mixtape) {
+  claim @saved == old @saved
+  claim every number: DealNumber {
+    @library().tape(number) == if number == tape.number { tape } else { old @library().tape(number) }
+  }
+
+  if tape == @saved.tape(tape.number) {
+    @unsaved.retain((number, _) => number != tape.number)
+  } else {
+    @unsaved[tape.number] = tape
+  }
+}
+
+// Takes up what's saved `now`. Where another tab has saved a tape that this one has changed, the
+// saved tape stands. Returns those deals.
+pub fn Backlog.catch_up(edit self, take now: Library) -> List<DealNumber> {
+  spec was = old self
+  claim @saved == now
+
+  // Nothing that another tab has saved is erased. A saved tape is replaced only by this tab's own
+  // version of that very tape.
+  claim @library().set_aside == now.set_aside
+  claim every tape in now.tapes {
+    @library().tapes.has(tape) or (was.saved.tapes.has(tape) and was.unsaved.has(tape.number))
+  }
+
+  // No unsaved work goes without a word, or for any other reason.
+  claim every number, tape in was.unsaved { result.has(number) or @library().tape(number) == tape }
+  claim every number: DealNumber {
+    result.has(number) == (was.unsaved.has(number) and any tape in now.tapes {
+      tape.number == number and not was.saved.tapes.has(tape)
+    })
+  }
+
+  dropped = @unsaved.keys().filter(number => {
+    now.tapes.any(tape => tape.number == number and not @saved.tapes.has(tape))
+  })
+  @unsaved.retain((number, _) => not dropped.has(number))
+  @saved = now
+  dropped
+}

@@ -3,16 +3,24 @@ import locale
 import router
 import storage
 import time
-import ./daily
+import widgets/toasts
+import ./daily { deal_name }
 import ./deck { DealNumber }
 import ./dj
 import ./game { CardId, End, Move }
 import ./label { LabelEdit }
-import ./library { Library, Mixtape }
+import ./library { Backlog, Library, Mixtape }
 import ./score
 import ./sound
 
-live saved = storage.slot("tapes", Library(), from_text: library.read)
+const tapes_key = "tapes"
+
+live saved = storage.slot(tapes_key, Library(), from_text: library.read)
+
+// From a failed save until the next that works, the slot ignores other tabs, and this follows them.
+var backlog: Backlog? = none
+live other_tabs = storage.watch(tapes_key, on.outside_change: catch_up())
+live collection = @backlog?.library() else @saved.value
 
 // This is read once, so midnight doesn't take a tape away from someone who's making it.
 var opening_deal = todays_deal()
@@ -22,9 +30,9 @@ live linked_deal = read_deal(router.query("deal"))
 pub live has_bad_link = router.query("deal") is not none and @linked_deal is none
 pub live number = @linked_deal else @opening_deal
 
-pub live all_tapes = @saved.value.tapes
-pub live has_damaged_tapes = @saved.is_unreadable or not @saved.value.set_aside.is_empty()
-pub live mixtape = @saved.value.tape(@number)
+pub live all_tapes = @collection.tapes
+pub live has_damaged_tapes = @saved.is_unreadable or not @collection.set_aside.is_empty()
+pub live mixtape = @collection.tape(@number)
 pub live current = @mixtape.game()
 pub live outcome = score.outcome(@current)
 pub live tape = @current.tape()
@@ -52,9 +60,53 @@ pub fn open(number: DealNumber) {
 
 pub fn open_random() { open(1 + Random.below(daily.last_random_deal)) }
 
+// Text that can't be read has no tapes to keep, and the slot sets it aside as it saves.
+fn read_storage() -> Library {
+  text = Storage.get(:local, tapes_key) else return Library()
+  library.read(text) else Library()
+}
+
+fn catch_up() {
+  if edit @backlog is some(backlog) {
+    for deal in backlog.catch_up(read_storage()) {
+      toasts.show(
+        "Another tab has saved a tape ({deal_name(deal)}), so your unsaved changes to it here were dropped.",
+        kind: :warning,
+        duration: 0s,
+      )
+    }
+  }
+}
+
+// Changes one deal's tape, and saves it along with any that couldn't be saved before.
+fn change<R: Owned>(deal: DealNumber, make_change: pure fn(edit Library) -> R) -> R {
+  // A tab can miss a save, as when it's frozen.
+  catch_up()
+  answer = if @backlog is some(backlog) {
+    var tapes = backlog.library()
+    answer = make_change(edit tapes)
+
+    // The slot's `change` would go on failing if another tab has saved since the failure.
+    @saved.set(tapes)
+    answer
+  } else {
+    @saved.change(make_change)
+  }
+
+  if @saved.has_failed {
+    var unsaved = @backlog else Backlog(read_storage())
+    unsaved.hold(@saved.value.tape(deal))
+    @backlog = unsaved
+  } else {
+    @backlog = none
+  }
+
+  answer
+}
+
 fn play(move: Move) -> Bool {
   deal = @number
-  @saved.change(tapes => tapes.play(deal, move))
+  change(deal, tapes => tapes.play(deal, move))
 }
 
 pub fn pick(id: CardId) { @picked = id }
@@ -76,12 +128,14 @@ pub fn rewind() {
 
 pub fn flip() -> Bool { play(:flip) }
 
-pub fn relabel(change: LabelEdit) {
+pub fn relabel(written: LabelEdit) {
   deal = @number
-  @saved.change(tapes => tapes.relabel(deal, change))
+  change(deal, tapes => tapes.relabel(deal, written))
 }
 
-pub fn record_over(shown: Mixtape) -> Bool { @saved.change(tapes => tapes.record_over(shown)) }
+pub fn record_over(shown: Mixtape) -> Bool {
+  change(shown.number, tapes => tapes.record_over(shown))
+}
 
 // While this runs, the pencil is drawn in the cassette's reel.
 pub action wind_back() {

@@ -177,7 +177,7 @@ test "a tape that another tab has saved stands, and the tab that couldn't save s
   add_card(second, "Unsent Letters", "left")
   add_card(first, "November Again", "left")
   expect first.texts(css("[data-kind=warning]")) == [
-    "Another tab has saved a tape (Deal no. 1), so your unsaved changes to it here were dropped.",
+    "Another tab has saved a tape (Deal no. 1), so your unsaved changes to it here were dropped. ×",
   ]
   expect not first.has_text(css("body"), not_saved)
 
@@ -188,6 +188,37 @@ test "a tape that another tab has saved stands, and the tab that couldn't save s
       tab.reload()
     }
   }
+}
+
+test "a tab that missed another's save still erases none of it as it catches up" {
+  (deal, titles, drops) = each((1, "Unsent Letters", 1), (2, "Lilac Motel/Smoke Signal", 0))
+  tab = fail_to_save()
+  tab.click("New deal")
+  tab.set_storage_full(true)
+  tab.press("left")
+  tab.set_storage_full(false)
+  theirs = `{"number":` + "{deal}" + `,"moves":[{"add":[2,"left"]}]}`
+  tab.store(:local, "tapes", `{"tapes":[` + theirs + `,{"number":0}]}`, is_heard: false)
+  tab.press("left")
+  expect tab.count(css("[data-kind=warning]")) == drops
+
+  tab.reload()
+  expect tape_titles(tab).size == 2
+  tab.back()
+  expect tape_titles(tab).join("/") == titles
+  kept = library.read(tab.stored(:local, "tapes") else "") else panic("the save can't be read")
+  expect kept.tape(deal).moves == [:add(2, :left)] and kept.set_aside == [`{"number":0}`]
+}
+
+test "unsaved work outlasts a storage that's been cleared or damaged meanwhile" {
+  left_there: Text? = each(none, some(`{"tapes": [{"numb`))
+  tab = fail_to_save()
+  tab.store(:local, "tapes", left_there)
+  tab.press("left")
+  expect not tab.has_text(css("body"), not_saved) and tab.count(css("[data-kind]")) == 0
+  tab.reload()
+  expect tape_titles(tab) == ["Unsent Letters", "Lilac Motel", "Smoke Signal"]
+  expect tab.stored(:local, "tapes.unread") == left_there
 }
 
 test "a tab that missed another's label changes only the part that's edited in it" {
