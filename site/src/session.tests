@@ -221,6 +221,17 @@ test "unsaved work outlasts a storage that's been cleared or damaged meanwhile" 
   expect tab.stored(:local, "tapes.unread") == left_there
 }
 
+test "the notice goes at the next move, even if the sound's switch couldn't be saved either" {
+  set_time_limit(120s)
+  tab = fail_to_save()
+  tab.set_storage_full(true)
+  tab.click("Sound")
+  tab.set_storage_full(false)
+  if each(false, true) { open_tab("/?deal=2").click("Sound") }
+  tab.click("Add to the left end")
+  expect not tab.has_text(css("body"), not_saved) and tab.stored(:local, "sound") == "true"
+}
+
 test "a tab that missed another's label changes only the part that's edited in it" {
   set_time_limit(120s)
   (control, title, dedication, cover) = each(
