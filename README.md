@@ -53,7 +53,7 @@ SPEC.md leaves these open.
   hears of it, and says that its own unsaved changes to that tape were dropped.
 - The tapes are in the browser's plain storage. A browser that's killed can lose its last minute of
   saves, and two tabs that save at the same instant can lose one. A tab that's closed or reloaded
-  loses what it couldn't save.
+  loses what it couldn't save. The notice is only about tapes, and not the sound's switch.
 - A saved move that breaks the rules is skipped. A saved tape that can't be read is set aside in the
   browser's storage, its deal starts afresh, and the shelf says so. A second tape for one deal is
   set aside too. If the saved text can't even be split into tapes, the shelf starts empty, and the

@@ -6,7 +6,8 @@ import ./songs { Mood, Song }
 
 const loudness = 0.11
 
-live setting = storage.slot("sound", true)
+// The notice is kept for the tapes, so that it goes once they've been saved.
+live setting = storage.slot("sound", true, shows_notice: false)
 
 pub live is_on = @setting.value
 
