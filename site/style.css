@@ -27,6 +27,10 @@ h2, h3 { font-family: var(--font-heading) }
 button:not([class], [role], [aria-pressed]) { background: #f7eedb1f; color: var(--paper) }
 button:not([class], [role], [aria-pressed], :disabled):hover { background: #f7eedb33 }
 
+/* Stet's notice of a failed save is a light box at the foot of the window, where toasts go too. */
+#notices button { color: inherit }
+body:has(#notices button) .toasts { --toasts-inset: auto 1rem 6rem auto }
+
 dialog { background: var(--panel); color: var(--paper) }
 .dialog-title { display: flex; align-items: center; justify-content: space-between; margin-bottom: 0.75rem }
 .dialog-title h2 { margin: 0; font-size: 1.4rem }

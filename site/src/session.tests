@@ -190,6 +190,15 @@ test "a tape that another tab has saved stands, and the tab that couldn't save s
   }
 }
 
+test "a tab says at once that its changes were dropped, clear of the notice on a phone" {
+  set_time_limit(120s)
+  (first, second) = (fail_to_save(), open_deal_1())
+  first.resize(320, 640)
+  second.press("left")
+  expect tape_titles(first) == ["Smoke Signal", "Lilac Motel"]
+  expect not first.bounding_box(css(".toast")).overlaps(first.bounding_box(css("#notices")))
+}
+
 test "a tab that missed another's save still erases none of it as it catches up" {
   (deal, titles, drops) = each((1, "Unsent Letters", 1), (2, "Lilac Motel/Smoke Signal", 0))
   tab = fail_to_save()
