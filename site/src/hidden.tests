@@ -1,6 +1,6 @@
 import test_tabs { BrowserTab, css, open_tab, wait }
 import ./deck { DealNumber, deal }
-import ./player { add_twelve, finish_deal_1, open_deal_1 }
+import ./player { add_twelve, finish_deal_1, load_deal_1, losing, open_deal_1, winning }
 
 // A search of all the deals found these two. Their first six cards look alike, and yet each of the
 // six has a different hidden tempo. A hand holds four, so two cards can go on the tape.
@@ -81,6 +81,17 @@ test "a full tape that's yet to be played shows only its fronts and its backs' m
     "12 of 12 on the tape · 0 still to draw",
   ]
   expect tab.texts(css("#board, .middle")) == [board.join(" "), desk.join(" ")]
+}
+
+test "the desk under a full tape looks the same whether the tape would win or lose" with test_tabs {
+  set_time_limit(120s)
+  looks = [winning, losing].map(recipe => {
+    tab = load_deal_1(recipe)
+    expect tab.is_visible("The tape is full")
+    tab.texts(css(".middle")) + markup(tab, ".middle")
+  })
+
+  expect looks[0] == looks[1]
 }
 
 test "as side B plays, a tempo shows only once its song has begun" with test_tabs {

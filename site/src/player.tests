@@ -56,32 +56,33 @@ pub fn add_twelve(tab: BrowserTab) {
   add_card(tab, "Keep the Key", "left")
 }
 
-// Loading a finished tape is much quicker than making it. Each card is given by its row in the list
-// above, from 0, and `ends` has an L or an R for each.
-fn load_deal_1(cards: [Int], ends: Str) -> BrowserTab {
-  adds = List.filled_by(cards.size, at => {
-    "\{\"add\": [{cards[at]}, \"{if ends[at] == 'L' { "left" } else { "right" }}\"]}"
-  })
-
-  tab = open_deal_1()
-  tab.store(
-    :local,
-    "tapes",
-    `{"tapes": [{"number": 1, "moves": [` + adds.join(",") + `, "flip"]}]}`,
-  )
-  tab
-}
+// A tape's cards in the order that they're added. Each is given by its row in the list above, from
+// 0, and `ends` has an L or an R for each.
+pub data Recipe { cards: List<Int>, ends: Text }
 
 // This is the tape that add_twelve makes.
-pub fn finish_deal_1() -> BrowserTab {
-  load_deal_1([0, 1, 3, 6, 5, 7, 2, 10, 4, 9, 8, 12], "RRLLRLLRRRRL")
-}
+pub const losing = Recipe { cards: [0, 1, 3, 6, 5, 7, 2, 10, 4, 9, 8, 12], ends: "RRLLRLLRRRRL" }
 
 // Side A has a Build of four and two pairs, for 22. Side B has a Groove of five, a Mood run of five
 // and a pair, for 42, which is doubled.
-pub fn win_deal_1() -> BrowserTab {
-  load_deal_1([0, 4, 3, 6, 7, 2, 9, 10, 11, 12, 1, 5], "RRLLLRRLRLLL")
+pub const winning = Recipe { cards: [0, 4, 3, 6, 7, 2, 9, 10, 11, 12, 1, 5], ends: "RRLLLRRLRLLL" }
+
+// Loading a tape is much quicker than making it.
+pub fn load_deal_1(recipe: Recipe, is_played: Bool = false) -> BrowserTab {
+  var moves = List.filled_by(recipe.cards.size, at => {
+    end = if recipe.ends[at] == 'L' { "left" } else { "right" }
+    "\{\"add\": [{recipe.cards[at]}, \"{end}\"]}"
+  })
+  if is_played { moves.push(`"flip"`) }
+
+  tab = open_deal_1()
+  tab.store(:local, "tapes", `{"tapes": [{"number": 1, "moves": [` + moves.join(",") + `]}]}`)
+  tab
 }
+
+pub fn finish_deal_1() -> BrowserTab { load_deal_1(losing, is_played: true) }
+
+pub fn win_deal_1() -> BrowserTab { load_deal_1(winning, is_played: true) }
 
 // Three Blue songs score 6, a Build of four 18, a Fierce pair 2 and three Dreamy songs 6, for 32.
 pub const side_a: List<Text> = [
