@@ -247,7 +247,8 @@ pub fn Backlog.library(self) -> Library {
 pub fn Backlog.hold(edit self, take tape: Mixtape) {
   claim @saved == old @saved
   claim every number: DealNumber {
-    @library().tape(number) == if number == tape.number { tape } else { old @library().tape(number) }
+    @library().tape(number)
+      == if number == tape.number { tape } else { old @library().tape(number) }
   }
 
   if tape == @saved.tape(tape.number) {
@@ -273,14 +274,15 @@ pub fn Backlog.catch_up(edit self, take now: Library) -> List<DealNumber> {
   // No unsaved work goes without a word, or for any other reason.
   claim every number, tape in was.unsaved { result.has(number) or @library().tape(number) == tape }
   claim every number: DealNumber {
-    result.has(number) == (was.unsaved.has(number) and any tape in now.tapes {
-      tape.number == number and not was.saved.tapes.has(tape)
-    })
+    result.has(number)
+      == (was.unsaved.has(number)
+        and any tape in now.tapes { tape.number == number and not was.saved.tapes.has(tape) })
   }
 
   dropped = @unsaved.keys().filter(number => {
     now.tapes.any(tape => tape.number == number and not @saved.tapes.has(tape))
   })
+
   @unsaved.retain((number, _) => not dropped.has(number))
   @saved = now
   dropped

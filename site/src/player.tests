@@ -73,6 +73,7 @@ pub fn load_deal_1(recipe: Recipe, is_played: Bool = false) -> BrowserTab {
     end = if recipe.ends[at] == 'L' { "left" } else { "right" }
     "\{\"add\": [{recipe.cards[at]}, \"{end}\"]}"
   })
+
   if is_played { moves.push(`"flip"`) }
 
   tab = open_deal_1()
