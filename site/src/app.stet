@@ -6,6 +6,8 @@ import widgets/tooltips
 import ./board { Board }
 import ./daily { deal_name }
 import ./desk { Desk }
+import ./dj
+import ./game { Game }
 import ./help { Help }
 import ./keys
 import ./legend { Legend }
@@ -28,6 +30,10 @@ claim never uses Storage.set except [
   session.record_over,
   sound.toggle,
 ]
+
+// A game gives out its backs only as side B. The page reads that just for a tape that the player
+// has flipped, and for the DJ's, so a view learns nothing by filling and flipping a copy.
+claim never uses Game.side_b except [session.outcome_of, dj.play]
 
 var is_shelf_open = false
 var is_help_open = false

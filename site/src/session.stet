@@ -10,7 +10,7 @@ import ./dj
 import ./game { CardId, End, Move }
 import ./label { LabelEdit }
 import ./library { Backlog, Library, Mixtape }
-import ./score
+import ./score { Outcome }
 import ./sound
 
 const tapes_key = "tapes"
@@ -34,7 +34,7 @@ pub live all_tapes = @collection.tapes
 pub live has_damaged_tapes = @saved.is_unreadable or not @collection.set_aside.is_empty()
 pub live mixtape = @collection.tape(@number)
 pub live current = @mixtape.game()
-pub live outcome = score.outcome(@current)
+pub live outcome = outcome_of(@number)
 pub live tape = @current.tape()
 pub live hand = @current.hand()
 
@@ -45,6 +45,9 @@ pub live dj_outcome = if @current.is_flipped { some(@dj_tape) } else { none }
 
 // The card that goes on next. It's the first in the hand until the player picks another.
 pub live chosen = @hand.first_where(card => card.id == @picked) else @hand[0]
+
+// This takes a deal and not a game or a tape, since a view could flip a copy of either.
+pub fn outcome_of(deal: DealNumber) -> Outcome? { score.outcome(@collection.tape(deal).game()) }
 
 fn read_deal(text: Text?) -> DealNumber? { DealNumber.of(try text?.to_int()) }
 

@@ -6,7 +6,6 @@ import ./daily { deal_name }
 import ./dj
 import ./library { Mixtape }
 import ./runs { side_length }
-import ./score
 import ./session
 
 pub view Shelf(on.close) {
@@ -60,7 +59,7 @@ view Spine(mixtape: Mixtape, ...button) {
       <b>{mixtape.title()}</b>
       <small>{deal_name(mixtape.number)}</small>
     </span>
-    if score.outcome(@game) is some(outcome) {
+    if session.outcome_of(mixtape.number) is some(outcome) {
       award = dj.award(outcome.points(), dj.score_to_beat(mixtape.number))
       <span class="standing" style.background={award.color}>
         <b>{outcome.points()}</b>" {award.label}"
