@@ -35,6 +35,18 @@ pub fn Mixtape.title(self) -> Text {
   if written.is_empty() { @suggested_title() } else { written }
 }
 
+// A retake is played with the hidden tempos known, so it's named wherever its score is given.
+pub fn Mixtape.take_name(self) -> Text? {
+  claim (result is none) == (@retakes == 0)
+
+  if @retakes == 0 { none } else { "take {@retakes + 1}" }
+}
+
+// Puts a retake's name after `text`. A first take goes unnamed.
+pub fn Mixtape.with_take(self, text: Str, separator: Str) -> Text {
+  if @take_name() is some(name) { "{text}{separator}{name}" } else { text }
+}
+
 // There's one tape for each deal that has been begun, in the order that they were begun.
 pub type Library {
   pub readonly tapes: List<Mixtape> = [],

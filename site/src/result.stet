@@ -14,12 +14,13 @@ import ./tally { Tally }
 pub view Result(outcome: Outcome, on.listen) {
   live dj_points = session.dj_points
   live award = dj.award(outcome.points(), @dj_points)
+  live retake = if session.mixtape.take_name() is some(name) { " ({name})" } else { "" }
 
   <div class="result">
     <div class="case"><Sleeve mixtape={session.mixtape} outcome={outcome} award={@award}/></div>
     <div class="notes">
       <div tabindex="-1" autofocus>
-        <h2 style.color={@award.color}>"{@award.label} tape: {outcome.points()}"</h2>
+        <h2 style.color={@award.color}>"{@award.label} tape: {outcome.points()}{@retake}"</h2>
         <p id="verdict">
           "{outcome.a.points()} on side A and {outcome.b.points()} on side B. {verdict(outcome.points(), @dj_points)}"
         </p>
@@ -74,7 +75,7 @@ view Actions(points: Int, on.listen) {
     <button on.click={sharing.download_sleeve(session.mixtape.title())}>
       <Icon name={icons.download}/>"Save the sleeve"
     </button>
-    <button on.click={sharing.copy_challenge(session.number, points)}>
+    <button on.click={sharing.copy_challenge(session.mixtape, points)}>
       <Icon name={icons.link}/>"Challenge a friend"
     </button>
     <button on.click={on.listen()}><Icon name={icons.play}/>"Listen again"</button>

@@ -1,6 +1,8 @@
-import test_tabs { css, wait }
+import test_tabs { BrowserTab, css, wait }
 import ./library
-import ./player { add_twelve, finish_deal_1, open_deal_1, side_a, side_b, tape_titles, win_deal_1 }
+import ./player {
+  add_card, add_twelve, finish_deal_1, open_deal_1, side_a, side_b, tape_titles, win_deal_1,
+}
 
 with test_tabs
 
@@ -130,6 +132,50 @@ test "recording over a tape asks first, and the next sleeve says that it's a sec
   tab.click("Skip to the sleeve")
   expect tab.texts(css(".tracks-b .track")) == side_b
   expect tab.texts(css(".footnote")) == ["Deal no. 1 · 1 rewind · take 2"]
+}
+
+fn shelf_row(tab: BrowserTab) -> List<Text> {
+  tab.click("Shelf")
+  row = tab.texts(css(".spine small, .standing"))
+  tab.click("Close")
+  row
+}
+
+fn challenge(tab: BrowserTab) -> Text {
+  tab.click("Challenge a friend")
+  copied = tab.copied() else panic("nothing was copied")
+  expect copied.ends_with("/?deal=1")
+  copied.cut_text(" http").0
+}
+
+test "the heading, the shelf and the challenge name a retake, and not a first take" {
+  set_time_limit(300s)
+  tab = win_deal_1()
+  expect tab.texts(css(".notes h2")) == ["Gold tape: 106"]
+  expect shelf_row(tab) == ["Deal no. 1", "106 Gold"]
+  expect challenge(tab) == "I scored 106 at Both Sides of the Tape (Deal no. 1). Your turn:"
+
+  tab.click("Record over it")
+  tab.click("Record over")
+  add_card(tab, "Lilac Motel", "right")
+  expect shelf_row(tab) == ["Deal no. 1 · take 2", "1 of 12"]
+
+  rest: List<(Str, Str)> = [
+    ("Sleep Walker", "right"), ("November Again", "left"), ("Low Tide", "left"),
+    ("Wrong Number", "left"), ("Unsent Letters", "right"), ("Soft Static", "right"),
+    ("Riot Diet", "left"), ("Rain on Tin", "right"), ("Keep the Key", "left"),
+    ("Smoke Signal", "left"), ("Teeth First", "left"),
+  ]
+  for (title, end) in rest { add_card(tab, title, end) }
+  tab.click("Play the tape")
+  tab.click("Skip to the sleeve")
+  for _ in 0..2 {
+    expect tab.texts(css(".notes h2")) == ["Gold tape: 106 (take 2)"]
+    expect shelf_row(tab) == ["Deal no. 1 · take 2", "106 Gold"]
+    expect challenge(tab)
+      == "I scored 106 at Both Sides of the Tape (Deal no. 1, take 2). Your turn:"
+    tab.reload()
+  }
 }
 
 test "a tape that another tab records over stops playing" {

@@ -2,7 +2,7 @@
 import browser
 import widgets/toasts
 import ./daily { deal_name }
-import ./deck { DealNumber }
+import ./library { Mixtape }
 
 // The browser mends a file's name if the title has characters that the device doesn't allow.
 pub fn download_sleeve(title: Str) {
@@ -12,11 +12,12 @@ pub fn download_sleeve(title: Str) {
 }
 
 // The link holds only the deal, so it gives away none of the backs.
-pub action copy_challenge(number: DealNumber, points: Int) {
+pub action copy_challenge(mixtape: Mixtape, points: Int) {
   skip if running
 
-  link = "{window.origin}{window.location.pathname}?deal={number}"
-  challenge = "I scored {points} at Both Sides of the Tape ({deal_name(number)}). Your turn: {link}"
+  link = "{window.origin}{window.location.pathname}?deal={mixtape.number}"
+  played = mixtape.with_take(deal_name(mixtape.number), ", ")
+  challenge = "I scored {points} at Both Sides of the Tape ({played}). Your turn: {link}"
   if await Clipboard.write(challenge) {
     toasts.show("Copied a link to this deal.", kind: :success)
   } else {

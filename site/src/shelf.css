@@ -23,7 +23,12 @@ svg { width: 100%; height: 100%; padding: 0.5rem; background: var(--well) }
 
 .words { display: grid; align-content: center; padding: 0 0.7rem; font-family: var(--typed); text-align: start }
 .words b { overflow: hidden; color: #24408e; text-overflow: ellipsis; white-space: nowrap }
-.words small { color: inherit }
+.words small { color: inherit; line-height: 1.15 }
 
 .standing { display: grid; align-content: center; border-left: 1px dashed #0005; font-size: 0.72rem; line-height: 1.15; text-align: center }
 .standing b { font: 700 1.2rem var(--font-heading) }
+
+/* A daily deal's name and its take may need three lines. */
+@media (width < 26rem) {
+  .words small { font-size: 0.72rem }
+}

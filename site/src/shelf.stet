@@ -57,7 +57,7 @@ view Spine(mixtape: Mixtape, ...button) {
     </svg>
     <span class="words">
       <b>{mixtape.title()}</b>
-      <small>{deal_name(mixtape.number)}</small>
+      <small>{mixtape.with_take(deal_name(mixtape.number), " · ")}</small>
     </span>
     if session.outcome_of(mixtape.number) is some(outcome) {
       award = dj.award(outcome.points(), dj.score_to_beat(mixtape.number))

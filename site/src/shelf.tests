@@ -26,6 +26,17 @@ test "the shelf has finished and unfinished tapes, newest first, and opens them"
   expect tab.count(css(".spine")) == 0
 }
 
+test "a retake of a daily deal fits its spine on a small phone" {
+  set_time_limit(120s)
+  tab = open_deal_1()
+  tab.store(:local, "tapes", `{"tapes": [{"number": 20271228, "retakes": 11}]}`)
+  tab.resize(320, 640)
+  tab.click("Shelf")
+  expect tab.texts(css(".spine small")) == ["Daily, Dec 28, 2027 · take 12"]
+  (spine, name) = (tab.bounding_box(css(".spine")), tab.bounding_box(css(".spine small")))
+  expect name.y + name.height <= spine.y + spine.height
+}
+
 test "the shelf says when something that was saved is damaged" {
   set_time_limit(120s)
   notice = "Something that was saved here is damaged, and has been set aside."

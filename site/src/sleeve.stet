@@ -38,7 +38,7 @@ pub view Sleeve(mixtape: Mixtape, outcome: Outcome, award: Award) {
 fn footnote(mixtape: Mixtape) -> Text {
   rewinds = pencil_count - mixtape.game().pencils
   note = "{deal_name(mixtape.number)} · {rewinds.with_noun("rewind", "rewinds")}"
-  if mixtape.retakes == 0 { note } else { "{note} · take {mixtape.retakes + 1}" }
+  mixtape.with_take(note, " · ")
 }
 
 view Tracks(scored: Scored) {
