@@ -1,13 +1,23 @@
-.line { display: flex; align-items: center; justify-content: center; gap: var(--card-gap); height: calc(var(--card-height) + 4.4rem) }
+.line {
+  --mark-height: 1rem;
+  --strip-height: calc(var(--card-height) + var(--mark-height) + 4.4rem);
+  display: flex;
+  align-items: center;
+  justify-content: center;
+  gap: var(--card-gap);
+  height: var(--strip-height);
+}
+
 .for-b { flex-direction: row-reverse }
 
-.first-hint { max-width: 15rem; margin: 0 1rem; font-size: 0.95rem; line-height: 1.3; text-align: center }
+.first-hint { max-width: 15rem; margin: 0 1rem var(--mark-height); font-size: 0.95rem; line-height: 1.3; text-align: center }
 
 .slot {
   position: relative;
   flex: 0 0 min(var(--card-width), 7.3%);
   min-width: 0;
   height: var(--card-height);
+  margin-bottom: var(--mark-height);
   padding: 0;
   border-radius: 0.5rem;
   background: #110e10d9;
@@ -49,7 +59,7 @@
 @media (width < 46rem) {
   .line {
     display: grid;
-    grid-template: calc(var(--card-height) + 4.4rem) 3.3rem / 1fr 1fr;
+    grid-template: var(--strip-height) 3.3rem / 1fr 1fr;
     gap: 0 0.5rem;
     height: auto;
   }

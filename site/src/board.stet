@@ -21,7 +21,11 @@ pub view Board() {
           "Make a mixtape of {side_length} cards. Pick one below, and add it to either end."
         </p>
       } else {
-        <OpenStrip tape={session.tape} newest={session.current.newest()}/>
+        <OpenStrip
+          tape={session.tape}
+          newest={session.current.newest()}
+          rewindable={session.current.rewindable()}
+        />
       }
       if not session.current.is_full() { <Slot end={:right}/> }
     </div>

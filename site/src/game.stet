@@ -133,7 +133,7 @@ pub fn Game.add(edit self, id: CardId, end: End) -> Bool {
   true
 }
 
-// The card that a rewind would pull back.
+// The last card that was added and hasn't been pulled back.
 pub fn Game.newest(self) -> CardId? {
   claim (result is none) == @line.is_empty()
   claim if result is some(id) {
@@ -152,6 +152,17 @@ pub fn Game.can_rewind(self) -> Bool {
   }
 
   @pencils > 0 and not @line.is_empty() and not @is_flipped
+}
+
+// The card that a pencil would pull back, if a rewind is allowed.
+pub fn Game.rewindable(self) -> CardId? {
+  claim every book: Progress {
+    if @is_at(book) {
+      result == if book.allows(:rewind) { book.turns.last()?.card } else { none }
+    }
+  }
+
+  if @can_rewind() { @newest() } else { none }
 }
 
 // Spends a pencil to pull the newest card back into the hand. What was drawn meanwhile stays there.

@@ -47,7 +47,7 @@ pub view Help(on.close) {
       </li>
       <li>
         <b>"You have three pencils. "</b>
-        "Each pulls the newest card back to your hand, and you keep what you've drawn since."
+        "Each pulls the newest card, which is marked, back to your hand, and you keep what you've drawn since."
       </li>
       <li>
         <b>"Beat the DJ, "</b>

@@ -22,6 +22,7 @@ spec fn show_the_same(game: Game, twin: Game) -> Bool {
     and game.undrawn() == twin.undrawn()
     and game.pencils == twin.pencils
     and game.can_rewind() == twin.can_rewind()
+    and game.rewindable() == twin.rewindable()
     and game.is_full() == twin.is_full()
     and game.is_flipped == twin.is_flipped
     and (every id in 0..16 { game.holds(id) == twin.holds(id) })

@@ -5,6 +5,27 @@
 .cards li { position: relative; margin: 0 }
 .newest { animation: land 0.3s ease-out }
 
+/* The pencil hangs in a lane of its own, between the cards and the lower brackets. */
+.below { margin-top: var(--mark-height) }
+.marked { border-radius: var(--card-radius, 0.5rem); box-shadow: 0 0 0 2px var(--paper) }
+
+.mark {
+  position: absolute;
+  inset: 100% 0 auto;
+  display: grid;
+  place-items: center;
+  width: min(70%, 2.2rem);
+  min-width: 1rem;
+  height: calc(var(--mark-height) + 0.15rem);
+  margin-inline: auto;
+  border-radius: 0 0 0.35rem 0.35rem;
+  background: var(--paper);
+  color: var(--ink);
+  font-size: 0.85rem;
+}
+
+.mark :global(svg) { width: 1em; height: 1em }
+
 .played { justify-content: center }
 .played .cards li { border-radius: var(--card-radius, 0.5rem); transition: opacity 0.2s, box-shadow 0.2s }
 .waiting { opacity: 0.45 }

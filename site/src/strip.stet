@@ -1,19 +1,25 @@
 // A line of cards, with brackets for its runs.
+import icons { Icon }
 import ./cards { Card, UnheardCard }
 import ./game { CardId, SeenCard }
 import ./runs { Run }
 import ./score { Outcome, Scored, Side, hopes }
 
 // The tape as it's being made: side A's runs above it, and side B's hopes below.
-pub view OpenStrip(tape: [SeenCard], newest: CardId?) {
+pub view OpenStrip(tape: [SeenCard], newest: CardId?, rewindable: CardId?) {
   live side_a = score.score(:a, tape.map(card => card.front))
 
   <div class="strip">
     <Brackets scored={@side_a} runs={@side_a.runs}/>
     <ol class="cards" aria-label="The tape">
       for card in tape key card.id {
-        <li class.newest={card.id == newest}>
+        <li class.newest={card.id == newest} class.marked={card.id == rewindable}>
           <Card song={card.front} other_mood={card.back_mood}/>
+          if card.id == rewindable {
+            <span class="mark" role="img" aria-label="A pencil would pull this card back">
+              <Icon name={icons.pencil}/>
+            </span>
+          }
         </li>
       }
     </ol>
