@@ -71,7 +71,8 @@ These hold for every deck and every sequence of moves, whether the rules allow t
   and not on the tape, which is always four to seven. `rulebook.stet` states the rules apart from the
   code, and a move, a replay and a saved tape are all proved against it.
 - **There are three rewinds.** Each costs a pencil, and returns the newest card to the hand. No move
-  gives a pencil back, or takes a card off in any other way.
+  gives a pencil back, or takes a card off in any other way. The game names the card to mark just
+  when a rewind is allowed, and it's the one that would go. Drawing the mark is only tested.
 - **Side B is the exact reverse of side A's cards, showing their other faces.** The game doesn't
   give out side B until a full tape has been flipped, and no move is allowed after that.
 - **Hidden tempos are fixed at the deal.** No move changes any face of any card. A card in the hand
@@ -91,6 +92,10 @@ These hold for every deck and every sequence of moves, whether the rules allow t
   library removes a tape. Only recording over drops a move, and only from a finished tape whose take
   and moves are the ones that it's given. The page records over one only after a yes in a dialog.
   That it passes the take that the dialog was about is only tested.
+- **Catching up after a failed save erases nothing that another tab has saved.** What's then to be
+  saved has all that's in storage, but for the tapes that this tab alone has changed. An unsaved tape
+  is dropped just when another tab has saved a change to it, and its deal is then reported. Reading
+  the storage first, writing the result and telling the player are only tested.
 - **A damaged tape takes no other with it.** Once the saved text has been split into tapes, each
   deal's first that can be read is kept, and the rest are set aside. Splitting it is only tested.
   No deal ever has two tapes.
@@ -98,9 +103,11 @@ These hold for every deck and every sequence of moves, whether the rules allow t
 The proofs are about calls that return, so they don't rule out a panic. They stop at the values that
 the views are given: none says what's drawn, or that `session.stet` passes the right deal and move.
 The compiler checks that only a move, a label, a retake and the sound's switch write to storage, but
-not what they write. It also checks that no view calls `deal`, though one could still get at a deck's
-backs by flipping a copy of the game. The claim about the dialog relies on Stet's experimental model
-of a page. Nothing is left to a `tested claim`.
+not what they write. It also checks that no view calls `deal`, and that the page reads a game's side B
+only for the DJ's tape and by `session.outcome_of`, which looks up the player's own. So a view can't
+peek by filling and flipping a copy. That `session.stet` holds back the DJ's tape until the flip isn't
+checked. The claim about the dialog relies on Stet's experimental model of a page. Nothing is left to
+a `tested claim`.
 
 ### Checked as it runs
 
@@ -113,11 +120,13 @@ of a page. Nothing is left to a `tested claim`.
 - A number always gives the same cards, and the DJ the same tape and score. 537 deals are pinned,
   which use all 48 songs. For three of them, the page's own first hand and score to beat are too.
 - Scores agree with a slow model that tries every way to cut up a side.
-- What the page shows: the cards, brackets, hints, playback, sleeve and shelf are read back and
-  compared with answers that were worked out apart from the code.
+- What the page shows: the cards, brackets, hints, playback, sleeve, shelf and takes are read back
+  and compared with answers that were worked out apart from the code.
 - The page draws no hidden tempo. Two deals whose first six cards look alike give the same page,
   but for their numbers and the DJ's totals, with up to two cards on the tape. A full tape is read
-  back whole. No back's song is on the page before side B plays it, unless you skip or reload.
+  back whole, and "The tape is full" looks the same for a winning tape and a losing one. No back's
+  song is on the page before side B plays it, unless you skip or reload.
+- Two tabs save, show and report what a model says, as the storage fills and empties at random.
 - Whatever is typed or pasted into a label, the saved sleeve gets only characters that SVG allows.
 - Saving, reloading, damaged saves, two tabs on one tape or on two, full storage, bad links, double
   clicks, held keys, interrupted drags, and a screen 320 pixels wide.
