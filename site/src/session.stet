@@ -19,6 +19,7 @@ live saved = storage.slot(tapes_key, Library(), from_text: library.read)
 
 // From a failed save until the next that works, the slot ignores other tabs, and this follows them.
 var backlog: Backlog? = none
+var text_last_read: Text? = none
 live other_tabs = storage.watch(tapes_key, on.outside_change: catch_up())
 live collection = @backlog?.library() else @saved.value
 
@@ -65,12 +66,14 @@ pub fn open_random() { open(1 + Random.below(daily.last_random_deal)) }
 
 // Text that can't be read has no tapes to keep, and the slot sets it aside as it saves.
 fn read_storage() -> Library {
-  text = Storage.get(:local, tapes_key) else return Library()
+  @text_last_read = Storage.get(:local, tapes_key)
+  text = @text_last_read else return Library()
   library.read(text) else Library()
 }
 
 fn catch_up() {
-  if edit @backlog is some(backlog) {
+  // Years of tapes are slow to read, so that waits until they've changed.
+  if edit @backlog is some(backlog) and Storage.get(:local, tapes_key) != @text_last_read {
     for deal in backlog.catch_up(read_storage()) {
       toasts.show(
         "Another tab has saved a tape ({deal_name(deal)}), so your unsaved changes to it here were dropped.",
