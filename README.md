@@ -28,6 +28,26 @@ Neighboring songs score when they make a smooth run:
 Side B pays double. A mood has only three tempos, so a back's mood is a hint: Blue is 60 to 100,
 Dreamy 80 to 120, Sunny 100 to 140, and Fierce 120 to 160.
 
+## Playing against friends
+
+"Challenge a friend" copies a link that carries your name and your tape: its moves, take and label.
+It adds at most 500 characters to the page's address, and shows no song or tempo in readable form.
+**Names and takes are on trust.** There's no server, so anyone can sign any name, or pass off a
+retake as a first take. Points aren't sent. They're worked out from the moves.
+
+- A link opens its deal with your own tape as it stands, and keeps the friend's. No link changes
+  your tapes or takes away a friend's. One that's cut short, or isn't a whole legal game, is said to
+  be damaged, and nothing of it is kept.
+- A tape with the same deal, name, take and moves as a kept one only brings that one's label up to
+  date. If all four match your own tape, nothing is added. A blank name arrives as "A friend".
+- Until you play your current take, a friend's tape shows only its name, total and take. Recording
+  over keeps friends' tapes, and seals them again.
+- Afterward the result has standings, highest first. Equal totals share a place, and list you, then
+  friends as they arrived, then the DJ. Retakes follow in the same order, with no place. Awards are
+  still against the DJ alone.
+- Choose a friend to see their sleeve and sides, listen, or save the sleeve. Their tape can be
+  removed, after a yes in a dialog, and its link would bring it back.
+
 ## What was decided here
 
 SPEC.md leaves these open.
@@ -38,8 +58,8 @@ SPEC.md leaves these open.
   Whenever a rewind is allowed, the card that it would pull back is outlined and has a pencil below it.
 - The score to beat is that of a DJ, who plays the same deal, sees what you see and never rewinds.
   Up to 15 behind or level is Silver, ahead is Gold, 20 ahead is Platinum, and the rest are Demos.
-  The DJ's total is shown from the start, since it's the score to aim at. Until the flip, nothing
-  else on the page depends on a hidden tempo.
+  The DJ's total is shown from the start, since it's the score to aim at, and so are friends'. Until
+  the flip, nothing else on the page depends on a hidden tempo.
 - The page opens on the day's deal, by the device's date. `?deal=4711` opens any other. With no deal
   in the address, a reload after midnight opens the new day's, and the old tape waits on the shelf.
 - The browser keeps one tape for each deal that you've begun, on the shelf. None can be removed, or
@@ -58,6 +78,14 @@ SPEC.md leaves these open.
   browser's storage, its deal starts afresh, and the shelf says so. A second tape for one deal is
   set aside too. If the saved text can't even be split into tapes, the shelf starts empty, and the
   next save keeps that text under `tapes.unread`.
+- A link has its tape after a `#`, so the site's host never sees it, and pasting it into a tab that
+  has its deal open doesn't reload that tab. Moved to another deal's address, the tape is damaged.
+- Names are compared exactly, once the spaces round them are trimmed. Whether a link is your own
+  tape goes by the name that you have now. Of two links to one tape, the last opened gives its label.
+- Sealed tapes are listed as they arrived. Deals that have only friends' tapes top the shelf.
+- Friends' tapes and your name are saved apart from your own tapes. What couldn't be saved of them
+  is saved with that tab's next move, label or retake, or its next link or removal. If another tab
+  saves a change to the same friend's tape first, that stands. A damaged one is set aside alone.
 - There's no server, so someone who edits the browser's storage or reads the code can cheat.
 
 ## The rules that it keeps
