@@ -4,7 +4,7 @@ import json { Json, RawJson }
 import ./deck { DealNumber, deal }
 import ./game { Game, Move, replay }
 import ./label { Label, LabelEdit, tidy }
-import ./rulebook { progress }
+import ./rulebook { is_legal, progress }
 
 // Nobody could play this many. The limit is there so that a damaged count is noticed.
 pub const most_retakes = 999_999_999
@@ -19,10 +19,29 @@ pub type Mixtape {
 
 pub Mixtape is Json
 
+pub fn Mixtape.new(number: DealNumber, moves: [Move], label: Label, retakes: Int) -> Mixtape {
+  require 0 <= retakes <= most_retakes
+
+  Mixtape { number, moves, label, retakes }
+}
+
 pub fn Mixtape.game(self) -> Game {
   claim result.dealt() == deal(@number) and result.is_at(progress(@moves))
 
   replay(deal(@number), @moves)
+}
+
+// Its moves, without any saved one that breaks the rules and so is skipped.
+pub fn Mixtape.legal_moves(self) -> List<Move> {
+  claim is_legal(result) and progress(result) == progress(@moves)
+  claim if is_legal(@moves) { result == @moves }
+
+  var game = Game(deal(@number)), legal = List<Move>()
+  for move in @moves {
+    if game.play(move) { legal.push(move) }
+  }
+
+  legal
 }
 
 // A tape is named after its opening song until the player gives it a title.

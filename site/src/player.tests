@@ -18,6 +18,7 @@
 //   Beach Radio     Sunny  140    Cold Coffee    Blue    60
 //   Blown Fuse      Fierce 140    Kick the Door  Fierce 140
 import test_tabs { BrowserTab, css, open_tab }
+import ./game { CardId, Move }
 
 // The sound is off, since it would move a test to Chromium, which is far slower.
 pub fn open_deal_1() -> BrowserTab {
@@ -57,8 +58,18 @@ pub fn add_twelve(tab: BrowserTab) {
 }
 
 // A tape's cards in the order that they're added. Each is given by its row in the list above, from
-// 0, and `ends` has an L or an R for each.
-pub data Recipe { cards: List<Int>, ends: Text }
+// 0, and `ends` has an L or an R for each. `then` has any moves that follow those.
+pub data Recipe { cards: List<CardId>, ends: Text, then: List<Move> = [] }
+
+pub fn Recipe.moves(self, is_played: Bool = true) -> List<Move> {
+  var moves = List.filled_by(@cards.size, at => {
+    Move.add(@cards[at], if @ends[at] == 'L' { :left } else { :right })
+  })
+
+  moves.extend(@then)
+  if is_played { moves.push(:flip) }
+  moves
+}
 
 // This is the tape that add_twelve makes.
 pub const losing = Recipe { cards: [0, 1, 3, 6, 5, 7, 2, 10, 4, 9, 8, 12], ends: "RRLLRLLRRRRL" }
@@ -66,6 +77,11 @@ pub const losing = Recipe { cards: [0, 1, 3, 6, 5, 7, 2, 10, 4, 9, 8, 12], ends:
 // Side A has a Build of four and two pairs, for 22. Side B has a Groove of five, a Mood run of five
 // and a pair, for 42, which is doubled.
 pub const winning = Recipe { cards: [0, 4, 3, 6, 7, 2, 9, 10, 11, 12, 1, 5], ends: "RRLLLRRLRLLL" }
+
+// These three score 30 + 76, 17 + 70, which is level with the DJ, and 28 + 20.
+pub const other_winner = Recipe { cards: [3, 0, 4, 6, 5, 1, 9, 2, 11, 7, 12, 10], ends: "RRRLLLRRRRRR" }
+pub const level = Recipe { cards: [2, 0, 4, 1, 3, 6, 9, 5, 11, 7, 10, 14], ends: "RLLRRRLRLLLL" }
+pub const rewound = Recipe { ..losing, then: [:rewind, :add(12, :right)] }
 
 // Loading a tape is much quicker than making it.
 pub fn load_deal_1(recipe: Recipe, is_played: Bool = false) -> BrowserTab {

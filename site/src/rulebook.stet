@@ -46,6 +46,13 @@ pub spec fn progress(moves: [Move]) -> Progress {
   progress(moves[..moves.size - 1]).after(last)
 }
 
+// Whether the rules allow each of these moves in its turn.
+pub spec fn is_legal(moves: [Move]) -> Bool {
+  last = moves.last() else return true
+  before = moves[..moves.size - 1]
+  is_legal(before) and progress(before).allows(last)
+}
+
 // However the game goes on, no pencil comes back, no more cards come off than there are pencils
 // left, and a tape whose backs have been seen stays as it is.
 pub proof fn no_second_chances(so_far: [Move], later: [Move]) {
