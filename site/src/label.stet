@@ -4,6 +4,10 @@ import unicode
 // The most that either line's field takes.
 pub const longest_line = 24
 
+// A character is at most four bytes, so this cuts only what's too long for a field. It keeps a link
+// short, and stops a made-up one from filling the browser's storage.
+pub fn clipped(line: Str) -> Str { line.first_bytes(4 * longest_line) }
+
 pub table Cover | label: Str {
   skyline       | "Skyline"
   sunburst      | "Sunburst"

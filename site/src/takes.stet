@@ -2,7 +2,7 @@
 import json { Json }
 import ./deck { DealNumber }
 import ./game { Move }
-import ./label { Label, tidy }
+import ./label { Label, clipped, tidy }
 import ./library { Mixtape, most_retakes }
 import ./rulebook { is_legal, progress }
 
@@ -57,7 +57,7 @@ pub fn signed(mixtape: Mixtape, name: Str) -> Take? {
 }
 
 pub fn signature(name: Str) -> Text {
-  written = tidy(name)
+  written = tidy(clipped(name))
   if written.is_empty() { "A friend" } else { written }
 }
 
