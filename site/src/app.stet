@@ -7,6 +7,7 @@ import ./board { Board }
 import ./daily { deal_name }
 import ./desk { Desk }
 import ./dj
+import ./friends
 import ./game { Game }
 import ./help { Help }
 import ./keys
@@ -29,6 +30,7 @@ claim never uses Storage.set except [
   session.relabel,
   session.record_over,
   sound.toggle,
+  friends.rename,
 ]
 
 // A game gives out its backs only as side B. The page reads that just for a tape that the player

@@ -3,6 +3,7 @@ import icons { Icon }
 import widgets/dialog
 import widgets/toasts
 import ./dj
+import ./friends
 import ./label { Cover, longest_line }
 import ./library { most_retakes }
 import ./score { Outcome }
@@ -68,6 +69,16 @@ view LabelFields() {
       </button>
     }
   </div>
+  <label>
+    "Your name"
+    <input
+      maxlength={longest_line}
+      autocomplete="nickname"
+      placeholder="A friend"
+      value={friends.own_name}
+      on.input={friends.rename(value)}
+    />
+  </label>
 }
 
 view Actions(points: Int, on.listen) {

@@ -1,7 +1,10 @@
 import test_tabs { BrowserTab, css, wait }
+import ./label { Label }
 import ./library
+import ./link
+import ./takes { Take }
 import ./player {
-  add_card, add_twelve, finish_deal_1, open_deal_1, side_a, side_b, tape_titles, win_deal_1,
+  add_card, add_twelve, finish_deal_1, open_deal_1, side_a, side_b, tape_titles, win_deal_1, losing,
 }
 
 with test_tabs
@@ -96,12 +99,25 @@ test "a pasted character that an SVG file can't hold is left out of the saved sl
   expect file.text().contains(">Road trip<") and file.text().contains(">for Jo Ann<")
 }
 
-test "a challenge has the score and a link to the deal" {
+test "a challenge has the score and a link to the deal, which carries the tape" {
   tab = finish_deal_1()
+  tab.type("Title", "Low Tide")
+  tab.type("Your name", "Ana")
   tab.click("Challenge a friend")
   copied = tab.copied() else panic("nothing was copied")
   expect copied.starts_with("I scored 52 at Both Sides of the Tape (Deal no. 1). Your turn: http")
-  expect copied.ends_with("/?deal=1")
+  (arrived, label) =
+    link.read(1, copied.cut_text("/?deal=1#").1 else "") else panic("the link has no tape")
+  expect arrived == Take.of(1, "Ana", 0, losing.moves()) and label == Label { title: "Low Tide" }
+  expect (side_a + side_b).all(song => not copied.contains(song))
+}
+
+test "the player's name is remembered for every deal, and is as long as a label's" {
+  tab = finish_deal_1()
+  tab.type("Your name", "Ana")
+  tab.store(:local, "tapes", tab.stored(:local, "tapes")?.replace(`"number": 1`, `"number": 2`))
+  tab.visit("/?deal=2")
+  expect tab.value("Your name") == "Ana" and tab.attribute("Your name", "maxlength") == "24"
 }
 
 test "listening again plays the whole tape, and comes back to the same sleeve" {
@@ -144,7 +160,7 @@ fn shelf_row(tab: BrowserTab) -> List<Text> {
 fn challenge(tab: BrowserTab) -> Text {
   tab.click("Challenge a friend")
   copied = tab.copied() else panic("nothing was copied")
-  expect copied.ends_with("/?deal=1")
+  expect link.read(1, copied.cut_text("/?deal=1#").1 else "") is not none
   copied.cut_text(" http").0
 }
 

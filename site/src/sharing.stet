@@ -2,7 +2,9 @@
 import browser
 import widgets/toasts
 import ./daily { deal_name }
+import ./friends
 import ./library { Mixtape }
+import ./link
 
 // The browser mends a file's name if the title has characters that the device doesn't allow.
 pub fn download_sleeve(title: Str) {
@@ -11,16 +13,17 @@ pub fn download_sleeve(title: Str) {
   Files.download(Files.from_bytes("{title}.svg", "image/svg+xml", svg))
 }
 
-// The link holds only the deal, so it gives away none of the backs.
+// The link holds moves and no songs, so a glance at it gives away none of the backs.
 pub action copy_challenge(mixtape: Mixtape, points: Int) {
   skip if running
 
-  link = "{window.origin}{window.location.pathname}?deal={mixtape.number}"
+  tape = link.fragment(mixtape, friends.own_name)
+  address = "{window.origin}{window.location.pathname}?deal={mixtape.number}#{tape}"
   played = mixtape.with_take(deal_name(mixtape.number), ", ")
-  challenge = "I scored {points} at Both Sides of the Tape ({played}). Your turn: {link}"
+  challenge = "I scored {points} at Both Sides of the Tape ({played}). Your turn: {address}"
   if await Clipboard.write(challenge) {
-    toasts.show("Copied a link to this deal.", kind: :success)
+    toasts.show("Copied a link to your tape.", kind: :success)
   } else {
-    toasts.show("This browser wouldn't copy it. The link is {link}", kind: :warning, duration: 0s)
+    toasts.show("This browser wouldn't copy it. The link is {address}", kind: :warning, duration: 0s)
   }
 }
