@@ -1,4 +1,5 @@
 // What a player writes on a sleeve, and how it's made to fit.
+import json { Json }
 import unicode
 
 // The most that either line's field takes.
@@ -15,6 +16,8 @@ pub table Cover | label: Str {
 }
 
 pub data Label { title: Text = "", recipient: Text = "", cover: Cover = :skyline }
+
+pub Label is Json
 
 // An edit names just one part, so that it can't undo what another tab has done to the others.
 pub type LabelEdit = title(Text) | recipient(Text) | cover(Cover)

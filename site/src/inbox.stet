@@ -1,0 +1,90 @@
+// The tapes that friends have sent, and what may be seen of them.
+import json { Json, RawJson }
+import ./deck { DealNumber }
+import ./label { Label }
+import ./library { Mixtape }
+import ./score { Outcome }
+import ./takes { Take }
+
+pub type Inbox {
+  // They're in the order that they arrived, and private so that no view can read a sealed one.
+  tapes: Map<Take, Label> = Map(),
+  // The JSON of each saved tape that couldn't be read. It's saved again, so that it can be mended.
+  pub readonly set_aside: List<Text> = [],
+}
+
+pub Inbox is Json
+
+pub fn Inbox.new() -> Inbox { Inbox {} }
+
+// A saved Inbox, with each of its tapes still to be read.
+data Unread is Json { tapes: List<RawJson> = [], set_aside: List<Text> = [] }
+
+// If the whole can't be read, this reads one tape at a time. So one that's damaged doesn't take the
+// others with it.
+pub fn read(saved: Str) -> Inbox? {
+  if json.try_decode<Inbox>(saved) is some(whole) { return whole }
+  json.try_decode<Unread>(saved)?.salvage()
+}
+
+fn Unread.salvage(self) -> Inbox {
+  // Every tape that can be read is kept, whatever is beside it. The rest are set aside.
+  claim every entry in @tapes {
+    if json.try_decode<(Take, Label)>(entry.text()) is some((sent, _)) {
+      result.tapes.has(sent)
+    } else {
+      result.set_aside.has(entry.text())
+    }
+  }
+
+  claim every text in @set_aside { result.set_aside.has(text) }
+
+  var inbox = Inbox { set_aside: @set_aside }
+  for entry in @tapes {
+    match json.try_decode<(Take, Label)>(entry.text()) {
+      some((sent, label)) if not inbox.tapes.has(sent) => inbox.tapes[sent] = label
+      else => inbox.set_aside.push(entry.text())
+    }
+  }
+
+  inbox
+}
+
+// Keeps a tape, or brings a kept one's label up to date. The player's `own` isn't added.
+pub fn Inbox.receive(edit self, sent: Take, label: Label, own: Take?) {
+  spec was = old @tapes
+  claim @tapes.get(sent) == if was.has(sent) or own != sent { some(label) } else { none }
+  claim @tapes.keys() == if was.has(sent) or own == sent { was.keys() } else { was.keys() + [sent] }
+
+  // Whatever a link holds, it costs no other friend their tape or their label.
+  claim every other: Take { other == sent or @tapes.get(other) == was.get(other) }
+  claim @set_aside == old @set_aside
+
+  if @tapes.has(sent) or own != sent { @tapes[sent] = label }
+}
+
+// All that shows of a friend's tape while it's sealed.
+pub data Sealed { name: Text, points: Int, take_name: Text? }
+
+pub data FriendTape { id: Take, mixtape: Mixtape, outcome: Outcome }
+
+fn play_back(sent: Take, label: Label) -> FriendTape {
+  claim result.id == sent and result.mixtape == sent.labeled(label)
+  claim score.outcome(result.mixtape.game()) == result.outcome
+
+  mixtape = sent.labeled(label)
+  outcome = score.outcome(mixtape.game()) else panic("a take is a whole game")
+  FriendTape { id: sent, mixtape, outcome }
+}
+
+fn Inbox.of_deal(self, number: DealNumber) -> List<FriendTape> {
+  @tapes.filter((sent, _) => sent.number == number).map((sent, label) => play_back(sent, label))
+}
+
+pub fn FriendTape.sealed(self) -> Sealed {
+  Sealed { name: @id.name, points: @outcome.points(), take_name: @mixtape.take_name() }
+}
+
+pub fn Inbox.sealed(self, number: DealNumber) -> List<Sealed> {
+  @of_deal(number).map(tape => tape.sealed())
+}

@@ -1,0 +1,55 @@
+import ./player { Recipe, other_winner, rewound, winning }
+
+pub fn take_of(name: Str, recipe: Recipe, retakes: Int = 0, number: DealNumber = 1) -> Take {
+  Take.of(number, name, retakes, recipe.moves()) else panic("that isn't a whole game")
+}
+
+test "a tape is a new one if its deal, name, take or moves differ, and not if its label does" {
+  var inbox = Inbox()
+  all = [
+    take_of("Ana", winning), take_of("Ana", winning, number: 2), take_of("ana", winning),
+    take_of("Ana", winning, retakes: 1), take_of("Ana", rewound),
+  ]
+  for sent in all { inbox.receive(sent, Label {}, none) }
+  inbox.receive(all[0], Label { title: "Late Bus" }, none)
+  expect inbox.tapes.keys() == all
+  expect inbox.tapes.values().map(label => label.title) == ["Late Bus", "", "", "", ""]
+  expect inbox.sealed(1) == [
+    Sealed { name: "Ana", points: 106, take_name: none },
+    Sealed { name: "ana", points: 106, take_name: none },
+    Sealed { name: "Ana", points: 106, take_name: "take 2" },
+    Sealed { name: "Ana", points: 48, take_name: none },
+  ]
+}
+
+test "the player's own tape isn't added, but a kept one that matches it is still relabeled" {
+  var inbox = Inbox()
+  sent = take_of("Ana", winning)
+  inbox.receive(sent, Label {}, sent)
+  expect inbox == Inbox()
+
+  inbox.receive(sent, Label {}, take_of("Ben", winning))
+  inbox.receive(sent, Label { title: "New" }, sent)
+  expect inbox.tapes.values() == [Label { title: "New" }]
+}
+
+fn entry(sent: Take) -> Text { json.encode((sent, Label {})) }
+
+test "a saved tape that can't be read, or is there twice, is set aside, and the others are read" {
+  (first, last) = (take_of("Ana", winning), take_of("Cy", other_winner))
+  damaged = each(
+    entry(take_of("Di", winning)).replace(`,"flip"`, ""),
+    entry(take_of("Di", winning)).replace("skyline", "plaid"),
+    entry(take_of("Di", winning, number: 7)).replace(`"number":7`, `"number":0`),
+    entry(first),
+    Text("null"),
+  )
+  inbox = read(`{"tapes":[` + [entry(first), damaged, entry(last)].join(",") + "]}")
+    else panic("nothing was read")
+  expect inbox.tapes.keys() == [first, last] and inbox.set_aside == [damaged]
+  expect read(json.encode(inbox)) == inbox
+}
+
+test "text that isn't an inbox at all is refused" {
+  expect read(each("", "[]", `{"tapes":7}`, `{"tapes":[`)) is none
+}
