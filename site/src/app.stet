@@ -31,11 +31,13 @@ claim never uses Storage.set except [
   session.record_over,
   sound.toggle,
   friends.rename,
+  friends.receive,
 ]
 
 // A game gives out its backs only as side B. The page reads that just for a tape that the player
-// has flipped, and for the DJ's, so a view learns nothing by filling and flipping a copy.
-claim never uses Game.side_b except [session.outcome_of, dj.play]
+// has flipped, for the DJ's and for friends', so a view learns nothing by filling and flipping a
+// copy.
+claim never uses Game.side_b except [session.outcome_of, dj.play, friends.sealed_of]
 
 var is_shelf_open = false
 var is_help_open = false

@@ -2,6 +2,7 @@
 import icons { Icon }
 import ./cassette { Cassette }
 import ./daily { deal_name }
+import ./friends
 import ./hand { Hand }
 import ./pencils { Pencils }
 import ./runs { side_length }
@@ -20,12 +21,28 @@ pub view Desk(on.play) {
     <div class="middle">
       if session.current.is_full() { <Ready on.play={on.play()}/> } else { <Hand/> }
       <p id="target">"Beat the DJ's " <b>{session.dj_points}</b> ", over both sides"</p>
+      if not friends.sealed.is_empty() { <SealedTapes/> }
       <p id="progress" role="status">
         "{session.tape.size} of {side_length} on the tape · {session.current.undrawn()} still to draw"
       </p>
     </div>
     <Pencils/>
   </div>
+}
+
+// A long list scrolls, so that it doesn't push the pencils off a phone's screen.
+view SealedTapes() {
+  <ul id="sealed" aria-label="Friends' tapes, sealed until you play yours" tabindex="0">
+    for at, tape in friends.sealed key at {
+      <li>
+        <Icon name={icons.lock}/>
+        <span>
+          <bdi>{tape.name}</bdi>" scored "<b>{tape.points}</b>
+          if tape.take_name is some(name) { " ({name})" }
+        </span>
+      </li>
+    }
+  </ul>
 }
 
 view Ready(on.play) {

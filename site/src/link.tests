@@ -1,8 +1,7 @@
 import ./library { most_retakes }
+import ./people { anas_label }
 import ./player { Recipe, rewound, winning }
 import ./dj
-
-const anas_label = Label { title: "夏 & <Rain> 100%", recipient: "Ben", cover: :sunburst }
 
 fn anas_fragment() -> Text { fragment(Mixtape(1, winning.moves(), anas_label, 0), "Ana") }
 

@@ -27,7 +27,7 @@ live collection = @backlog?.library() else @saved.value
 var opening_deal = todays_deal()
 var picked: CardId? = none
 
-live linked_deal = read_deal(router.query("deal"))
+pub live linked_deal = read_deal(router.query("deal"))
 pub live has_bad_link = router.query("deal") is not none and @linked_deal is none
 pub live number = @linked_deal else @opening_deal
 

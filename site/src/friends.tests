@@ -1,0 +1,91 @@
+import test_tabs { css, open_tab, role }
+import ./game { Move }
+import ./link
+import ./people { anas_link, link_to, open_as, sealed_lines, warnings }
+import ./player { Recipe, open_deal_1, other_winner, rewound, tape_titles, win_deal_1, winning }
+
+with test_tabs
+
+test "a challenge opens its deal for a friend, with the sender's tape sealed" {
+  ana = win_deal_1()
+  ana.type("Title", "夏 & <Rain> 100%")
+  ana.type("Made for", "Ben")
+  ana.click("Sunburst")
+  ana.type("Your name", "Ana")
+  ana.click("Challenge a friend")
+  (sentence, some(address)) = (ana.copied() else "").cut_text(" http") else panic("there's no link")
+  expect sentence == "I scored 106 at Both Sides of the Tape (Deal no. 1). Your turn:"
+  expect address.ends_with(anas_link())
+
+  ana.visit(anas_link())
+  expect ana.is_visible("Gold tape: 106") and ana.address() == "/?deal=1"
+  expect inbox.read(ana.stored(:local, "friends") else "\{}") == Inbox()
+
+  ben = open_tab(anas_link(), browser: "Ben")
+  for _ in 0..2 {
+    expect tape_titles(ben) == [] and ben.is_visible(role(:img, "3 pencils left"))
+    expect ben.texts(css("#target b")) == ["87"] and sealed_lines(ben) == ["Ana scored 106"]
+    expect ben.address() == "/?deal=1" and warnings(ben) == []
+    expect ben.stored(:local, "tapes") is none
+    ben.reload()
+  }
+}
+
+test "sealed tapes are listed as they arrived, each in its own deal" {
+  tab = open_as("Ben", [link_to(rewound, ""), anas_link(), link_to(winning, "Ana", retakes: 1)])
+  tab.visit(anas_link())
+  expect sealed_lines(tab) == ["A friend scored 48", "Ana scored 106", "Ana scored 106 (take 2)"]
+  tab.visit("/?deal=2")
+  expect sealed_lines(tab) == []
+}
+
+const damaged = "The tape in that link is damaged, so it wasn't kept."
+
+test "a damaged tape is refused, and the player's own is as it was" {
+  again: List<Move> = [:rewind, :add(5, :left)]
+  address = each(
+    anas_link().first_bytes(anas_link().size - 1).text(),
+    "/?deal=1#{link.forged(Recipe { ..winning, cards: winning.cards[..11] }.moves())}",
+    "/?deal=1#{link.forged(Recipe { ..winning, then: again + again + again + again }.moves())}",
+    "/?deal=1#{link.forged([Move.add(15, :right)] + winning.moves()[1..])}",
+    Text("/?deal=1#tape=%E0%"),
+    Text("/?deal=1#tap"),
+  )
+  tab = open_deal_1()
+  tab.press("right")
+  before = tab.stored(:local, "tapes")
+  tab.visit(address)
+  expect warnings(tab) == [damaged] and tab.address() == "/?deal=1"
+  expect tape_titles(tab) == ["Lilac Motel"] and tab.stored(:local, "tapes") == before
+  expect sealed_lines(tab) == [] and tab.stored(:local, "friends") is none
+
+  plain = open_tab("/?deal=1")
+  expect warnings(plain) == [] and tape_titles(plain) == ["Lilac Motel"]
+}
+
+// The test clock's day is March 1, 2027.
+test "a link whose deal is changed is damaged, and opens that deal, or else today's" {
+  (query, opened, instead) = each(
+    ("?deal=2", 2, ""),
+    ("?deal=one", 20270301, " Here is today's deal."),
+    ("", 20270301, " Here is today's deal."),
+  )
+  tab = open_tab(anas_link().replace("?deal=1", query))
+  expect warnings(tab) == ["{damaged}{instead}"] and tab.address() == "/?deal={opened}"
+  expect tab.stored(:local, "friends") is none
+}
+
+test "a tab that missed another's link keeps that tape beside its own" {
+  tab = open_as("Ben", [anas_link()])
+  theirs = open_as("Di", [anas_link(), link_to(other_winner, "Cy")]).stored(:local, "friends")
+  tab.store(:local, "friends", theirs, is_heard: false)
+  tab.visit(link_to(rewound, ""))
+  expect sealed_lines(tab) == ["Ana scored 106", "Cy scored 106", "A friend scored 48"]
+}
+
+test "a tab that knows only the player's own tapes erases no friend's as it saves them" {
+  tab = open_as("Ben", [anas_link()])
+  tab.store(:local, "tapes", `{"tapes": [{"number": 1, "moves": [{"add": [0, "right"]}]}]}`)
+  tab.reload()
+  expect tape_titles(tab) == ["Lilac Motel"] and sealed_lines(tab) == ["Ana scored 106"]
+}
