@@ -16,6 +16,8 @@ live collection = @saved.value
 
 pub live own_name = @saved_name.value
 pub live sealed = sealed_of(session.number)
+pub live counts = @collection.counts()
+pub live has_damaged_tapes = @saved.is_unreadable or not @collection.set_aside.is_empty()
 
 pub fn rename(name: Str) { @saved_name.set(name) }
 

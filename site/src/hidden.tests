@@ -1,6 +1,11 @@
 import test_tabs { BrowserTab, css, open_tab, wait }
 import ./deck { DealNumber, deal }
-import ./player { add_twelve, finish_deal_1, load_deal_1, losing, open_deal_1, winning }
+import ./label { Label }
+import ./people { anas_link, link_to, open_as, sealed_lines, shelf_rows }
+import ./player {
+  add_card, add_twelve, finish_deal_1, level, load_deal_1, losing, open_deal_1, other_winner,
+  winning,
+}
 
 // A search of all the deals found these two. Their first six cards look alike, and yet each of the
 // six has a different hidden tempo. A hand holds four, so two cards can go on the tape.
@@ -105,5 +110,34 @@ test "as side B plays, a tempo shows only once its song has begun" with test_tab
     expect tab.count(css(".cards .meter")) == begun
     expect tab.texts(css(".unheard")) == List.filled(12 - begun, Text("?"))
     wait(1s)
+  }
+}
+
+test "until Play, the page and the shelf are the same for two friends' tapes with one total"
+    with test_tabs {
+  set_time_limit(300s)
+  other_label = Label { title: "Late Bus", recipient: "Di", cover: :bubbles }
+  tabs = [
+    open_as("Ben", [anas_link()]),
+    open_as("Di", [link_to(other_winner, "Ana", label: other_label)]),
+  ]
+  for turn in 0..=12 {
+    expect sealed_lines(tabs[0]) == ["Ana scored 106"] and tabs[0].screen() == tabs[1].screen()
+    expect markup(tabs[0], "#sealed") == markup(tabs[1], "#sealed")
+    if turn % 6 == 0 { expect shelf_rows(tabs[0]) == shelf_rows(tabs[1]) }
+    card = level.cards.get(turn) else break
+    for tab in tabs {
+      add_card(
+        tab,
+        deal(1)[card].front.title,
+        if level.ends[turn] == 'L' { "left" } else { "right" },
+      )
+    }
+  }
+
+  for tab in tabs {
+    tab.click("Play the tape")
+    tab.click("Skip to the sleeve")
+    expect tab.is_visible("Silver tape: 87")
   }
 }

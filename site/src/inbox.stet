@@ -88,3 +88,10 @@ pub fn FriendTape.sealed(self) -> Sealed {
 pub fn Inbox.sealed(self, number: DealNumber) -> List<Sealed> {
   @of_deal(number).map(tape => tape.sealed())
 }
+
+// How many tapes each deal has, in the order that the deals' first tapes arrived.
+pub fn Inbox.counts(self) -> Map<DealNumber, Int> {
+  var counts = Map<DealNumber, Int>()
+  for sent, _ in @tapes { counts.increment(sent.number) }
+  counts
+}

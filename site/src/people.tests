@@ -33,3 +33,10 @@ pub fn sealed_lines(tab: BrowserTab) -> List<Text> { tab.texts(css("#sealed li")
 pub fn warnings(tab: BrowserTab) -> List<Text> {
   tab.texts(css("[data-kind=warning], .alert")).map(text => text.replace(" ×", ""))
 }
+
+pub fn shelf_rows(tab: BrowserTab) -> List<Text> {
+  tab.click("Shelf")
+  rows = tab.texts(css(".spine"))
+  tab.click("Close")
+  rows
+}

@@ -7,7 +7,7 @@ li { margin: 0; padding: 4px 0 }
   align-items: stretch;
   gap: 0;
   width: 100%;
-  height: 64px;
+  min-height: 64px;
   padding: 0;
   overflow: hidden;
   border-radius: 0.3rem;
@@ -21,9 +21,10 @@ li { margin: 0; padding: 4px 0 }
 .spine[aria-current="true"] { box-shadow: 0 0 0 2px var(--orange) }
 svg { width: 100%; height: 100%; padding: 0.5rem; background: var(--well) }
 
-.words { display: grid; align-content: center; padding: 0 0.7rem; font-family: var(--typed); text-align: start }
+.words { display: grid; align-content: center; padding: 0.25rem 0.7rem; font-family: var(--typed); text-align: start }
 .words b { overflow: hidden; color: #24408e; text-overflow: ellipsis; white-space: nowrap }
 .words small { color: inherit; line-height: 1.15 }
+.words .from-friends { color: #b5391f; font-weight: 700 }
 
 .standing { display: grid; align-content: center; border-left: 1px dashed #0005; font-size: 0.72rem; line-height: 1.15; text-align: center }
 .standing b { font: 700 1.2rem var(--font-heading) }

@@ -1,14 +1,25 @@
-// Every tape that the player has begun, as a stack of spines.
+// Every deal that the player has begun, or has a friend's tape of, as a stack of spines.
 import icons { Icon }
 import widgets/dialog
 import ./cards { color }
 import ./daily { deal_name }
 import ./dj
+import ./friends
+import ./label { Label }
 import ./library { Mixtape }
 import ./runs { side_length }
 import ./session
 
+// The deals that are still to be begun come last, and so go on top.
+fn shelved() -> List<Mixtape> {
+  begun = Set.of(session.all_tapes.map(tape => tape.number))
+  waiting = friends.counts.keys().filter(number => not begun.has(number))
+  session.all_tapes + waiting.map(number => Mixtape(number, [], Label {}, 0))
+}
+
 pub view Shelf(on.close) {
+  live tapes = shelved()
+
   <dialog.Sheet side={:right} aria-label="Your shelf" on.close={on.close()}>
     <div class="dialog-title">
       <h2>"Your shelf"</h2>
@@ -16,16 +27,16 @@ pub view Shelf(on.close) {
         <Icon name={icons.x}/>
       </button>
     </div>
-    if session.has_damaged_tapes {
+    if session.has_damaged_tapes or friends.has_damaged_tapes {
       <p class="alert warning">
         "Something that was saved here is damaged, and has been set aside."
       </p>
     }
-    if session.all_tapes.is_empty() {
+    if @tapes.is_empty() {
       <p class="empty">"Nothing here yet. A tape is kept from its first card on."</p>
     }
     <ul>
-      for mixtape in session.all_tapes.reversed() row_height 72 {
+      for mixtape in @tapes.reversed() row_height 72 {
         <li>
           <Spine
             mixtape={mixtape}
@@ -58,6 +69,11 @@ view Spine(mixtape: Mixtape, ...button) {
     <span class="words">
       <b>{mixtape.title()}</b>
       <small>{mixtape.with_take(deal_name(mixtape.number), " · ")}</small>
+      if friends.counts.get(mixtape.number) is some(count) {
+        <small class="from-friends">
+          if count == 1 { "1 from a friend" } else { "{count} from friends" }
+        </small>
+      }
     </span>
     if session.outcome_of(mixtape.number) is some(outcome) {
       award = dj.award(outcome.points(), dj.score_to_beat(mixtape.number))

@@ -1,6 +1,7 @@
 import test_tabs { css }
 import ./library
-import ./player { open_deal_1, win_deal_1 }
+import ./people { anas_link, link_to, open_as, sealed_lines, shelf_rows }
+import ./player { open_deal_1, rewound, win_deal_1, winning }
 
 with test_tabs
 
@@ -61,4 +62,56 @@ test "of two saved tapes for one deal, the shelf has the one that opens, and the
   expect tab.texts(css(".words b")) == ["One"]
   expect tab.is_visible("Something that was saved here is damaged, and has been set aside.")
   expect library.read(tab.stored(:local, "tapes") else "")?.set_aside == [second]
+}
+
+test "a deal with a friend's tape is on the shelf before it's begun, and only once after" {
+  set_time_limit(120s)
+  tab = open_as("Ben", [anas_link()])
+  tab.reload()
+  expect shelf_rows(tab) == ["Blank tape Deal no. 1 1 from a friend 0 of 12"]
+
+  tab.press("right")
+  for name in ["Ana", "Cy", "Di"] { tab.visit(link_to(winning, name, number: 7)) }
+  tab.visit("/?deal=4711")
+  tab.press("right")
+  expect shelf_rows(tab) == [
+    "Blank tape Deal no. 7 3 from friends 0 of 12",
+    "Bad Penny Mix Deal no. 4711 1 of 12",
+    "Lilac Motel Mix Deal no. 1 1 from a friend 1 of 12",
+  ]
+
+  tab.click("Shelf")
+  tab.click(css(".spine small", text: "Deal no. 7"))
+  expect tab.address() == "/?deal=7" and sealed_lines(tab).size == 3
+}
+
+test "a friend's damaged tape is reported, takes no other with it, and outlasts the next save" {
+  set_time_limit(120s)
+  notice = "Something that was saved here is damaged, and has been set aside."
+  tab = open_as("Ben", [link_to(rewound, "Cy"), anas_link()])
+  tab.store(:local, "friends", tab.stored(:local, "friends")?.replace(`"rewind",`, ""))
+  tab.visit(link_to(winning, "Di"))
+  expect sealed_lines(tab) == ["Ana scored 106", "Di scored 106"]
+  expect tab.stored(:local, "friends")?.contains("Cy") == true
+  tab.click("Shelf")
+  expect tab.is_visible(notice)
+
+  tab.store(:local, "friends", `{"tapes": [[{"numb`)
+  tab.reload()
+  tab.click("Shelf")
+  expect tab.is_visible(notice) and tab.count(css(".spine")) == 0
+  tab.visit(anas_link())
+  expect sealed_lines(tab) == ["Ana scored 106"]
+  expect tab.stored(:local, "friends.unread") == `{"tapes": [[{"numb`
+}
+
+test "a retake of a daily deal with friends' tapes fits its spine on a small phone" {
+  set_time_limit(120s)
+  tab = open_as("Ben", ["Ana", "Cy"].map(name => link_to(winning, name, number: 20271228)))
+  tab.store(:local, "tapes", `{"tapes": [{"number": 20271228, "retakes": 11}]}`)
+  tab.resize(320, 640)
+  tab.click("Shelf")
+  (spine, count) = (tab.bounding_box(css(".spine")), tab.bounding_box(css(".from-friends")))
+  expect spine.y <= tab.bounding_box(css(".words b")).y
+  expect count.y + count.height <= spine.y + spine.height
 }
