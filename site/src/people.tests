@@ -1,6 +1,7 @@
 // What the tests of friends' tapes share. Each person has a browser of their own.
 import test_tabs { BrowserTab, css, open_blank_tab }
-import ./deck { DealNumber }
+import ./deck { DealNumber, deal }
+import ./game { Game }
 import ./label { Label }
 import ./library { Mixtape }
 import ./link
@@ -40,3 +41,24 @@ pub fn shelf_rows(tab: BrowserTab) -> List<Text> {
   tab.click("Close")
   rows
 }
+
+// Makes a tape of deal 1 by the keyboard, which the simulated browser can do, and plays it.
+pub fn play(tab: BrowserTab, recipe: Recipe) {
+  var game = Game(deal(1))
+  for move in recipe.moves() {
+    match move {
+      :add(card, end) => {
+        tab.press("{1 + (game.hand().find_where(held => held.id == card) else panic("not held"))}")
+        tab.press(end.name)
+      }
+      :rewind => tab.press("r")
+      :flip => tab.click("Play the tape")
+    }
+
+    expect game.play(move)
+  }
+
+  tab.click("Skip to the sleeve")
+}
+
+pub fn standings(tab: BrowserTab) -> List<Text> { tab.texts(css("#standings tbody tr")) }

@@ -10,6 +10,7 @@ import ./score { Outcome }
 import ./session
 import ./sharing
 import ./sleeve { Sleeve }
+import ./standings { Standings }
 import ./tally { Tally }
 
 pub view Result(outcome: Outcome, on.listen) {
@@ -26,6 +27,7 @@ pub view Result(outcome: Outcome, on.listen) {
           "{outcome.a.points()} on side A and {outcome.b.points()} on side B. {verdict(outcome.points(), @dj_points)}"
         </p>
       </div>
+      if not friends.sealed.is_empty() { <Standings points={outcome.points()}/> }
       <LabelFields/>
       <Actions points={outcome.points()} on.listen={on.listen()}/>
     </div>
