@@ -18,6 +18,7 @@ import ./result { Result }
 import ./session
 import ./shelf { Shelf }
 import ./sound
+import ./takes { Take }
 
 const config = site.Config { base: "./" }
 
@@ -37,7 +38,12 @@ claim never uses Storage.set except [
 // A game gives out its backs only as side B. The page reads that just for a tape that the player
 // has flipped, for the DJ's and for friends', so a view learns nothing by filling and flipping a
 // copy.
-claim never uses Game.side_b except [session.outcome_of, dj.play, friends.sealed_of]
+claim never uses Game.side_b except [
+  session.outcome_of,
+  dj.play,
+  friends.sealed_here,
+  friends.unsealed_here,
+]
 
 var is_shelf_open = false
 var is_help_open = false
@@ -63,12 +69,33 @@ view Page() {
 
 view Table() {
   var is_listening = false
+  var chosen: Take? = none
 
-  if session.outcome is some(outcome) {
+  // The friend's tape that's shown in place of the player's own.
+  live theirs = friends.unsealed.first_where(tape => tape.id == @chosen)
+
+  // It can be removed, here or in another tab.
+  task go_back_to_own {
+    run while @chosen is not none and @theirs is none
+
+    (@chosen, @is_listening) = (none, false)
+  }
+
+  if session.outcome is some(own) {
     if @is_listening {
-      <Playback outcome={outcome} label={session.mixtape.title()} on.end={@is_listening = false}/>
+      <Playback
+        outcome={@theirs?.outcome else own}
+        label={(@theirs?.mixtape else session.mixtape).title()}
+        whose={takes.whose_tape(@theirs?.id.name)}
+        on.end={@is_listening = false}
+      />
     } else {
-      <Result outcome={outcome} on.listen={@is_listening = true}/>
+      <Result
+        own={own}
+        theirs={@theirs}
+        on.listen={@is_listening = true}
+        on.choose={@chosen = value}
+      />
     }
   } else {
     <Board/>

@@ -3,8 +3,7 @@
 import router
 import storage
 import widgets/toasts
-import ./deck { DealNumber }
-import ./inbox { Inbox, Sealed }
+import ./inbox { FriendTape, Inbox, Sealed }
 import ./label { Label }
 import ./link
 import ./session
@@ -15,14 +14,17 @@ live saved = storage.slot("friends", Inbox(), from_text: inbox.read)
 live collection = @saved.value
 
 pub live own_name = @saved_name.value
-pub live sealed = sealed_of(session.number)
+pub live sealed = sealed_here()
+pub live unsealed = unsealed_here()
 pub live counts = @collection.counts()
 pub live has_damaged_tapes = @saved.is_unreadable or not @collection.set_aside.is_empty()
 
 pub fn rename(name: Str) { @saved_name.set(name) }
 
-// This takes a deal and not an inbox, since a view could put a flipped copy of its own tape in one.
-fn sealed_of(deal: DealNumber) -> List<Sealed> { @collection.sealed(deal) }
+// These take no inbox and no game, since a view could pass them a flipped copy of its own tape.
+fn sealed_here() -> List<Sealed> { @collection.sealed(session.number) }
+
+fn unsealed_here() -> List<FriendTape> { @collection.unsealed(session.number, session.current) }
 
 // The address is cleared in place, so that neither a reload nor Back opens the link again.
 task open_link {

@@ -1,6 +1,7 @@
 // The tapes that friends have sent, and what may be seen of them.
 import json { Json, RawJson }
 import ./deck { DealNumber }
+import ./game { Game }
 import ./label { Label }
 import ./library { Mixtape }
 import ./score { Outcome }
@@ -87,6 +88,11 @@ pub fn FriendTape.sealed(self) -> Sealed {
 
 pub fn Inbox.sealed(self, number: DealNumber) -> List<Sealed> {
   @of_deal(number).map(tape => tape.sealed())
+}
+
+// A deal's tapes in full, once the player's `own` game of it has been played.
+pub fn Inbox.unsealed(self, number: DealNumber, own: Game) -> List<FriendTape> {
+  if own.is_flipped { @of_deal(number) } else { [] }
 }
 
 // How many tapes each deal has, in the order that the deals' first tapes arrived.

@@ -61,4 +61,4 @@ pub fn play(tab: BrowserTab, recipe: Recipe) {
   tab.click("Skip to the sleeve")
 }
 
-pub fn standings(tab: BrowserTab) -> List<Text> { tab.texts(css("#standings tbody tr")) }
+pub fn standings(tab: BrowserTab) -> List<Text> { tab.texts(css(".standings tbody tr")) }

@@ -13,7 +13,7 @@ const song_time = 1s
 // Half of this turns side A away, and the other half brings side B round.
 const flip_time = 1200ms
 
-pub view Playback(outcome: Outcome, label: Str, on.end) {
+pub view Playback(outcome: Outcome, label: Str, whose: Str, on.end) {
   var side = Side.a
   var begun = 0
   var is_turning_away = false
@@ -43,7 +43,7 @@ pub view Playback(outcome: Outcome, label: Str, on.end) {
     await on.end()
   }
 
-  <Well aria-label="Your tape">
+  <Well aria-label={whose}>
     <Caption side={@side} points={@scored.points_within(@begun)}>{@side.description}</Caption>
     <div class="ribbon stage">
       <div class="turning" class.away={@is_turning_away} class.arriving={@side == :b}>

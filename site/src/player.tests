@@ -79,7 +79,11 @@ pub const losing = Recipe { cards: [0, 1, 3, 6, 5, 7, 2, 10, 4, 9, 8, 12], ends:
 pub const winning = Recipe { cards: [0, 4, 3, 6, 7, 2, 9, 10, 11, 12, 1, 5], ends: "RRLLLRRLRLLL" }
 
 // These three score 30 + 76, 17 + 70, which is level with the DJ, and 28 + 20.
-pub const other_winner = Recipe { cards: [3, 0, 4, 6, 5, 1, 9, 2, 11, 7, 12, 10], ends: "RRRLLLRRRRRR" }
+pub const other_winner = Recipe {
+  cards: [3, 0, 4, 6, 5, 1, 9, 2, 11, 7, 12, 10],
+  ends: "RRRLLLRRRRRR",
+}
+
 pub const level = Recipe { cards: [2, 0, 4, 1, 3, 6, 9, 5, 11, 7, 10, 14], ends: "RLLRRRLRLLLL" }
 pub const rewound = Recipe { ..losing, then: [:rewind, :add(12, :right)] }
 

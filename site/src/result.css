@@ -1,4 +1,5 @@
 .result { display: grid; grid-template-columns: minmax(0, 1fr) 21rem; align-items: center; gap: 1.25rem 2.5rem; padding: 0.75rem 0 }
+.result:has(:global(.standings)) { align-items: start }
 
 /* The sleeve lies in a clear plastic case. */
 .case {
@@ -11,10 +12,11 @@
 
 .case :global(svg) { display: block; width: 100%; border-radius: 0.2rem }
 
-.notes { display: grid; gap: 0.9rem }
+.notes { display: grid; grid-template-columns: 100%; gap: 0.9rem }
 .notes [tabindex] { outline: none }
 h2 { margin: 0 0 0.3rem; font-size: 1.8rem }
 p { margin: 0 }
+.whose { color: var(--faint); font: 700 0.9rem var(--typed); overflow-wrap: anywhere }
 input { background: var(--well); font: 700 1rem var(--typed) }
 .segmented { display: flex; width: 100%; background: var(--well) }
 .segmented button { flex: 1; background: none; color: var(--faint) }

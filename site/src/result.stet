@@ -4,6 +4,7 @@ import widgets/dialog
 import widgets/toasts
 import ./dj
 import ./friends
+import ./inbox { FriendTape }
 import ./label { Cover, longest_line }
 import ./library { most_retakes }
 import ./score { Outcome }
@@ -11,34 +12,50 @@ import ./session
 import ./sharing
 import ./sleeve { Sleeve }
 import ./standings { Standings }
+import ./takes { Take, whose_tape }
 import ./tally { Tally }
 
-pub view Result(outcome: Outcome, on.listen) {
-  live dj_points = session.dj_points
-  live award = dj.award(outcome.points(), @dj_points)
-  live retake = if session.mixtape.take_name() is some(name) { " ({name})" } else { "" }
+// It shows `theirs` if the player has chosen a friend, and otherwise their `own`.
+pub view Result(own: Outcome, theirs: FriendTape?, on.listen, on.choose: Take?) {
+  live mixtape = theirs?.mixtape else session.mixtape
+  live outcome = theirs?.outcome else own
+  live sender = theirs?.id.name
+  live award = dj.award(@outcome.points(), session.dj_points)
+  live retake = if @mixtape.take_name() is some(name) { " ({name})" } else { "" }
 
   <div class="result">
-    <div class="case"><Sleeve mixtape={session.mixtape} outcome={outcome} award={@award}/></div>
+    <div class="case">
+      <Sleeve mixtape={@mixtape} outcome={@outcome} award={@award} sender={@sender}/>
+    </div>
     <div class="notes">
-      <div tabindex="-1" autofocus>
-        <h2 style.color={@award.color}>"{@award.label} tape: {outcome.points()}{@retake}"</h2>
+      <div key={theirs?.id} tabindex="-1" autofocus>
+        if @sender is some(name) { <p class="whose"><bdi>{name}</bdi>"'s tape"</p> }
+        <h2 style.color={@award.color}>"{@award.label} tape: {@outcome.points()}{@retake}"</h2>
         <p id="verdict">
-          "{outcome.a.points()} on side A and {outcome.b.points()} on side B. {verdict(outcome.points(), @dj_points)}"
+          "{@outcome.a.points()} on side A and {@outcome.b.points()} on side B. {verdict(@outcome.points(), session.dj_points, who: if theirs is none { "You" } else { "They" })}"
         </p>
       </div>
-      if not friends.sealed.is_empty() { <Standings points={outcome.points()}/> }
-      <LabelFields/>
-      <Actions points={outcome.points()} on.listen={on.listen()}/>
+      if theirs is some(tape) {
+        <FriendActions tape={tape} on.listen={on.listen()} on.back={on.choose(none)}/>
+      }
+      if not friends.sealed.is_empty() {
+        <Standings points={own.points()} chosen={theirs?.id} on.choose={on.choose(value)}/>
+      }
+      if theirs is none {
+        <LabelFields/>
+        <Actions points={own.points()} on.listen={on.listen()}/>
+      }
     </div>
   </div>
-  if session.dj_outcome is some(theirs) { <Tally outcome={outcome} dj_outcome={theirs}/> }
+  if session.dj_outcome is some(dj_outcome) {
+    <Tally key={theirs?.id} outcome={@outcome} whose={whose_tape(@sender)} dj_outcome={dj_outcome}/>
+  }
 }
 
-fn verdict(points: Int, dj_points: Int) -> Text {
-  if points == dj_points { return "You tied with the DJ." }
+fn verdict(points: Int, dj_points: Int, who: Str = "You") -> Text {
+  if points == dj_points { return "{who} tied with the DJ." }
   if points < dj_points { return "The DJ's {dj_points} wins by {dj_points - points}." }
-  "You beat the DJ's {dj_points} by {points - dj_points}."
+  "{who} beat the DJ's {dj_points} by {points - dj_points}."
 }
 
 view LabelFields() {
@@ -96,6 +113,16 @@ view Actions(points: Int, on.listen) {
       <Icon name={icons.rotate_ccw}/>"Record over it"
     </button>
     <button class="primary" on.click={session.open_random()}>"Make another tape"</button>
+  </div>
+}
+
+view FriendActions(tape: FriendTape, on.listen, on.back) {
+  <div class="actions">
+    <button on.click={on.listen()}><Icon name={icons.play}/>"Listen"</button>
+    <button on.click={sharing.download_sleeve(tape.mixtape.title())}>
+      <Icon name={icons.download}/>"Save the sleeve"
+    </button>
+    <button on.click={on.back()}><Icon name={icons.arrow_left}/>"Back to mine"</button>
   </div>
 }
 

@@ -24,6 +24,10 @@ pub action copy_challenge(mixtape: Mixtape, points: Int) {
   if await Clipboard.write(challenge) {
     toasts.show("Copied a link to your tape.", kind: :success)
   } else {
-    toasts.show("This browser wouldn't copy it. The link is {address}", kind: :warning, duration: 0s)
+    toasts.show(
+      "This browser wouldn't copy it. The link is {address}",
+      kind: :warning,
+      duration: 0s,
+    )
   }
 }

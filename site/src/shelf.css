@@ -24,7 +24,7 @@ svg { width: 100%; height: 100%; padding: 0.5rem; background: var(--well) }
 .words { display: grid; align-content: center; padding: 0.25rem 0.7rem; font-family: var(--typed); text-align: start }
 .words b { overflow: hidden; color: #24408e; text-overflow: ellipsis; white-space: nowrap }
 .words small { color: inherit; line-height: 1.15 }
-.words .from-friends { color: #b5391f; font-weight: 700 }
+.words .from-friends { color: #b5391f; font: 700 0.72rem / 1.3 var(--font-sans) }
 
 .standing { display: grid; align-content: center; border-left: 1px dashed #0005; font-size: 0.72rem; line-height: 1.15; text-align: center }
 .standing b { font: 700 1.2rem var(--font-heading) }

@@ -16,7 +16,7 @@ const ballpoint: Literal = "#24408e"
 const red_pencil: Literal = "#b5391f"
 const line_height = 27
 
-pub view Sleeve(mixtape: Mixtape, outcome: Outcome, award: Award) {
+pub view Sleeve(mixtape: Mixtape, outcome: Outcome, award: Award, sender: Text?) {
   <svg
     id="sleeve"
     viewBox="0 0 810 480"
@@ -32,7 +32,22 @@ pub view Sleeve(mixtape: Mixtape, outcome: Outcome, award: Award) {
     <text class="footnote" x="20" y="452" font-size="12">{footnote(mixtape)}</text>
     <g transform="translate(456 0)"><Spine title={mixtape.title()}/></g>
     <g transform="translate(510 0)"><Front mixtape={mixtape} outcome={outcome} award={award}/></g>
+    if sender is some(name) { <Sender line="from {name}"/> }
   </svg>
+}
+
+// This goes on the cover, between its picture and its label.
+view Sender(line: Str) {
+  <text
+    class="sender"
+    x="660"
+    y="356"
+    font-size={fitted_size(line, 264.0, 16.0)}
+    text-anchor="middle"
+    fill={paper}
+  >
+    {line}
+  </text>
 }
 
 fn footnote(mixtape: Mixtape) -> Text {

@@ -1,17 +1,18 @@
-import test_tabs { css }
+import test_tabs { BrowserTab, css, wait }
+import ./label { Label }
 import ./people { anas_link, link_to, open_as, play, sealed_lines, standings }
-import ./player { level, other_winner, rewound, win_deal_1, winning }
+import ./player { level, other_winner, rewound, tape_titles, win_deal_1, winning }
 
 with test_tabs
 
 test "there are standings only after the player's take, and only with a friend's tape" {
   tab = win_deal_1()
-  expect tab.count(css("#standings")) == 0
+  expect tab.count(css(".standings")) == 0
   tab.visit(link_to(rewound, "Cy"))
   expect standings(tab) == ["1 You 106", "2 The DJ 87", "3 Cy 48"]
 
   sealed = open_as("Ben", [anas_link()])
-  expect sealed_lines(sealed).size == 1 and sealed.count(css("#standings")) == 0
+  expect sealed_lines(sealed).size == 1 and sealed.count(css(".standings")) == 0
 }
 
 test "equal totals share a place, and a retake has none" {
@@ -27,4 +28,97 @@ test "equal totals share a place, and a retake has none" {
   expect standings(tab)
     == ["1 Ana 106", "1 Cy 106", "3 You 87", "3 The DJ 87", "5 A friend 48", "Ana (take 2) 106"]
   expect people.shelf_rows(tab) == ["Beach Radio Mix Deal no. 1 4 from friends 87 Silver"]
+}
+
+// Ben has played the level tape against Ana's, and has labeled his.
+fn after_ana() -> BrowserTab {
+  tab = open_as("Ben", [anas_link()])
+  play(tab, level)
+  tab.type("Title", "Mine")
+  tab.click("Bubbles")
+  tab
+}
+
+fn cover_words(tab: BrowserTab) -> List<Text> {
+  tab.texts(css(".sleeve-title, .dedication, .sticker text, .sender"))
+}
+
+const anas_side_a: List<Text> = [
+  "Teeth First", "Smoke Signal", "Keep the Key", "Riot Diet", "Wrong Number", "Low Tide",
+  "November Again", "Lilac Motel", "Sleep Walker", "Unsent Letters", "Soft Static", "Rain on Tin",
+]
+
+const anas_side_b: List<Text> = [
+  "Platform Nine", "Peach Season", "Neon Tears", "Easy Does It", "Night Swim", "Bad Penny",
+  "Wolf at Noon", "Red Light Run", "Engine Fire", "Spit & Sparks", "Windows Down", "Hey, Marisol!",
+]
+
+test "a friend's sleeve and sides are as they made them, and the player's own is as it was left" {
+  tab = after_ana()
+  tab.click("Ana")
+  expect cover_words(tab) == ["夏 & <Rain> 100%", "for Ben", "106", "Gold", "from Ana"]
+  expect tab.count(css(".art path")) == 24 and tab.texts(css(".track")) == anas_side_a + anas_side_b
+  expect tab.texts(css(".notes h2, #verdict"))
+    == ["Gold tape: 106", "22 on side A and 84 on side B. They beat the DJ's 87 by 19."]
+  expect tab.is_visible("Ana's tape") and tape_titles(tab) == anas_side_a + anas_side_b
+  expect tab.texts(css(".points")) == ["22 points", "84 points"]
+  expect tab.texts(css(".run b")) == tab.texts(css(".earned"))
+  expect tab.texts(css(".run b")) == win_deal_1().texts(css(".run b"))
+  expect standings(tab) == ["1 Ana 106", "2 You 87", "2 The DJ 87"]
+  expect tab.count(css("input, .segmented")) == 0 and not tab.is_visible("Record over it")
+
+  tab.click(each("Back to mine", "You"))
+  expect cover_words(tab) == ["Mine", "a mix in two directions", "87", "Silver"]
+  expect tab.count(css(".art circle")) == 24 and tab.value("Title") == "Mine"
+  expect tab.is_visible("Record over it") and tab.is_visible("Your tape")
+}
+
+test "listening to a friend's tape plays their songs, and comes back to their sleeve" {
+  set_time_limit(120s)
+  tab = after_ana()
+  tab.click("Ana")
+  tab.click("Listen")
+  expect tab.texts(css(".cassette .name")) == ["夏 & <Rain> 100%"]
+  var heard = List<Text>()
+  while tab.is_visible("Skip to the sleeve") {
+    title = tab.texts(css(".display h2"))[0]
+    if heard.last() != title { heard.push(title) }
+    wait(500ms)
+  }
+
+  expect heard == anas_side_a + ["And now, side B"] + anas_side_b and tab.is_visible("from Ana")
+}
+
+test "a friend's sleeve is the one that's saved" {
+  set_time_limit(120s)
+  tab = after_ana()
+  tab.click("Ana")
+  tab.click("Save the sleeve")
+  [file] = tab.downloads() else panic("there should be one download")
+  for words in ["夏 &amp; &lt;Rain&gt; 100%", "for Ben", "from Ana", "106", "Platform Nine"] {
+    expect file.text().contains(">{words}<")
+  }
+}
+
+test "each row opens its own tape, and a link that's sent again changes only its label" {
+  tab = after_ana()
+  for address in [
+    link_to(rewound, ""),
+    link_to(other_winner, "Cy"),
+    link_to(winning, "Ana", retakes: 1),
+  ] {
+    tab.visit(address)
+  }
+
+  tab.click("A friend")
+  expect tab.texts(css(".footnote, .sticker text")) == ["Deal no. 1 · 1 rewind", "48", "Demo"]
+  tab.click("Ana (take 2)")
+  expect tab.texts(css(".footnote, .notes h2"))
+    == ["Deal no. 1 · 0 rewinds · take 2", "Gold tape: 106 (take 2)"]
+
+  before = standings(tab)
+  tab.visit(link_to(other_winner, "Cy", label: Label { title: "Late Bus" }))
+  tab.click("Cy")
+  expect standings(tab) == before and tab.texts(css(".sleeve-title")) == ["Late Bus"]
+  expect tab.texts(css(".subtotal")) == ["30 points", "76 points"]
 }

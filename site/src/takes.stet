@@ -62,3 +62,8 @@ pub fn signature(name: Str) -> Text {
 }
 
 pub fn Take.labeled(self, label: Label) -> Mixtape { Mixtape(@number, @moves, label, @retakes) }
+
+// A tape with no sender is the player's own.
+pub fn whose_tape(sender: Text?) -> Text {
+  if sender is some(name) { "{name}'s tape" } else { "Your tape" }
+}

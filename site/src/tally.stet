@@ -4,12 +4,9 @@ import ./score { Outcome, Side }
 import ./strip { PlayedStrip }
 import ./well { Caption, Well }
 
-table Maker | label: Str {
-  player    | "Your tape"
-  dj        | "The DJ's tape"
-}
+type Maker = player | dj
 
-pub view Tally(outcome: Outcome, dj_outcome: Outcome) {
+pub view Tally(outcome: Outcome, whose: Str, dj_outcome: Outcome) {
   var maker = Maker.player
 
   live shown = if @maker == :dj { dj_outcome } else { outcome }
@@ -22,7 +19,11 @@ pub view Tally(outcome: Outcome, dj_outcome: Outcome) {
       selected={@maker}
       on.select={@maker = value}
     >
-      view label(tab) { {tab.label} }
+      view label(tab) {
+        <span>
+          if tab == :dj { "The DJ's tape" } else { {whose} }
+        </span>
+      }
     </tabs.Tabs>
     <tabs.Panel id="makers">
       <Well>
