@@ -32,6 +32,9 @@ button:not([class], [role], [aria-pressed], :disabled):hover { background: #f7ee
 body:has(#notices button) .toasts { --toasts-inset: auto 1rem 6rem auto }
 
 dialog { background: var(--panel); color: var(--paper) }
+
+/* A question may have a friend's name in it, and a toast may have a link. */
+dialog.confirm, .toast { overflow-wrap: anywhere }
 .dialog-title { display: flex; align-items: center; justify-content: space-between; margin-bottom: 0.75rem }
 .dialog-title h2 { margin: 0; font-size: 1.4rem }
 

@@ -10,6 +10,7 @@ import ./dj
 import ./friends
 import ./game { Game }
 import ./help { Help }
+import ./inbox { Inbox }
 import ./keys
 import ./legend { Legend }
 import ./library { Library }
@@ -22,8 +23,9 @@ import ./takes { Take }
 
 const config = site.Config { base: "./" }
 
-// Recording over is the one step that erases anything, and no handler takes it without asking.
+// These are the two steps that erase anything, and no handler or link takes one without asking.
 claim before Library.record_over() { dialog.confirm returned true }
+claim before Inbox.remove() { dialog.confirm returned true }
 
 // No handler writes over the saved tapes by another way.
 claim never uses Storage.set except [
@@ -33,6 +35,7 @@ claim never uses Storage.set except [
   sound.toggle,
   friends.rename,
   friends.receive,
+  friends.remove,
 ]
 
 // A game gives out its backs only as side B. The page reads that just for a tape that the player

@@ -50,3 +50,5 @@ fn receive(sent: Take, label: Label) {
   own = takes.signed(session.mixtape, @own_name)
   @saved.change(tapes => tapes.receive(sent, label, own))
 }
+
+pub fn remove(gone: Take) { @saved.change(tapes => tapes.remove(gone)) }

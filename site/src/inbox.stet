@@ -64,6 +64,14 @@ pub fn Inbox.receive(edit self, sent: Take, label: Label, own: Take?) {
   if @tapes.has(sent) or own != sent { @tapes[sent] = label }
 }
 
+pub fn Inbox.remove(edit self, gone: Take) {
+  claim @tapes.keys() == (old @tapes).keys().filter(other => other != gone)
+  claim every other: Take { other == gone or @tapes.get(other) == old @tapes.get(other) }
+  claim not @tapes.has(gone) and @set_aside == old @set_aside
+
+  @tapes.retain((sent, _) => sent != gone)
+}
+
 // All that shows of a friend's tape while it's sealed.
 pub data Sealed { name: Text, points: Int, take_name: Text? }
 

@@ -19,7 +19,8 @@ import ./tally { Tally }
 pub view Result(own: Outcome, theirs: FriendTape?, on.listen, on.choose: Take?) {
   live mixtape = theirs?.mixtape else session.mixtape
   live outcome = theirs?.outcome else own
-  live sender = theirs?.id.name
+  live chosen = theirs?.id
+  live sender = @chosen?.name
   live award = dj.award(@outcome.points(), session.dj_points)
   live retake = if @mixtape.take_name() is some(name) { " ({name})" } else { "" }
 
@@ -28,7 +29,7 @@ pub view Result(own: Outcome, theirs: FriendTape?, on.listen, on.choose: Take?) 
       <Sleeve mixtape={@mixtape} outcome={@outcome} award={@award} sender={@sender}/>
     </div>
     <div class="notes">
-      <div key={theirs?.id} tabindex="-1" autofocus>
+      <div key={@chosen} tabindex="-1" autofocus>
         if @sender is some(name) { <p class="whose"><bdi>{name}</bdi>"'s tape"</p> }
         <h2 style.color={@award.color}>"{@award.label} tape: {@outcome.points()}{@retake}"</h2>
         <p id="verdict">
@@ -39,7 +40,7 @@ pub view Result(own: Outcome, theirs: FriendTape?, on.listen, on.choose: Take?) 
         <FriendActions tape={tape} on.listen={on.listen()} on.back={on.choose(none)}/>
       }
       if not friends.sealed.is_empty() {
-        <Standings points={own.points()} chosen={theirs?.id} on.choose={on.choose(value)}/>
+        <Standings points={own.points()} chosen={@chosen} on.choose={on.choose(value)}/>
       }
       if theirs is none {
         <LabelFields/>
@@ -48,7 +49,7 @@ pub view Result(own: Outcome, theirs: FriendTape?, on.listen, on.choose: Take?) 
     </div>
   </div>
   if session.dj_outcome is some(dj_outcome) {
-    <Tally key={theirs?.id} outcome={@outcome} whose={whose_tape(@sender)} dj_outcome={dj_outcome}/>
+    <Tally key={@chosen} outcome={@outcome} whose={whose_tape(@sender)} dj_outcome={dj_outcome}/>
   }
 }
 
@@ -123,7 +124,21 @@ view FriendActions(tape: FriendTape, on.listen, on.back) {
       <Icon name={icons.download}/>"Save the sleeve"
     </button>
     <button on.click={on.back()}><Icon name={icons.arrow_left}/>"Back to mine"</button>
+    <button on.click={ask_to_remove(tape.id)}><Icon name={icons.trash_2}/>"Remove it"</button>
   </div>
+}
+
+action ask_to_remove(shown: Take) {
+  skip if running
+
+  is_sure = await dialog.confirm(
+    "Remove {whose_tape(shown.name)}?",
+    detail: "Its link would bring it back.",
+    accept: "Remove",
+    decline: "Keep it",
+    is_destructive: true,
+  )
+  if is_sure { friends.remove(shown) }
 }
 
 action ask_to_record_over() {

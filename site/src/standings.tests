@@ -100,7 +100,7 @@ test "a friend's sleeve is the one that's saved" {
   }
 }
 
-test "each row opens its own tape, and a link that's sent again changes only its label" {
+fn after_four_friends() -> BrowserTab {
   tab = after_ana()
   for address in [
     link_to(rewound, ""),
@@ -110,6 +110,11 @@ test "each row opens its own tape, and a link that's sent again changes only its
     tab.visit(address)
   }
 
+  tab
+}
+
+test "each row opens its own tape, and a link that's sent again changes only its label" {
+  tab = after_four_friends()
   tab.click("A friend")
   expect tab.texts(css(".footnote, .sticker text")) == ["Deal no. 1 · 1 rewind", "48", "Demo"]
   tab.click("Ana (take 2)")
@@ -121,4 +126,68 @@ test "each row opens its own tape, and a link that's sent again changes only its
   tab.click("Cy")
   expect standings(tab) == before and tab.texts(css(".sleeve-title")) == ["Late Bus"]
   expect tab.texts(css(".subtotal")) == ["30 points", "76 points"]
+}
+
+test "a friend's tape is removed after a yes, and only its link brings it back" {
+  tab = after_four_friends()
+  before = standings(tab)
+  tab.click("A friend")
+  tab.click("Remove it")
+  tab.click("Keep it")
+  expect standings(tab) == before and tab.is_visible("from A friend")
+
+  tab.click("Remove it")
+  tab.click("Remove")
+  expect tab.is_visible("Silver tape: 87")
+  for step in 0..3 {
+    expect standings(tab) == before.filter(row => row != "5 A friend 48")
+    if step == 0 { tab.reload() } else { tab.back() }
+  }
+
+  tab.visit(link_to(rewound, ""))
+  expect standings(tab) == before and tab.is_visible("Silver tape: 87")
+}
+
+test "recording over seals friends' tapes again, and the player's retake has no place" {
+  set_time_limit(120s)
+  tab = after_four_friends()
+  tab.click("A friend")
+  tab.click("Remove it")
+  tab.click("Remove")
+  tab.click("Record over it")
+  tab.click("Record over")
+  expect sealed_lines(tab) == ["Ana scored 106", "Cy scored 106", "Ana scored 106 (take 2)"]
+  expect tab.count(css(".standings, #sleeve, #sealed button")) == 0
+
+  play(tab, winning)
+  expect tab.texts(css(".notes h2")) == ["Gold tape: 106 (take 2)"]
+  expect standings(tab)
+    == ["1 Ana 106", "1 Cy 106", "3 The DJ 87", "You (take 2) 106", "Ana (take 2) 106"]
+}
+
+test "a friend's tape stops playing if another tab removes it, or seals it by recording over" {
+  (first, second) = (after_ana(), open_as("Ben", ["/?deal=1"]))
+  first.click("Ana")
+  first.click("Listen")
+  is_removed = each(true, false)
+  steps: List<Str> = if is_removed {
+    ["Ana", "Remove it", "Remove"]
+  } else {
+    ["Record over it", "Record over"]
+  }
+
+  for step in steps { second.click(step) }
+  expect not first.is_visible("Skip to the sleeve") and not first.screen().contains("<Rain>")
+  expect first.is_visible(if is_removed { "Silver tape: 87" } else { "Ana scored 106" })
+}
+
+test "a yes removes the tape that it was about, though another tab has removed an earlier one" {
+  (first, second) = (after_four_friends(), open_as("Ben", ["/?deal=1"]))
+  first.click("A friend")
+  first.click("Remove it")
+  for step in ["Ana", "Remove it", "Remove"] { second.click(step) }
+  first.click("Remove")
+  for tab in [first, second] {
+    expect standings(tab) == ["1 Cy 106", "2 You 87", "2 The DJ 87", "Ana (take 2) 106"]
+  }
 }
