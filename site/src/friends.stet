@@ -9,9 +9,19 @@ import ./link
 import ./session
 import ./takes { Take }
 
+const inbox_key = "friends"
+
+// The tapes that a tab shows and couldn't save, and those that were saved when it last looked.
+data Unsaved { shown: Inbox, saved: Inbox }
+
 live saved_name = storage.slot("name", Text(""))
-live saved = storage.slot("friends", Inbox(), from_text: inbox.read)
-live collection = @saved.value
+live saved = storage.slot(inbox_key, Inbox(), from_text: inbox.read)
+
+// From a failed save until the next that works, the slot ignores other tabs, and this follows them.
+var unsaved: Unsaved? = none
+var text_last_read: Text? = none
+live other_tabs = storage.watch(inbox_key, on.outside_change: catch_up())
+live collection = @unsaved?.shown else @saved.value
 
 pub live own_name = @saved_name.value
 pub live sealed = sealed_here()
@@ -48,7 +58,57 @@ task open_link {
 
 fn receive(sent: Take, label: Label) {
   own = takes.signed(session.mixtape, @own_name)
-  @saved.change(tapes => tapes.receive(sent, label, own))
+
+  // A link with nothing new isn't saved, since with no room that would be reported as a loss.
+  if @unsaved is none {
+    @saved.read_again()
+    if not @saved.value.would_change(sent, label, own) { return }
+  }
+
+  change(tapes => tapes.receive(sent, label, own))
 }
 
-pub fn remove(gone: Take) { @saved.change(tapes => tapes.remove(gone)) }
+pub fn remove(gone: Take) { change(tapes => tapes.remove(gone)) }
+
+// Saves what couldn't be saved before, if there's room by now.
+pub fn save_again() {
+  if @unsaved is not none {
+    change(_ => {})
+  }
+
+  if @saved_name.has_failed { rename(@own_name) }
+}
+
+// Text that can't be read has no tapes to keep, and the slot sets it aside as it saves.
+fn read_storage() -> Inbox {
+  @text_last_read = Storage.get(:local, inbox_key)
+  text = @text_last_read else return Inbox()
+  inbox.read(text) else Inbox()
+}
+
+fn catch_up() {
+  if edit @unsaved is some(unsaved) and Storage.get(:local, inbox_key) != @text_last_read {
+    now = read_storage()
+    unsaved.shown.catch_up(unsaved.saved, now)
+    unsaved.saved = now
+  }
+}
+
+// Saves a change, along with any that couldn't be saved before.
+fn change(make_change: pure fn(edit Inbox)) {
+  // A tab can miss a save, as when it's frozen.
+  catch_up()
+  if edit @unsaved is some(unsaved) { make_change(edit unsaved.shown) }
+  if @unsaved is some(unsaved) {
+    // The slot's `change` would go on failing if another tab has saved since the failure.
+    @saved.set(unsaved.shown)
+  } else {
+    @saved.change(make_change)
+  }
+
+  if not @saved.has_failed {
+    @unsaved = none
+  } else if @unsaved is none {
+    @unsaved = Unsaved { shown: @saved.value, saved: read_storage() }
+  }
+}

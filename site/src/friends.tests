@@ -1,4 +1,4 @@
-import test_tabs { css, open_tab, role }
+import test_tabs { BrowserTab, css, open_tab, role }
 import ./game { Move }
 import ./link
 import ./people { anas_link, link_to, open_as, sealed_lines, warnings }
@@ -19,7 +19,7 @@ test "a challenge opens its deal for a friend, with the sender's tape sealed" {
 
   ana.visit(anas_link())
   expect ana.is_visible("Gold tape: 106") and ana.address() == "/?deal=1"
-  expect inbox.read(ana.stored(:local, "friends") else "\{}") == Inbox()
+  expect ana.count(css(".standings")) == 0 and ana.stored(:local, "friends") is none
 
   ben = open_tab(anas_link(), browser: "Ben")
   for _ in 0..2 {
@@ -79,6 +79,7 @@ test "a tab that missed another's link keeps that tape beside its own" {
   tab = open_as("Ben", [anas_link()])
   theirs = open_as("Di", [anas_link(), link_to(other_winner, "Cy")]).stored(:local, "friends")
   tab.store(:local, "friends", theirs, is_heard: false)
+  if each(true, false) { tab.visit(anas_link()) }
   tab.visit(link_to(rewound, ""))
   expect sealed_lines(tab) == ["Ana scored 106", "Cy scored 106", "A friend scored 48"]
 }
@@ -88,4 +89,91 @@ test "a tab that knows only the player's own tapes erases no friend's as it save
   tab.store(:local, "tapes", `{"tapes": [{"number": 1, "moves": [{"add": [0, "right"]}]}]}`)
   tab.reload()
   expect tape_titles(tab) == ["Lilac Motel"] and sealed_lines(tab) == ["Ana scored 106"]
+}
+
+fn says_not_saved(tab: BrowserTab) -> Bool { tab.has_text(css("body"), "couldn't be saved") }
+
+test "a friend's tape drops no unsaved moves, whichever tab opens its link" {
+  first = open_deal_1()
+  first.press("right")
+  first.set_storage_full(true)
+  first.press("right")
+  expect says_not_saved(first)
+  first.set_storage_full(false)
+
+  second = if each(true, false) { open_tab(anas_link()) } else { first }
+  second.visit(anas_link())
+  expect says_not_saved(first) and sealed_lines(first) == ["Ana scored 106"]
+  first.press("2")
+  first.press("left")
+  expect warnings(first) == [] and not says_not_saved(first)
+  for _ in 0..2 {
+    for tab in [first, second] {
+      expect tape_titles(tab) == ["November Again", "Lilac Motel", "Smoke Signal"]
+      expect sealed_lines(tab) == ["Ana scored 106"]
+      tab.reload()
+    }
+  }
+}
+
+// Cy's tape is saved and Ana's isn't, and there's room again.
+fn fail_to_keep() -> BrowserTab {
+  tab = open_as("Ben", [link_to(rewound, "Cy")])
+  tab.set_storage_full(true)
+  tab.visit(anas_link())
+  expect says_not_saved(tab) and sealed_lines(tab) == ["Cy scored 48", "Ana scored 106"]
+  tab.set_storage_full(false)
+  tab
+}
+
+test "a tape that couldn't be kept is saved by the next move, with one that another tab has kept" {
+  tab = fail_to_keep()
+  theirs = open_as("Di", [link_to(rewound, "Cy"), link_to(other_winner, "Ed")])
+  tab.store(:local, "friends", theirs.stored(:local, "friends"), is_heard: each(true, false))
+  tab.press("right")
+  expect not says_not_saved(tab)
+  tab.reload()
+  expect sealed_lines(tab) == ["Cy scored 48", "Ana scored 106", "Ed scored 106"]
+}
+
+test "a tape that couldn't be kept outlasts a storage that's been cleared or damaged meanwhile" {
+  left_there: Text? = each(none, some(`{"tapes": [[{"numb`))
+  tab = fail_to_keep()
+  tab.store(:local, "friends", left_there)
+  tab.press("right")
+  tab.reload()
+  expect sealed_lines(tab) == ["Ana scored 106"]
+  expect tab.stored(:local, "friends.unread") == left_there
+}
+
+test "a name that couldn't be saved is saved with the next label" {
+  tab = win_deal_1()
+  tab.set_storage_full(true)
+  tab.type("Your name", "Ana")
+  expect says_not_saved(tab) and tab.value("Your name") == "Ana"
+  tab.set_storage_full(false)
+  tab.click("Bubbles")
+  expect not says_not_saved(tab)
+  tab.reload()
+  expect tab.value("Your name") == "Ana"
+}
+
+test "a link that changes nothing isn't said to be unsaved" {
+  tab = win_deal_1()
+  tab.set_storage_full(true)
+  tab.visit(link_to(winning, ""))
+  expect not says_not_saved(tab) and tab.count(css(".standings")) == 0
+
+  kept = open_as("Ben", [anas_link()])
+  kept.set_storage_full(true)
+  kept.visit(anas_link())
+  expect not says_not_saved(kept)
+}
+
+test "a tab that missed a tape's removal brings it back at its link" {
+  tab = open_as("Ben", [anas_link()])
+  tab.store(:local, "friends", `{"tapes": []}`, is_heard: false)
+  tab.visit(anas_link())
+  tab.reload()
+  expect sealed_lines(tab) == ["Ana scored 106"]
 }

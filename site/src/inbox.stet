@@ -61,7 +61,11 @@ pub fn Inbox.receive(edit self, sent: Take, label: Label, own: Take?) {
   claim every other: Take { other == sent or @tapes.get(other) == was.get(other) }
   claim @set_aside == old @set_aside
 
-  if @tapes.has(sent) or own != sent { @tapes[sent] = label }
+  if @would_change(sent, label, own) { @tapes[sent] = label }
+}
+
+pub fn Inbox.would_change(self, sent: Take, label: Label, own: Take?) -> Bool {
+  if @tapes.get(sent) is some(kept) { kept != label } else { own != sent }
 }
 
 pub fn Inbox.remove(edit self, gone: Take) {
@@ -70,6 +74,28 @@ pub fn Inbox.remove(edit self, gone: Take) {
   claim not @tapes.has(gone) and @set_aside == old @set_aside
 
   @tapes.retain((sent, _) => sent != gone)
+}
+
+// For a tab that couldn't save: takes up what other tabs have changed between the saves `was` and
+// `now`. Where both have changed one tape, what's saved stands.
+pub fn Inbox.catch_up(edit self, was: Inbox, now: Inbox) {
+  claim every sent: Take {
+    @tapes.get(sent)
+      == if now.tapes.get(sent) == was.tapes.get(sent) {
+        old @tapes.get(sent)
+      } else {
+        now.tapes.get(sent)
+      }
+  }
+
+  claim @set_aside == now.set_aside
+
+  for sent, label in now.tapes {
+    if was.tapes.get(sent) != label { @tapes[sent] = label }
+  }
+
+  @tapes.retain((sent, _) => now.tapes.has(sent) or not was.tapes.has(sent))
+  @set_aside = now.set_aside
 }
 
 // All that shows of a friend's tape while it's sealed.

@@ -7,6 +7,7 @@ import widgets/toasts
 import ./daily { deal_name }
 import ./deck { DealNumber }
 import ./dj
+import ./friends
 import ./game { CardId, End, Move }
 import ./label { LabelEdit }
 import ./library { Backlog, Library, Mixtape }
@@ -107,6 +108,7 @@ fn change<R: Owned>(deal: DealNumber, make_change: pure fn(edit Library) -> R) -
     @backlog = none
   }
 
+  friends.save_again()
   answer
 }
 
