@@ -1,5 +1,8 @@
 import test_tabs { css, role, wait }
-import ./player { add_card, add_five, finish_deal_1, hand_titles, open_deal_1, tape_titles }
+import ./people { link_to }
+import ./player {
+  add_card, add_five, finish_deal_1, hand_titles, open_deal_1, tape_titles, winning,
+}
 
 with test_tabs
 
@@ -103,4 +106,12 @@ test "random clicks never break the page, during a game or after one" {
   set_time_limit(300s)
   open_deal_1().run_random_steps(60)
   finish_deal_1().run_random_steps(60)
+}
+
+test "random clicks never break the page with friends' tapes on it" {
+  set_time_limit(300s)
+  tab = finish_deal_1()
+  for name in ["Ana", "Cy", ""] { tab.visit(link_to(winning, name)) }
+  tab.click("Ana")
+  tab.run_random_steps(60)
 }

@@ -54,6 +54,21 @@ pub view Help(on.close) {
         "who has the same deal and sees no more than you do. Within {silver_gap} is Silver, ahead is Gold, and {platinum_lead} ahead is Platinum."
       </li>
     </ol>
+    <h3>"Friends"</h3>
+    <ul class="friends">
+      <li>
+        <b>"Send your tape. "</b>
+        "Once it has played, give your name and press Challenge a friend. The link carries your tape and its label."
+      </li>
+      <li>
+        <b>"A friend's tape is sealed "</b>
+        "until you've played yours, so you see only its name, total and take. Recording over seals it again."
+      </li>
+      <li>
+        <b>"Then compare. "</b>
+        "Choose a friend in the standings to see their sleeve, listen to it or remove it. A retake has no place, and awards are against the DJ alone."
+      </li>
+    </ul>
     <div class="wide-only">
       <h3>"Keys"</h3>
       <p>"A number picks that card in your hand."</p>

@@ -89,12 +89,11 @@ pub const rewound = Recipe { ..losing, then: [:rewind, :add(12, :right)] }
 
 // Loading a tape is much quicker than making it.
 pub fn load_deal_1(recipe: Recipe, is_played: Bool = false) -> BrowserTab {
-  var moves = List.filled_by(recipe.cards.size, at => {
-    end = if recipe.ends[at] == 'L' { "left" } else { "right" }
-    "\{\"add\": [{recipe.cards[at]}, \"{end}\"]}"
+  moves = recipe.moves(is_played: is_played).map(move => match move {
+    :add(card, end) => "\{\"add\": [{card}, \"{end.name}\"]}"
+    :rewind => Text(`"rewind"`)
+    :flip => Text(`"flip"`)
   })
-
-  if is_played { moves.push(`"flip"`) }
 
   tab = open_deal_1()
   tab.store(:local, "tapes", `{"tapes": [{"number": 1, "moves": [` + moves.join(",") + `]}]}`)

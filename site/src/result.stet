@@ -40,7 +40,14 @@ pub view Result(own: Outcome, theirs: FriendTape?, on.listen, on.choose: Take?) 
         <FriendActions tape={tape} on.listen={on.listen()} on.back={on.choose(none)}/>
       }
       if not friends.sealed.is_empty() {
-        <Standings points={own.points()} chosen={@chosen} on.choose={on.choose(value)}/>
+        <Standings
+          points={own.points()}
+          chosen={@chosen}
+          on.choose={
+            on.choose(value)
+            Window.scroll_into_view("sleeve")
+          }
+        />
       }
       if theirs is none {
         <LabelFields/>

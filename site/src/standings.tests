@@ -1,7 +1,7 @@
 import test_tabs { BrowserTab, css, wait }
 import ./label { Label }
 import ./people { anas_link, link_to, open_as, play, sealed_lines, standings }
-import ./player { level, other_winner, rewound, tape_titles, win_deal_1, winning }
+import ./player { level, other_winner, load_deal_1, rewound, tape_titles, win_deal_1, winning }
 
 with test_tabs
 
@@ -190,4 +190,66 @@ test "a yes removes the tape that it was about, though another tab has removed a
   for tab in [first, second] {
     expect standings(tab) == ["1 Cy 106", "2 You 87", "2 The DJ 87", "Ana (take 2) 106"]
   }
+}
+
+test "a friend can be chosen, left and removed by the keyboard" {
+  tab = after_ana()
+  tab.reload()
+  tab.press("tab")
+  expect tab.is_focused(css(".standings"))
+  for key in ["tab", "enter"] { tab.press(key) }
+  expect tab.is_visible("from Ana")
+  for control in ["Listen", "Save the sleeve", "Back to mine"] {
+    tab.press("tab")
+    expect tab.is_focused(control)
+  }
+
+  tab.press("enter")
+  expect tab.is_visible("Silver tape: 87")
+  for key in ["tab", "tab", "space", "tab", "tab", "tab", "tab", "enter"] { tab.press(key) }
+  tab.press_in("Remove", "enter")
+  tab.press("tab")
+  expect tab.count(css(".standings")) == 0 and tab.is_focused("Title")
+}
+
+fn expect_to_fit(tab: BrowserTab) {
+  wait(1s)
+  for box in ["html", ".standings", "#sealed", "dialog[open]"] {
+    if tab.count(css(box)) > 0 { expect not tab.overflows_horizontally(css(box)) }
+  }
+}
+
+test "the longest names arrive whole, and thirty friends fit a small phone" {
+  set_time_limit(300s)
+  (summer, wide) = ("夏".repeat(24), "W".repeat(24))
+  sender = load_deal_1(rewound, is_played: true)
+  for field in ["Title", "Made for", "Your name"] { sender.paste(field, summer) }
+  sender.click("Challenge a friend")
+  address = "/?{(sender.copied() else "").cut('?').1 else ""}"
+  expect address.size - "/".size <= 500
+
+  tab = open_as("Ben", [address, link_to(level, wide, retakes: 11)])
+  tab.resize(320, 640)
+  for at in 3..=30 { tab.visit(link_to(winning, "Friend {at}")) }
+  expect sealed_lines(tab).size == 30 and sealed_lines(tab)[0] == "{summer} scored 48"
+  expect tab.bounding_box(css("#sealed")).height < 100.0
+  expect_to_fit(tab)
+
+  play(tab, level)
+  expect standings(tab)[28..]
+    == ["29 You 87", "29 The DJ 87", "31 {summer} 48", "{wide} (take 12) 87"]
+  expect_to_fit(tab)
+  tab.scroll_by(css(".case"), 0.0, 200.0)
+  wait(1s)
+  expect tab.bounding_box(css("#sleeve")).y < 0.0
+  tab.click(summer)
+  wait(1s)
+  expect tab.bounding_box(css("#sleeve")).y >= -1.0
+  expect cover_words(tab) == [summer, "for {summer}", "48", "Demo", "from {summer}"]
+  for control in ["{wide} (take 12)", "Remove it", "Keep it", "How to play"] {
+    tab.click(control)
+    expect_to_fit(tab)
+  }
+
+  expect tab.is_visible("A friend's tape is sealed")
 }
