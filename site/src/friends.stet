@@ -40,6 +40,10 @@ fn unsealed_here() -> List<FriendTape> { @collection.unsealed(session.number, se
 task open_link {
   restart on router.fragment()
 
+  // Whatever a link holds, it changes none of the player's tapes and takes away no friend's.
+  claim never uses session.change
+  claim never uses Inbox.remove
+
   fragment = router.fragment()
   if not link.has_tape(fragment) { return }
   if session.linked_deal is some(deal) and link.read(deal, fragment) is some((sent, label)) {

@@ -91,6 +91,17 @@ pub fn Inbox.catch_up(edit self, was: Inbox, now: Inbox) {
   claim @set_aside == now.set_aside
 
   for sent, label in now.tapes {
+    invariant every other: Take {
+      @tapes.get(other)
+        == if now.tapes.has(other)
+            and not _rest.has(other)
+            and now.tapes.get(other) != was.tapes.get(other) {
+              now.tapes.get(other)
+            } else {
+              old @tapes.get(other)
+            }
+    }
+
     if was.tapes.get(sent) != label { @tapes[sent] = label }
   }
 
@@ -112,7 +123,14 @@ fn play_back(sent: Take, label: Label) -> FriendTape {
   FriendTape { id: sent, mixtape, outcome }
 }
 
+spec fn Inbox.takes_of(self, number: DealNumber) -> [Take] {
+  @tapes.keys().filter(sent => sent.number == number)
+}
+
 fn Inbox.of_deal(self, number: DealNumber) -> List<FriendTape> {
+  claim result.map(tape => tape.id) == @takes_of(number)
+  claim every tape in result { tape == play_back(tape.id, @tapes[tape.id]) }
+
   @tapes.filter((sent, _) => sent.number == number).map((sent, label) => play_back(sent, label))
 }
 
@@ -121,16 +139,36 @@ pub fn FriendTape.sealed(self) -> Sealed {
 }
 
 pub fn Inbox.sealed(self, number: DealNumber) -> List<Sealed> {
+  // There's one for each of the deal's tapes, in order, and nothing of a label is in it.
+  claim result.size == @takes_of(number).size and every at, sent in @takes_of(number) {
+    result[at].name == sent.name
+      and result[at].points == score.outcome(sent.labeled(Label {}).game())?.points()
+      and result[at].take_name == sent.labeled(Label {}).take_name()
+  }
+
   @of_deal(number).map(tape => tape.sealed())
 }
 
 // A deal's tapes in full, once the player's `own` game of it has been played.
 pub fn Inbox.unsealed(self, number: DealNumber, own: Game) -> List<FriendTape> {
+  claim if not own.is_flipped { result.is_empty() }
+  claim if own.is_flipped {
+    result.map(tape => tape.id) == @takes_of(number)
+      and result.map(tape => tape.sealed()) == @sealed(number)
+  }
+
+  claim every tape in result {
+    tape.mixtape == tape.id.labeled(@tapes[tape.id])
+      and score.outcome(tape.mixtape.game()) == tape.outcome
+  }
+
   if own.is_flipped { @of_deal(number) } else { [] }
 }
 
 // How many tapes each deal has, in the order that the deals' first tapes arrived.
 pub fn Inbox.counts(self) -> Map<DealNumber, Int> {
+  claim every number: DealNumber { (result.get(number) else 0) == @takes_of(number).size }
+
   var counts = Map<DealNumber, Int>()
   for sent, _ in @tapes { counts.increment(sent.number) }
   counts

@@ -37,7 +37,11 @@ pub fn Mixtape.legal_moves(self) -> List<Move> {
   claim if is_legal(@moves) { result == @moves }
 
   var game = Game(deal(@number)), legal = List<Move>()
-  for move in @moves {
+  for at, move in @moves {
+    invariant is_legal(legal) and progress(legal) == progress(@moves[..at])
+    invariant game.is_at(progress(legal))
+    invariant if is_legal(@moves[..at]) { legal == @moves[..at] }
+
     if game.play(move) { legal.push(move) }
   }
 

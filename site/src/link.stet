@@ -7,7 +7,8 @@ import ./deck { DealNumber }
 import ./game { Move }
 import ./label { Cover, Label, clipped }
 import ./library { Mixtape }
-import ./takes { Take, signature }
+import ./score { outcome }
+import ./takes { Take, signature, signed }
 
 const marker = "tape="
 const checksum_size = 8
@@ -48,7 +49,11 @@ fn unpack(code: u8) -> Move? {
 // chat apps leave a final "-" or "_" out of a link.
 fn checksum(packed: [u8]) -> Text { codec.hex(crc.crc32(0, packed).be_bytes()) }
 
-fn wrap(packed: [u8]) -> Text { "{marker}{codec.base64_url(packed)}{checksum(packed)}" }
+fn wrap(packed: [u8]) -> Text {
+  claim unwrap(result) == packed
+
+  "{marker}{codec.base64_url(packed)}{checksum(packed)}"
+}
 
 fn unwrap(fragment: Str) -> List<u8>? {
   code = try fragment.bytes.strip_prefix(marker)
@@ -78,6 +83,8 @@ pub fn has_tape(fragment: Str) -> Bool {
 
 // Gives none if the tape is damaged, or is another deal's.
 pub fn read(number: DealNumber, fragment: Str) -> (Take, Label)? {
+  claim if result is some((sent, _)) { sent.number == number }
+
   packed = try bytes.try_decode<Packed>(try unwrap(fragment))
   moves = packed.moves.filter_map(unpack)
   if packed.number != number or moves.size != packed.moves.size { return none }
@@ -89,4 +96,26 @@ pub fn read(number: DealNumber, fragment: Str) -> (Take, Label)? {
       cover: packed.cover,
     },
   )
+}
+
+// A friend gets just the cards, runs and points that the tape's maker saw, and its take and label.
+pub proof fn arrives_as_made(mixtape: Mixtape, name: Str) {
+  require mixtape.game().is_flipped
+
+  spec arrived = read(mixtape.number, fragment(mixtape, name))
+  claim has_tape(fragment(mixtape, name)) and arrived is not none
+  claim if arrived is some((sent, label)) {
+    sent.labeled(label).game() == mixtape.game()
+      and outcome(sent.labeled(label).game()) == outcome(mixtape.game())
+      and sent.retakes == mixtape.retakes
+  }
+
+  claim if arrived is some((_, label))
+      and mixtape.label.title.size <= 96
+      and mixtape.label.recipient.size <= 96 {
+    label == mixtape.label
+  }
+
+  // So the maker's own link is known for theirs.
+  claim arrived?.0 == signed(mixtape, name)
 }

@@ -29,12 +29,42 @@ fn place_among(all: [Standing], entrant: Standing) -> Int? {
   1 + all.count(other => other.take_name is none and other.points > entrant.points)
 }
 
+spec fn goes_before(row: Standing, next: Standing) -> Bool {
+  if (row.take_name is none) != (next.take_name is none) { return row.take_name is none }
+  if row.points != next.points { return row.points > next.points }
+  match (row.who, next.who) {
+    (:friend(first), :friend(second)) => first < second
+    (:you, :friend(_)) | (:you, :dj) | (:friend(_), :dj) => true
+    else => false
+  }
+}
+
 pub fn standings(
   points: Int,
   take_name: Text?,
   friends: [Sealed],
   dj_points: Int,
 ) -> List<Standing> {
+  // Everyone is listed once, with their own name, total and take.
+  claim is_permutation(
+    result.map(row => Standing { ..row, place: none }),
+    entrants(points, take_name, friends, dj_points),
+  )
+
+  claim every later in 0..result.size {
+    every earlier in 0..later { goes_before(result[earlier], result[later]) }
+  }
+
+  // A first take's place is one more than the first takes that beat it. A retake has none.
+  claim every row in result {
+    row.place
+      == if row.take_name is none {
+        some(1 + result.count(other => other.take_name is none and other.points > row.points))
+      } else {
+        none
+      }
+  }
+
   all = entrants(points, take_name, friends, dj_points)
   all
     .map(entrant => Standing { ..entrant, place: place_among(all, entrant) })

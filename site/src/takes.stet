@@ -61,7 +61,12 @@ pub fn signature(name: Str) -> Text {
   if written.is_empty() { "A friend" } else { written }
 }
 
-pub fn Take.labeled(self, label: Label) -> Mixtape { Mixtape(@number, @moves, label, @retakes) }
+pub fn Take.labeled(self, label: Label) -> Mixtape {
+  claim result.number == @number and result.moves == @moves
+  claim result.retakes == @retakes and result.label == label
+
+  Mixtape(@number, @moves, label, @retakes)
+}
 
 // A tape with no sender is the player's own.
 pub fn whose_tape(sender: Text?) -> Text {
