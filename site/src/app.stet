@@ -60,7 +60,8 @@ view Page() {
           "That link doesn't name a deal, so here is today's."
         </p>
       }
-      <Table key={(session.number, session.mixtape.retakes)}/>
+      if friends.warning is some((_, words)) { <p class="alert warning" role="alert">{words}</p> }
+      <Table key={(session.number, session.mixtape.retakes, friends.links_opened)}/>
     </main>
     if @is_shelf_open { <Shelf on.close={@is_shelf_open = false}/> }
     if @is_help_open { <Help on.close={@is_help_open = false}/> }

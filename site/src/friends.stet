@@ -2,7 +2,7 @@
 // own, where a tab that's running a release from before them can't erase them.
 import router
 import storage
-import widgets/toasts
+import ./deck { DealNumber }
 import ./inbox { FriendTape, Inbox, Sealed }
 import ./label { Label }
 import ./link
@@ -22,6 +22,11 @@ var unsaved: Unsaved? = none
 var text_last_read: Text? = none
 live other_tabs = storage.watch(inbox_key, on.outside_change: catch_up())
 live collection = @unsaved?.shown else @saved.value
+
+pub var links_opened = 0
+
+// What's said of the last link if its tape was damaged, for as long as its deal stays open.
+pub var warning: (DealNumber, Text)? = none
 
 pub live own_name = @saved_name.value
 pub live sealed = sealed_here()
@@ -48,16 +53,20 @@ task open_link {
   if not link.has_tape(fragment) { return }
   if session.linked_deal is some(deal) and link.read(deal, fragment) is some((sent, label)) {
     receive(sent, label)
+    @warning = none
   } else {
     instead = if session.linked_deal is none { " Here is today's deal." } else { "" }
-    toasts.show(
-      "The tape in that link is damaged, so it wasn't kept.{instead}",
-      kind: :warning,
-      duration: 0s,
-    )
+    @warning = (session.number, "The tape in that link is damaged, so it wasn't kept.{instead}")
   }
 
+  @links_opened += 1
   router.replace("?deal={session.number}")
+}
+
+task forget_warning {
+  run while @warning is some((deal, _)) and deal != session.number
+
+  @warning = none
 }
 
 fn receive(sent: Take, label: Label) {

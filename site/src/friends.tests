@@ -63,6 +63,28 @@ test "a damaged tape is refused, and the player's own is as it was" {
   expect warnings(plain) == [] and tape_titles(plain) == ["Lilac Motel"]
 }
 
+test "the word of a damaged link goes at the next whole one, or with its deal" {
+  tab = open_as("Ben", ["/?deal=1#tape=", "/?deal=1#tape=x"])
+  expect warnings(tab) == [damaged]
+  if each(true, false) {
+    tab.visit(anas_link())
+  } else {
+    tab.click("New deal")
+    tab.back()
+  }
+
+  expect warnings(tab) == [] and tab.address() == "/?deal=1"
+}
+
+test "a link opens on the player's own tape, even in a tab that was showing a friend's" {
+  tab = win_deal_1()
+  tab.visit(link_to(rewound, "Cy"))
+  tab.click("Cy")
+  expect tab.is_visible("Demo tape: 48")
+  tab.visit(anas_link())
+  expect tab.is_visible("Gold tape: 106") and tab.count(css(".sender")) == 0
+}
+
 // The test clock's day is March 1, 2027.
 test "a link whose deal is changed is damaged, and opens that deal, or else today's" {
   (query, opened, instead) = each(

@@ -31,9 +31,7 @@ pub fn open_as(person: Str, links: [Text]) -> BrowserTab {
 
 pub fn sealed_lines(tab: BrowserTab) -> List<Text> { tab.texts(css("#sealed li")) }
 
-pub fn warnings(tab: BrowserTab) -> List<Text> {
-  tab.texts(css("[data-kind=warning], .alert")).map(text => text.replace(" ×", ""))
-}
+pub fn warnings(tab: BrowserTab) -> List<Text> { tab.texts(css("[data-kind=warning], .alert")) }
 
 pub fn shelf_rows(tab: BrowserTab) -> List<Text> {
   tab.click("Shelf")
