@@ -73,19 +73,21 @@ SPEC.md leaves these open.
   hears of it, and says that its own unsaved changes to that tape were dropped.
 - The tapes are in the browser's plain storage. A browser that's killed can lose its last minute of
   saves, and two tabs that save at the same instant can lose one. A tab that's closed or reloaded
-  loses what it couldn't save. The notice is only about tapes, and not the sound's switch.
+  loses what it couldn't save. The notice is about tapes and your name, and not the sound's switch.
 - A saved move that breaks the rules is skipped. A saved tape that can't be read is set aside in the
   browser's storage, its deal starts afresh, and the shelf says so. A second tape for one deal is
   set aside too. If the saved text can't even be split into tapes, the shelf starts empty, and the
   next save keeps that text under `tapes.unread`.
 - A link has its tape after a `#`, so the site's host never sees it, and pasting it into a tab that
   has its deal open doesn't reload that tab. Moved to another deal's address, the tape is damaged.
+- A link holds up to 96 bytes of a name or of a label's line, which is room for any 24 characters.
 - Names are compared exactly, once the spaces round them are trimmed. Whether a link is your own
   tape goes by the name that you have now. Of two links to one tape, the last opened gives its label.
 - Sealed tapes are listed as they arrived. Deals that have only friends' tapes top the shelf.
 - Friends' tapes and your name are saved apart from your own tapes. What couldn't be saved of them
-  is saved with that tab's next move, label or retake, or its next link or removal. If another tab
-  saves a change to the same friend's tape first, that stands. A damaged one is set aside alone.
+  is saved with that tab's next move, label or retake, and the tapes with its next link or removal
+  too. If another tab saves a change to the same friend's tape first, that stands. The last name to
+  be saved stands. A damaged friend's tape is set aside alone, and the shelf says so.
 - There's no server, so someone who edits the browser's storage or reads the code can cheat.
 
 ## The rules that it keeps
@@ -126,16 +128,30 @@ These hold for every deck and every sequence of moves, whether the rules allow t
   the storage first, writing the result and telling the player are only tested.
 - **A damaged tape takes no other with it.** Once the saved text has been split into tapes, each
   deal's first that can be read is kept, and the rest are set aside. Splitting it is only tested.
-  No deal ever has two tapes.
+  No deal ever has two tapes of yours. Every friend's tape that can be read is kept too.
+- **A friend's tape arrives with exactly the cards, runs and points that its maker saw.** What's
+  written for any played tape is read back as the same game and take, with the same label if that
+  fits its fields. Whatever is read, from a link or from storage, is a whole legal game. Putting it
+  in the address, and noticing a link that's cut short or changed, are only tested.
+- **A sealed tape gives just its name, total and take.** The rest is given out only with a game
+  that's been flipped, and then has the same totals. That the page passes your own is only tested.
+- **Receiving a tape takes away no other, and changes no other's label.** It goes last, or brings a
+  kept one's label up to date, or isn't added if it's your own. Removing takes away just the one,
+  and the page does that only after a yes in a dialog. The shelf's counts are those of each deal.
+- **Catching up on friends' tapes after a failed save** takes up each that another tab has added,
+  relabeled or removed, and leaves every other as this tab has it. Reading and writing are only tested.
+- **The standings** are in the order given above, with the places given above, and ranking drops and
+  repeats nobody. Giving each row its name, total and take beforehand is only tested.
 
 The proofs are about calls that return, so they don't rule out a panic. They stop at the values that
 the views are given: none says what's drawn, or that `session.stet` passes the right deal and move.
-The compiler checks that only a move, a label, a retake and the sound's switch write to storage, but
-not what they write. It also checks that no view calls `deal`, and that the page reads a game's side B
-only for the DJ's tape and by `session.outcome_of`, which looks up the player's own. So a view can't
-peek by filling and flipping a copy. That `session.stet` holds back the DJ's tape until the flip isn't
-checked. The claim about the dialog relies on Stet's experimental model of a page. Nothing is left to
-a `tested claim`.
+The compiler checks that only a move, a label, a retake, a name, a link, a removal and the sound's
+switch write to storage, but not what they write. It checks that opening a link never reaches the code
+that changes your tapes, or that removes a friend's. It also checks that no view calls `deal`, and that
+the page reads a game's side B only for the DJ's tape, for kept friends' tapes, and by
+`session.outcome_of`, which looks up the player's own. So a view can't peek by filling and flipping a
+copy. That `session.stet` holds back the DJ's tape until the flip isn't checked. The claims about the
+dialogs rely on Stet's experimental model of a page. Nothing is left to a `tested claim`.
 
 ### Checked as it runs
 
@@ -154,10 +170,15 @@ a `tested claim`.
   but for their numbers and the DJ's totals, with up to two cards on the tape. A full tape is read
   back whole, and "The tape is full" looks the same for a winning tape and a losing one. No back's
   song is on the page before side B plays it, unless you skip or reload.
-- Two tabs save, show and report what a model says, as the storage fills and empties at random.
+- Two friends' tapes with one name and total give the same page and shelf, until you press Play.
+- The longest link adds at most 500 characters. One that's cut short anywhere, or has a letter
+  changed, is damaged. One link is pinned, so that those already sent go on being read.
+- Two tabs save, show and report what a model says, as the storage fills and empties at random. A
+  second model does the same for friends' tapes, and a third for the standings.
 - Whatever is typed or pasted into a label, the saved sleeve gets only characters that SVG allows.
 - Saving, reloading, damaged saves, two tabs on one tape or on two, full storage, bad links, double
-  clicks, held keys, interrupted drags, and a screen 320 pixels wide.
+  clicks, held keys, interrupted drags, the standings by keyboard, and a screen 320 pixels wide, with
+  thirty friends too.
 
 The music is tested for its timing, and for the browser taking every note, but nobody has listened
 to it. Dragging is tested with a mouse and with Chromium's simulated finger, but not on a phone.
@@ -169,20 +190,22 @@ It's all in `site/src`, where a file's styles and tests have its name.
 | | Files |
 |-|-|
 | Rules, with no vars or views | `songs`, `deck`, `game`, `runs`, `score`, `dj`, `library`, `label`, `daily`, `music` |
+| The same, for friends' tapes | `takes`, `link`, `inbox`, `ranking` |
 | Only for proofs | `rulebook`, `hidden` |
-| State and the browser | `session`, `keys`, `sound`, `sharing` |
+| State and the browser | `session`, `friends`, `keys`, `sound`, `sharing` |
 | Making a tape | `board`, `desk`, `hand`, `pencils`, `legend` |
-| Hearing it, and its sleeve | `playback`, `result`, `sleeve`, `covers`, `tally` |
+| Hearing it, and its sleeve | `playback`, `result`, `sleeve`, `covers`, `tally`, `standings` |
 | The frame, and shared drawings | `app`, `help`, `shelf`, `well`, `strip`, `cards`, `cassette` |
 
 A saved tape is just its deal's number, its moves and its label. So a change to the catalog in
 `deck.stet`, to the scoring or to the DJ would change the tapes that people already have. The pins
-in `deck.tests` and `dj.tests` are there to stop that.
+in `deck.tests` and `dj.tests` are there to stop that. A friend's tape is checked against the rules
+as it's read, so `saved/` records those too, along with the link's format.
 
-It uses Stet's look, icons, dialogs, tabs, toasts, tooltips and shortcuts, and the drag of
-extra/sortable. Three parts were left:
+It uses Stet's look, icons, dialogs, tabs, toasts, tooltips and shortcuts, extra/data_table for the
+standings, and the drag of extra/sortable. Three parts were left:
 
 - extra/sortable's lists let a row go anywhere, and a card may go only on an end.
 - extra/undo goes back to a whole earlier state, which would return the pencil and the drawn card.
-- extra/data_table has no table to draw. The track list is part of an SVG that's saved as a file,
-  and the shelf is a list of buttons.
+- extra/data_table draws no other list. The track list is part of an SVG that's saved as a file, the
+  shelf is a list of buttons, and sealed tapes are short sentences.
