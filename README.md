@@ -48,6 +48,21 @@ retake as a first take. Points aren't sent. They're worked out from the moves.
 - Choose a friend to see their sleeve and sides, listen, or save the sleeve. Their tape can be
   removed, after a yes in a dialog, and its link would bring it back.
 
+## Finding a tape
+
+As you type in "Find a tape", at the top of the shelf, it lists only the deals that match, under a
+count such as "2 of 3 deals", or says "No tape matches." A blank field shows the whole shelf.
+
+- A deal matches if the text lies within its name, or within one of these on your tape or a friend's:
+  the title that it's shown with, "Made for", the friend's name, or a song's title on either side.
+  The DJ's tape isn't searched, and neither are cards that aren't on a tape.
+- **A search finds nothing that's still hidden.** Until you play your current take of a deal, your
+  side B isn't searched, and a friend's sealed tape is found only by their name. Otherwise typing a
+  song's title would give away a back, and so its tempo.
+- Capitals make no difference, spaces round the text are ignored, and no character is special.
+- Searching only hides rows. It changes no tape, saves nothing and makes no move. The list follows
+  other tabs' changes. The field is empty each time that the shelf opens, and an empty shelf has none.
+
 ## What was decided here
 
 SPEC.md leaves these open.
@@ -88,6 +103,11 @@ SPEC.md leaves these open.
   is saved with that tab's next move, label or retake, and the tapes with its next link or removal
   too. If another tab saves a change to the same friend's tape first, that stands. The last name to
   be saved stands. A damaged friend's tape is set aside alone, and the shelf says so.
+- In a search, accents count, so "zoe" doesn't find "Zoë", and capitals pair by Unicode's default
+  rules, not Turkish ones. A deal's name is "Deal no. 7" or "Daily, Jan 8, 2027", without its take.
+  A row that's shown as "Blank tape" is found by that title.
+- The shelf opens with the focus on Close, so a phone's keyboard doesn't cover it. One Tab reaches
+  the field, and Escape closes the shelf from there too.
 - There's no server, so someone who edits the browser's storage or reads the code can cheat.
 
 ## The rules that it keeps
