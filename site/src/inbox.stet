@@ -165,6 +165,18 @@ pub fn Inbox.unsealed(self, number: DealNumber, own: Game) -> List<FriendTape> {
   if own.is_flipped { @of_deal(number) } else { [] }
 }
 
+// What a search may know of a friend's tape. Finding a sealed one by a song would give that away.
+pub data Known { number: DealNumber, name: Text, unsealed: Mixtape? }
+
+// Every deal's tapes. One is unsealed if the player's `own` tape of its deal has been played.
+pub fn Inbox.known(self, own: [Mixtape]) -> List<Known> {
+  played = Set.of(own.filter(tape => tape.game().is_flipped).map(tape => tape.number))
+  @tapes.map((sent, label) => {
+    unsealed = if played.has(sent.number) { some(sent.labeled(label)) } else { none }
+    Known { number: sent.number, name: sent.name, unsealed }
+  })
+}
+
 // How many tapes each deal has, in the order that the deals' first tapes arrived.
 pub fn Inbox.counts(self) -> Map<DealNumber, Int> {
   claim every number: DealNumber { (result.get(number) else 0) == @takes_of(number).size }
