@@ -46,6 +46,7 @@ claim never uses Game.side_b except [
   dj.play,
   friends.sealed_here,
   friends.unsealed_here,
+  friends.search_index,
 ]
 
 var is_shelf_open = false

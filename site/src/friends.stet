@@ -5,7 +5,9 @@ import storage
 import ./deck { DealNumber }
 import ./inbox { FriendTape, Inbox, Sealed }
 import ./label { Label }
+import ./library { Mixtape }
 import ./link
+import ./search { Index }
 import ./session
 import ./takes { Take }
 
@@ -36,10 +38,19 @@ pub live has_damaged_tapes = @saved.is_unreadable or not @collection.set_aside.i
 
 pub fn rename(name: Str) { @saved_name.set(name) }
 
+// The deals that are still to be begun come last, and so go on top.
+pub fn shelved() -> List<Mixtape> {
+  begun = Set.of(session.all_tapes.map(tape => tape.number))
+  waiting = @counts.keys().filter(number => not begun.has(number))
+  session.all_tapes + waiting.map(number => Mixtape(number, [], Label {}, 0))
+}
+
 // These take no inbox and no game, since a view could pass them a flipped copy of its own tape.
 fn sealed_here() -> List<Sealed> { @collection.sealed(session.number) }
 
 fn unsealed_here() -> List<FriendTape> { @collection.unsealed(session.number, session.current) }
+
+pub fn search_index() -> Index { Index(shelved(), @collection) }
 
 // The address is cleared in place, so that neither a reload nor Back opens the link again.
 task open_link {

@@ -40,3 +40,9 @@ pub fn Index.matching(self, shelf: [Mixtape], typed: Str) -> List<Mixtape> {
   found = Set.of(hits.map(entry => entry.number))
   shelf.filter(tape => found.has(tape.number))
 }
+
+pub fn summary(listed: Int, all: Int) -> Text {
+  if listed == 0 { "No tape matches." } else { "{listed.with_commas()} of {all.with_noun("deal")}" }
+}
+
+expect summary(1, 1) == "1 of 1 deal" and summary(1200, 3650) == "1,200 of 3,650 deals"

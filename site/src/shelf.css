@@ -1,6 +1,10 @@
 ul { margin: 0; padding: 0; list-style: none }
 li { margin: 0; padding: 4px 0 }
 
+.find { margin-bottom: 0.5rem }
+.find input { width: 100%; background: var(--well); font: 700 1rem var(--typed) }
+#found { margin: 0.5rem 0 0; color: var(--faint); font-size: 0.9rem }
+
 .spine {
   display: grid;
   grid-template-columns: 4rem minmax(0, 1fr) 3.8rem;

@@ -5,20 +5,20 @@ import ./cards { color }
 import ./daily { deal_name }
 import ./dj
 import ./friends
-import ./label { Label }
 import ./library { Mixtape }
 import ./runs { side_length }
+import ./search
 import ./session
 
-// The deals that are still to be begun come last, and so go on top.
-fn shelved() -> List<Mixtape> {
-  begun = Set.of(session.all_tapes.map(tape => tape.number))
-  waiting = friends.counts.keys().filter(number => not begun.has(number))
-  session.all_tapes + waiting.map(number => Mixtape(number, [], Label {}, 0))
-}
-
 pub view Shelf(on.close) {
-  live tapes = shelved()
+  var typed = ""
+
+  live tapes = friends.shelved()
+  live is_searching = not search.is_blank(@typed)
+
+  // This isn't worked out until something is typed, so the shelf opens as fast without it.
+  live index = friends.search_index()
+  live listed = if @is_searching { @index.matching(@tapes, @typed) } else { @tapes }
 
   <dialog.Sheet side={:right} aria-label="Your shelf" on.close={on.close()}>
     <div class="dialog-title">
@@ -27,6 +27,25 @@ pub view Shelf(on.close) {
         <Icon name={icons.x}/>
       </button>
     </div>
+    if not @tapes.is_empty() {
+      <div class="find" role="search">
+        <label>
+          "Find a tape"
+          <input
+            inputmode="search"
+            autocomplete="off"
+            spellcheck="false"
+            placeholder="Title, song or name"
+            value={edit @typed}
+          />
+        </label>
+        <div role="status">
+          if @is_searching {
+            <p id="found">{search.summary(@listed.size, @tapes.size)}</p>
+          }
+        </div>
+      </div>
+    }
     if session.has_damaged_tapes or friends.has_damaged_tapes {
       <p class="alert warning">
         "Something that was saved here is damaged, and has been set aside."
@@ -36,7 +55,7 @@ pub view Shelf(on.close) {
       <p class="empty">"Nothing here yet. A tape is kept from its first card on."</p>
     }
     <ul>
-      for mixtape in @tapes.reversed() row_height 72 {
+      for mixtape in @listed.reversed() row_height 72 {
         <li>
           <Spine
             mixtape={mixtape}
