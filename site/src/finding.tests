@@ -1,6 +1,7 @@
 // "Find a tape", on the shelf.
 import json
 import test_tabs { BrowserTab, css, open_tab, role, wait }
+import ./game { Move }
 import ./label { Label }
 import ./library { Mixtape }
 import ./people { anas_link, open_as }
@@ -127,4 +128,72 @@ test "a long text doesn't widen the shelf on a small phone" {
     and not tab.overflows_horizontally(css("dialog"))
   box = tab.bounding_box(field)
   expect box.x >= 0.0 and box.x + box.width <= 320.0
+}
+
+test "the keyboard reaches the field and the rows that are left, and Escape closes the shelf" {
+  set_time_limit(120s)
+  tab = open_shelf()
+  tab.press("tab")
+  expect tab.is_focused(field)
+  for key in ["4", "7", "tab", "enter"] { tab.press(key) }
+  expect tab.address() == "/?deal=4711"
+
+  tab.click("Shelf")
+  for key in ["tab", "4", "escape"] { tab.press(key) }
+  expect tab.count(css("dialog")) == 0 and tab.is_focused("Shelf")
+}
+
+test "an empty shelf has no field, and keys make no move if it empties under someone typing" {
+  set_time_limit(120s)
+  tab = open_as("Ben", [anas_link()])
+  tab.click("Shelf")
+  expect find(tab, "ana") == ["1 of 1 deal", "Blank tape Deal no. 1 1 from a friend 0 of 12"]
+  tab.store(:local, "friends", `{"tapes":[]}`)
+  expect not tab.is_visible(field) and listed(tab) == []
+  expect tab.is_visible("Nothing here yet. A tape is kept from its first card on.")
+  for key in ["2", "right", "left"] { tab.press(key) }
+  expect tape_titles(tab) == [] and tab.stored(:local, "tapes") is none
+}
+
+test "a back, or a sealed tape's song or label, is found only while the take has been played" {
+  set_time_limit(120s)
+  tab = open_as("Ben", [anas_link()])
+  tab.click("Shelf")
+
+  // These are on the player's side B alone, on Ana's two sides alone, and on her label.
+  secrets = ["cold coffee", "keep the key", "spit & sparks", "<rain>", "ben"]
+  takes: List<(List<Move>, Int, Str)> = [
+    (level.moves(is_played: false), 0, no_match),
+    (level.moves(), 0, "1 of 1 deal"),
+    ([], 1, no_match),
+  ]
+  for (moves, retakes, line) in takes {
+    store_tapes(tab, [Mixtape(1, moves, Label {}, retakes)])
+    for typed in secrets { expect find(tab, typed)[0] == line }
+    expect find(tab, "ana")[0] == "1 of 1 deal"
+  }
+}
+
+test "on a shelf of 3,650 tapes, rows that weren't drawn are found, and the field stays in view" {
+  set_time_limit(300s)
+  tab = open_as("Ben", ["/?deal=1"])
+  store_tapes(tab, List.filled_by(3650, at => Mixtape(at + 1, level.moves(), Label {}, 0)))
+  tab.click("Shelf")
+  top = tab.bounding_box(field).y
+  expect find(tab, "deal")[0] == "3,650 of 3,650 deals"
+  expect find(tab, "no. 365")[0] == "2 of 3,650 deals"
+  expect tab.texts(css(".spine small")) == ["Deal no. 3650", "Deal no. 365"]
+  expect find(tab, "no. 1")[0] == "1,111 of 3,650 deals"
+
+  tab.scroll_by(css("dialog"), 0, 20)
+  tab.type(field, "")
+  wait(1s)
+  expect top - 20.0 <= tab.bounding_box(field).y <= top
+  expect tab.texts(css(".spine small"))[0] == "Deal no. 3650"
+}
+
+test "How to play tells of the field" {
+  tab = open_as("Ben", ["/?deal=1"])
+  tab.click("How to play")
+  expect tab.has_text(css("dialog"), "Find a tape by typing")
 }

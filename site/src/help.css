@@ -5,6 +5,7 @@ p { margin: 0 }
 b { color: var(--orange) }
 ol { display: grid; gap: 0.5rem; margin: 1.25rem 0; padding-left: 1.25rem }
 .friends { display: grid; gap: 0.5rem; margin: 0 0 1.25rem; padding-left: 1.25rem }
+.finding { margin-bottom: 1.25rem }
 li { margin: 0 }
 h3 { margin: 0 0 0.25rem }
 

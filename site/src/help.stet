@@ -69,6 +69,11 @@ pub view Help(on.close) {
         "Choose a friend in the standings to see their sleeve, listen to it or remove it. A retake has no place, and awards are against the DJ alone."
       </li>
     </ul>
+    <h3>"Your shelf"</h3>
+    <p class="finding">
+      <b>"Find a tape "</b>
+      "by typing part of a deal's name, a title, who it's made for, a friend's name or a song. Until you've played a deal, its side B isn't searched, and a friend's tape is found only by their name."
+    </p>
     <div class="wide-only">
       <h3>"Keys"</h3>
       <p>"A number picks that card in your hand."</p>
