@@ -4,6 +4,7 @@ import ./deck { DealNumber }
 import ./game { Game }
 import ./label { Label }
 import ./library { Mixtape }
+import ./rulebook { progress }
 import ./score { Outcome }
 import ./takes { Take }
 
@@ -168,9 +169,26 @@ pub fn Inbox.unsealed(self, number: DealNumber, own: Game) -> List<FriendTape> {
 // What a search may know of a friend's tape. Finding a sealed one by a song would give that away.
 pub data Known { number: DealNumber, name: Text, unsealed: Mixtape? }
 
+pub spec fn has_played(own: [Mixtape], number: DealNumber) -> Bool {
+  any tape in own { tape.number == number and progress(tape.moves).is_flipped }
+}
+
 // Every deal's tapes. One is unsealed if the player's `own` tape of its deal has been played.
 pub fn Inbox.known(self, own: [Mixtape]) -> List<Known> {
-  played = Set.of(own.filter(tape => tape.game().is_flipped).map(tape => tape.number))
+  claim result.size == @tapes.size and every at, sent in @tapes.keys() {
+    result[at].number == sent.number
+      and result[at].name == sent.name
+      and result[at].unsealed
+        == if has_played(own, sent.number) { some(sent.labeled(@tapes[sent])) } else { none }
+  }
+
+  var played = Set<DealNumber>()
+  for at, tape in own {
+    invariant every number: DealNumber { played.has(number) == has_played(own[..at], number) }
+
+    if tape.game().is_flipped { played.add(tape.number) }
+  }
+
   @tapes.map((sent, label) => {
     unsealed = if played.has(sent.number) { some(sent.labeled(label)) } else { none }
     Known { number: sent.number, name: sent.name, unsealed }
