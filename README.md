@@ -154,7 +154,8 @@ These hold for every deck and every sequence of moves, whether the rules allow t
   fits its fields. Whatever is read, from a link or from storage, is a whole legal game. Putting it
   in the address, and noticing a link that's cut short or changed, are only tested.
 - **A sealed tape gives just its name, total and take.** The rest is given out only with a game
-  that's been flipped, and then has the same totals. That the page passes your own is only tested.
+  or a tape that's been flipped. The standings then have the same totals. That the page passes your
+  own is only tested.
 - **Receiving a tape takes away no other, and changes no other's label.** It goes last, or brings a
   kept one's label up to date, or isn't added if it's your own. Removing takes away just the one,
   and the page does that only after a yes in a dialog. The shelf's counts are those of each deal.
@@ -162,6 +163,12 @@ These hold for every deck and every sequence of moves, whether the rules allow t
   relabeled or removed, and leaves every other as this tab has it. Reading and writing are only tested.
 - **The standings** are in the order given above, with the places given above, and ranking drops and
   repeats nobody. Giving each row its name, total and take beforehand is only tested.
+- **Searching only hides rows.** It never adds, repeats, reorders or alters one. It keeps just the
+  deals that have the text within their name, or within one title, "Made for", friend's name or song.
+  Working out a deal's name and an untitled tape's title, ignoring capitals and spaces, the count and
+  the blank field are only tested.
+- **A search finds nothing that's still hidden.** A deal that you haven't played is found only by its
+  name, your own title, "Made for" and side A, and your friends' names.
 
 The proofs are about calls that return, so they don't rule out a panic. They stop at the values that
 the views are given: none says what's drawn, or that `session.stet` passes the right deal and move.
@@ -169,9 +176,10 @@ The compiler checks that only a move, a label, a retake, a name, a link, a remov
 switch write to storage, but not what they write. It checks that opening a link never reaches the code
 that changes your tapes, or that removes a friend's. It also checks that no view calls `deal`, and that
 the page reads a game's side B only for the DJ's tape, for kept friends' tapes, and by
-`session.outcome_of`, which looks up the player's own. So a view can't peek by filling and flipping a
-copy. That `session.stet` holds back the DJ's tape until the flip isn't checked. The claims about the
-dialogs rely on Stet's experimental model of a page. Nothing is left to a `tested claim`.
+`session.outcome_of` and `friends.search_index`, which look up the player's own. So a view can't peek
+by filling and flipping a copy. That `session.stet` holds back the DJ's tape until the flip isn't
+checked. The claims about the dialogs rely on Stet's experimental model of a page. Nothing is left to
+a `tested claim`.
 
 ### Checked as it runs
 
@@ -195,6 +203,8 @@ dialogs rely on Stet's experimental model of a page. Nothing is left to a `teste
   changed, is damaged. One link is pinned, so that those already sent go on being read.
 - Two tabs save, show and report what a model says, as the storage fills and empties at random. A
   second model does the same for friends' tapes, and a third for the standings.
+- Typing in "Find a tape" picks no card, makes no move and saves nothing. What it finds agrees with a
+  slow model, and it's tried by keyboard, with two tabs, 320 pixels wide and on 3,650 tapes.
 - Whatever is typed or pasted into a label, the saved sleeve gets only characters that SVG allows.
 - Saving, reloading, damaged saves, two tabs on one tape or on two, full storage, bad links, double
   clicks, held keys, interrupted drags, the standings by keyboard, and a screen 320 pixels wide, with
@@ -205,11 +215,12 @@ to it. Dragging is tested with a mouse and with Chromium's simulated finger, but
 
 ## The code
 
-It's all in `site/src`, where a file's styles and tests have its name.
+It's all in `site/src`, where a file's styles and tests have its name. The page tests of "Find a tape"
+are in `finding.tests`.
 
 | | Files |
 |-|-|
-| Rules, with no vars or views | `songs`, `deck`, `game`, `runs`, `score`, `dj`, `library`, `label`, `daily`, `music` |
+| Rules, with no vars or views | `songs`, `deck`, `game`, `runs`, `score`, `dj`, `library`, `label`, `daily`, `music`, `search` |
 | The same, for friends' tapes | `takes`, `link`, `inbox`, `ranking` |
 | Only for proofs | `rulebook`, `hidden` |
 | State and the browser | `session`, `friends`, `keys`, `sound`, `sharing` |
@@ -223,9 +234,10 @@ in `deck.tests` and `dj.tests` are there to stop that. A friend's tape is checke
 as it's read, so `saved/` records those too, along with the link's format.
 
 It uses Stet's look, icons, dialogs, tabs, toasts, tooltips and shortcuts, extra/data_table for the
-standings, and the drag of extra/sortable. Three parts were left:
+standings, and the drag of extra/sortable. Four parts were left:
 
 - extra/sortable's lists let a row go anywhere, and a card may go only on an end.
 - extra/undo goes back to a whole earlier state, which would return the pencil and the drawn card.
 - extra/data_table draws no other list. The track list is part of an SVG that's saved as a file, the
   shelf is a list of buttons, and sealed tapes are short sentences.
+- widgets/combobox offers options to pick from, and "Find a tape" only hides some of the shelf's rows.
