@@ -116,70 +116,85 @@ SPEC.md leaves these open.
 
 These hold for every deck and every sequence of moves, whether the rules allow them or not.
 
+They share one gap. The proofs cover the rules, and **the code that joins the rules to the page is
+only tested.** That's the code that draws, that reads and writes the storage and the address, and
+that hands each rule the right deal, move or tape. Nor do the proofs rule out a panic.
+
+**Playing**
+
 - **The game takes just the moves that the rules allow, and each does what they say.** A card goes
   from the hand to an end, and none is on the tape twice. The hand has just the cards that are drawn
-  and not on the tape, which is always four to seven. `rulebook.stet` states the rules apart from the
-  code, and a move, a replay and a saved tape are all proved against it.
+  and not on the tape, which is always four to seven. A saved tape follows the same rules, which
+  `rulebook.stet` states apart from the code.
 - **There are three rewinds.** Each costs a pencil, and returns the newest card to the hand. No move
-  gives a pencil back, or takes a card off in any other way. The game names the card to mark just
-  when a rewind is allowed, and it's the one that would go. Drawing the mark is only tested.
+  gives a pencil back, or takes a card off in any other way. There's a card to mark just when a
+  rewind is allowed, and it's the one that would go.
 - **Side B is the exact reverse of side A's cards, showing their other faces.** The game doesn't
   give out side B until a full tape has been flipped, and no move is allowed after that.
 - **Hidden tempos are fixed at the deal.** No move changes any face of any card. A card in the hand
   or on the tape gives its true front, and the true mood of its back. A back's tempo is within its
   mood's range, and no song is dealt twice.
-- **Hidden tempos stay hidden.** Two decks that differ only in their backs' tempos and titles give
-  the same hand, tape, points and hints until the flip, and the same next move by the DJ.
-  `hidden.stet` lists what's compared, and doesn't cover a method that's added to `Game` later.
+- **Hidden tempos stay hidden.** Until the flip, the backs' tempos and titles make no difference to
+  your hand, tape, points or hints, or to the move that the DJ would choose next. They do affect the
+  DJ's total and your friends', which are shown from the start.
 - **Each side is divided into its best-scoring runs, and no song is counted twice.** Runs are smooth
   and score as the table above says, and no other division scores more. The total is side A's points
-  plus twice side B's, and the awards fall where they're said to.
-- **The figures agree.** A side's brackets come to its total. Its running score is what the brackets
-  so far come to, never falls, and reaches that total at the last song. Side A scores what the board
-  gave for the full tape. An end's hints are what side A and the hopes rise by if the card goes there.
-- **A move, a label or a retake changes only its own tape.** A move is kept just when it's allowed,
-  and an edit changes at most one of a label's three parts and nothing else. No method of the
-  library removes a tape. Only recording over drops a move, and only from a finished tape whose take
-  and moves are the ones that it's given. The page records over one only after a yes in a dialog.
-  That it passes the take that the dialog was about is only tested.
-- **Catching up after a failed save erases nothing that another tab has saved.** What's then to be
-  saved has all that's in storage, but for the tapes that this tab alone has changed. An unsaved tape
-  is dropped just when another tab has saved a change to it, and its deal is then reported. Reading
-  the storage first, writing the result and telling the player are only tested.
-- **A damaged tape takes no other with it.** Once the saved text has been split into tapes, each
-  deal's first that can be read is kept, and the rest are set aside. Splitting it is only tested.
-  No deal ever has two tapes of yours. Every friend's tape that can be read is kept too.
-- **A friend's tape arrives with exactly the cards, runs and points that its maker saw.** What's
-  written for any played tape is read back as the same game and take, with the same label if that
-  fits its fields. Whatever is read, from a link or from storage, is a whole legal game. Putting it
-  in the address, and noticing a link that's cut short or changed, are only tested.
-- **A sealed tape gives just its name, total and take.** The rest is given out only with a game
-  or a tape that's been flipped. The standings then have the same totals. That the page passes your
-  own is only tested.
+  plus twice side B's. The award follows from your total and the DJ's, as given above. Playing the
+  DJ's whole game to get theirs is only tested.
+- **The figures agree.** The points on a side's runs add up to its total. As it plays, its score is
+  that of the runs so far, never falls, and ends at that total. Side A scores what the board gave for
+  the full tape. An end's hints are just what the card would add there: to side A, and to side B if
+  neighboring backs of one mood always made a Mood run.
+
+**Keeping your tapes**
+
+- **A move, a label or a retake changes only its own tape, and removes none.** A move is kept just
+  when it's allowed. Editing a label changes at most one of its three parts, and nothing else. That
+  the right part gets what you typed is only tested.
+- **Only recording over erases a saved move,** and only from a finished tape, after a yes in a dialog.
+  If the take to be erased has been replaced meanwhile, nothing is.
+- **Catching up after a failed save erases nothing that another tab has saved.** It drops your
+  unsaved changes to a tape just when another tab has saved a change to that tape, and reports which.
+- **A damaged tape takes no other with it,** so long as the saved text can still be split into tapes.
+  Your first readable tape of each deal is kept, and so is every readable friend's. The rest are set
+  aside. No deal ever has two tapes of yours.
+
+**Friends**
+
+- **A friend's tape arrives with exactly the cards, runs and points that its maker saw.** It has the
+  same take, and the same label if that fits its fields. Every friend's tape is a whole legal game.
+  That the name arrives as it was typed, and that a cut or changed link is noticed, are only tested.
+- **A sealed tape gives just its name, total and take.** It takes a played tape to unseal it, and the
+  total is then the same. That the played tape is yours, and of that deal, is only tested.
 - **Receiving a tape takes away no other, and changes no other's label.** It goes last, or brings a
   kept one's label up to date, or isn't added if it's your own. Removing takes away just the one,
-  and the page does that only after a yes in a dialog. The shelf's counts are those of each deal.
-- **Catching up on friends' tapes after a failed save** takes up each that another tab has added,
-  relabeled or removed, and leaves every other as this tab has it. Reading and writing are only tested.
-- **The standings** are in the order given above, with the places given above, and ranking drops and
-  repeats nobody. Giving each row its name, total and take beforehand is only tested.
+  and only after a yes in a dialog. Each deal's count, as in "3 from friends", is right.
+- **Catching up after a failed save** takes up each friend's tape that another tab has added,
+  relabeled or removed, and leaves the others as this tab has them. Their order afterward isn't proved.
+- **The standings** have the order and the places given above, and ranking drops and repeats nobody.
+  Giving each row its name, total and take beforehand is only tested.
+
+**Searching**
+
 - **Searching only hides rows.** It never adds, repeats, reorders or alters one. It keeps just the
   deals that have the text within their name, or within one title, "Made for", friend's name or song.
-  Working out a deal's name and an untitled tape's title, ignoring capitals and spaces, the count and
-  the blank field are only tested.
-- **A search finds nothing that's still hidden.** A deal that you haven't played is found only by its
-  name, your own title, "Made for" and side A, and your friends' names.
+  Ignoring capitals and spaces, the count and the blank field are only tested.
+- **A search finds nothing that's still hidden.** Your side B isn't searched until you've played it,
+  and a sealed tape is found only by the friend's name.
 
-The proofs are about calls that return, so they don't rule out a panic. They stop at the values that
-the views are given: none says what's drawn, or that `session.stet` passes the right deal and move.
-The compiler checks that only a move, a label, a retake, a name, a link, a removal and the sound's
-switch write to storage, but not what they write. It checks that opening a link never reaches the code
-that changes your tapes, or that removes a friend's. It also checks that no view calls `deal`, and that
-the page reads a game's side B only for the DJ's tape, for kept friends' tapes, and by
-`session.outcome_of` and `friends.search_index`, which look up the player's own. So a view can't peek
-by filling and flipping a copy. That `session.stet` holds back the DJ's tape until the flip isn't
-checked. The claims about the dialogs rely on Stet's experimental model of a page. Nothing is left to
-a `tested claim`.
+Both of those rest on code that's only tested: working out a deal's name and the title that a tape
+is shown with, and handing the search your friends' tapes with the right ones sealed.
+
+The compiler also checks that:
+
+- Only a move, a label, a retake, a name, a link, a removal and the sound's switch write to storage.
+- Opening a link never reaches the code that changes your tapes, or that removes a friend's.
+- No view deals its own deck, or peeks at side B by filling and flipping a copy of the game. It
+  doesn't check that the DJ's tape is held back until the flip.
+
+The claims about the dialogs rely on Stet's experimental model of a page. `hidden.stet` lists what's
+proved to give no tempo away, and doesn't cover a method that's added to `Game` later. Nothing is left
+to a `tested claim`.
 
 ### Checked as it runs
 
