@@ -1,7 +1,7 @@
 import test_tabs { BrowserTab, css, open_tab, role }
 import ./game { Move }
 import ./link
-import ./people { anas_link, link_to, open_as, sealed_lines, warnings }
+import ./people { anas_link, link_to, open_as, says_not_saved, sealed_lines, warnings }
 import ./player { Recipe, open_deal_1, other_winner, rewound, tape_titles, win_deal_1, winning }
 
 with test_tabs
@@ -112,8 +112,6 @@ test "a tab that knows only the player's own tapes erases no friend's as it save
   tab.reload()
   expect tape_titles(tab) == ["Lilac Motel"] and sealed_lines(tab) == ["Ana scored 106"]
 }
-
-fn says_not_saved(tab: BrowserTab) -> Bool { tab.has_text(css("body"), "couldn't be saved") }
 
 test "a friend's tape drops no unsaved moves, whichever tab opens its link" {
   first = open_deal_1()

@@ -1,5 +1,5 @@
 // What the tests of friends' tapes share. Each person has a browser of their own.
-import test_tabs { BrowserTab, css, open_blank_tab }
+import test_tabs { BoundingBox, BrowserTab, css, open_blank_tab }
 import ./deck { DealNumber, deal }
 import ./game { Game }
 import ./label { Label }
@@ -29,9 +29,34 @@ pub fn open_as(person: Str, links: [Text]) -> BrowserTab {
   tab
 }
 
+// Opens deal 1 on a touch screen of this size, with the sound off.
+pub fn open_phone(width: Int, height: Int) -> BrowserTab {
+  tab = open_as("Ben", [])
+  tab.add_touch_screen()
+  tab.resize(width, height)
+  tab.visit("/?deal=1")
+  tab
+}
+
+// Adds a recipe's card to deal 1 by touch.
+pub fn tap_card(tab: BrowserTab, recipe: Recipe, at: Int) {
+  tab.tap(css(".held[aria-label^=\"{deal(1)[recipe.cards[at]].front.title},\"]"))
+  tab.tap("Add to the {if recipe.ends[at] == 'L' { "left" } else { "right" }} end")
+}
+
+pub fn is_in_sight(box: BoundingBox, width: Int, height: Int) -> Bool {
+  // The browser scrolls by whole pixels, and lays out by parts of one.
+  box.x > -1.0
+    and box.y > -1.0
+    and box.x + box.width < F64(width + 1)
+    and box.y + box.height < F64(height + 1)
+}
+
 pub fn sealed_lines(tab: BrowserTab) -> List<Text> { tab.texts(css("#sealed li")) }
 
 pub fn warnings(tab: BrowserTab) -> List<Text> { tab.texts(css("[data-kind=warning], .alert")) }
+
+pub fn says_not_saved(tab: BrowserTab) -> Bool { tab.has_text(css("body"), "couldn't be saved") }
 
 pub fn shelf_rows(tab: BrowserTab) -> List<Text> {
   tab.click("Shelf")
