@@ -3,7 +3,7 @@
 import random
 import test_tabs { BrowserTab, css, wait }
 import ./label { Label }
-import ./people { link_to }
+import ./people { link_to, says_not_saved }
 import ./player { Recipe, finish_deal_1, level, open_deal_1, rewound, winning }
 
 with test_tabs
@@ -57,6 +57,8 @@ fn Model.compare(self, at: Int, opened: Str) {
 
   own = if at == 0 { @own_unsaved else @own_saved } else { @own_saved }
   expect page.texts(css(".sleeve-title")) == [own] and page.count(css("[data-kind=warning]")) == 0
+  expect says_not_saved(page)
+    == (not @tabs[at].unsaved.is_empty() or (at == 0 and @own_unsaved is not none))
 }
 
 test "two tabs keep and show the friends' tapes that the model does, whenever the storage fills" {
@@ -97,10 +99,6 @@ test "two tabs keep and show the friends' tapes that the model does, whenever th
     }
 
     for tab in 0..2 { model.compare(tab, name) }
-    if not model.tabs[at].unsaved.is_empty() {
-      expect pages[at].has_text(css("body"), "couldn't be saved")
-    }
-
     wait(3s)
   }
 }

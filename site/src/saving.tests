@@ -4,6 +4,7 @@ import random
 import test_tabs { BrowserTab, css, wait }
 import ./deck { DealNumber }
 import ./library { Library }
+import ./people { says_not_saved }
 import ./player { finish_deal_1, open_deal_1, tape_titles }
 
 with test_tabs
@@ -63,7 +64,6 @@ fn Model.change(edit self, at: Int, step: Int, roll: Int) {
   }
 
   @save(at, tapes)
-  expect page.has_text(css("body"), "couldn't be saved") == @is_full
 }
 
 fn stored(tab: BrowserTab) -> Library {
@@ -84,6 +84,7 @@ fn Model.compare(self) {
     }
 
     expect tab.page.count(css("[data-kind=warning]")) == tab.drops
+    expect says_not_saved(tab.page) == not tab.unsaved.is_empty()
   }
 }
 
