@@ -27,10 +27,6 @@ h2, h3 { font-family: var(--font-heading) }
 button:not([class], [role], [aria-pressed]) { background: #f7eedb1f; color: var(--paper) }
 button:not([class], [role], [aria-pressed], :disabled):hover { background: #f7eedb33 }
 
-/* Stet's notice of a failed save is a light box at the foot of the window, where toasts go too. */
-#notices button { color: inherit }
-body:has(#notices button) .toasts { --toasts-inset: auto 1rem 6rem auto }
-
 dialog { background: var(--panel); color: var(--paper) }
 
 /* A question may have a friend's name in it, and a toast may have a link. */

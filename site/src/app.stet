@@ -20,6 +20,7 @@ import ./session
 import ./shelf { Shelf }
 import ./sound
 import ./takes { Take }
+import ./unsaved { UnsavedNotice }
 
 const config = site.Config { base: "./" }
 
@@ -104,6 +105,7 @@ view Table() {
     }
   } else {
     <Board/>
+    <UnsavedNotice/>
     <Desk on.play={@is_listening = session.flip()}/>
     <Legend/>
   }

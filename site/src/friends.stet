@@ -1,5 +1,6 @@
 // The player's name, and the tapes that friends have sent. They're saved apart from the player's
 // own, where a tab that's running a release from before them can't erase them.
+import json
 import router
 import storage
 import ./deck { DealNumber }
@@ -12,12 +13,16 @@ import ./session
 import ./takes { Take }
 
 const inbox_key = "friends"
+const name_key = "name"
 
 // The tapes that a tab shows and couldn't save, and those that were saved when it last looked.
 data Unsaved { shown: Inbox, saved: Inbox }
 
-live saved_name = storage.slot("name", Text(""))
-live saved = storage.slot(inbox_key, Inbox(), from_text: inbox.read)
+// This slot is only read, since one that had failed to save would stop following other tabs.
+live saved_name = storage.slot(name_key, Text(""))
+var unsaved_name: Text? = none
+
+live saved = storage.slot(inbox_key, Inbox(), from_text: inbox.read, shows_notice: false)
 
 // From a failed save until the next that works, the slot ignores other tabs, and this follows them.
 var unsaved: Unsaved? = none
@@ -30,13 +35,27 @@ pub var links_opened = 0
 // What's said of the last link if its tape was damaged, for as long as its deal stays open.
 pub var warning: (DealNumber, Text)? = none
 
-pub live own_name = @saved_name.value
+pub live own_name = @unsaved_name else @saved_name.value
 pub live sealed = sealed_here()
 pub live unsealed = unsealed_here()
 pub live counts = @collection.counts()
 pub live has_damaged_tapes = @saved.is_unreadable or not @collection.set_aside.is_empty()
 
-pub fn rename(name: Str) { @saved_name.set(name) }
+pub live has_unsaved =
+  @own_name != @saved_name.value or (@unsaved is some(held) and held.shown != held.saved)
+
+pub fn rename(name: Text) {
+  is_saved = Storage.set(:local, name_key, json.encode(name))
+  @saved_name.read_again()
+  @unsaved_name = if is_saved { none } else { name }
+}
+
+// The saved name may be typed again, or another tab may save this one.
+task follow_saved_name {
+  run while @unsaved_name == @saved_name.value
+
+  @unsaved_name = none
+}
 
 // The deals that are still to be begun come last, and so go on top.
 pub fn shelved() -> List<Mixtape> {
@@ -100,7 +119,7 @@ pub fn save_again() {
     change(_ => {})
   }
 
-  if @saved_name.has_failed { rename(@own_name) }
+  if @unsaved_name is not none { rename(@own_name) }
 }
 
 // Text that can't be read has no tapes to keep, and the slot sets it aside as it saves.

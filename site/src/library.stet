@@ -278,6 +278,12 @@ pub fn Backlog.library(self) -> Library {
   library
 }
 
+pub fn Backlog.is_empty(self) -> Bool {
+  claim if result { identical(@library(), @saved) }
+
+  @unsaved.is_empty()
+}
+
 // Keeps this tab's version of a tape. One that's the same as the saved one has nothing to lose.
 pub fn Backlog.hold(edit self, take tape: Mixtape) {
   claim @saved == old @saved

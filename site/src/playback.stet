@@ -6,6 +6,7 @@ import ./score { Outcome, Side }
 import ./songs { bpm }
 import ./sound
 import ./strip { PlayedStrip }
+import ./unsaved { UnsavedNotice }
 import ./well { Caption, Well }
 
 const song_time = 1s
@@ -51,6 +52,7 @@ pub view Playback(outcome: Outcome, label: Str, whose: Str, on.end) {
       </div>
     </div>
   </Well>
+  <UnsavedNotice/>
   <div class="player stage">
     <div class="turning" class.away={@is_turning_away} class.arriving={@side == :b}>
       <Cassette label={label} side={@side} wound={@begun}/>

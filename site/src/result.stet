@@ -14,6 +14,7 @@ import ./sleeve { Sleeve }
 import ./standings { Standings }
 import ./takes { Take, whose_tape }
 import ./tally { Tally }
+import ./unsaved { UnsavedNotice }
 
 // It shows `theirs` if the player has chosen a friend, and otherwise their `own`.
 pub view Result(own: Outcome, theirs: FriendTape?, on.listen, on.choose: Take?) {
@@ -36,6 +37,7 @@ pub view Result(own: Outcome, theirs: FriendTape?, on.listen, on.choose: Take?) 
           "{@outcome.a.points()} on side A and {@outcome.b.points()} on side B. {verdict(@outcome.points(), session.dj_points, who: if theirs is none { "You" } else { "They" })}"
         </p>
       </div>
+      <UnsavedNotice/>
       if theirs is some(tape) {
         <FriendActions tape={tape} on.listen={on.listen()} on.back={on.choose(none)}/>
       }

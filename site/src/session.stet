@@ -16,7 +16,7 @@ import ./sound
 
 const tapes_key = "tapes"
 
-live saved = storage.slot(tapes_key, Library(), from_text: library.read)
+live saved = storage.slot(tapes_key, Library(), from_text: library.read, shows_notice: false)
 
 // From a failed save until the next that works, the slot ignores other tabs, and this follows them.
 var backlog: Backlog? = none
@@ -34,6 +34,7 @@ pub live number = @linked_deal else @opening_deal
 
 pub live all_tapes = @collection.tapes
 pub live has_damaged_tapes = @saved.is_unreadable or not @collection.set_aside.is_empty()
+pub live has_unsaved = @backlog is some(backlog) and not backlog.is_empty()
 pub live mixtape = @collection.tape(@number)
 pub live current = @mixtape.game()
 pub live outcome = outcome_of(@number)

@@ -194,9 +194,16 @@ test "a tab says at once that its changes were dropped, clear of the notice on a
   set_time_limit(120s)
   (first, second) = (fail_to_save(), open_deal_1())
   first.resize(320, 640)
+
+  // A card of another deal stays unsaved, and so the notice stays too.
+  first.set_storage_full(true)
+  first.click("New deal")
+  first.press("left")
+  first.back()
+  first.set_storage_full(false)
   second.press("left")
   expect tape_titles(first) == ["Smoke Signal", "Lilac Motel"]
-  expect not first.bounding_box(css(".toast")).overlaps(first.bounding_box(css("#notices")))
+  expect not first.bounding_box(css(".toast")).overlaps(first.bounding_box(css("#unsaved")))
 }
 
 test "a tab that missed another's save still erases none of it as it catches up" {

@@ -6,7 +6,7 @@ import ./songs { Mood, Song }
 
 const loudness = 0.11
 
-// The notice is kept for the tapes, so that it goes once they've been saved.
+// The switch isn't the player's work, so nothing is said if it can't be saved.
 live setting = storage.slot("sound", true, shows_notice: false)
 
 pub live is_on = @setting.value
