@@ -52,6 +52,17 @@ pub fn is_in_sight(box: BoundingBox, width: Int, height: Int) -> Bool {
     and box.y + box.height < F64(height + 1)
 }
 
+// All that a browser has saved, however the page lays it out.
+pub fn all_stored(tab: BrowserTab) -> Map<Text, Text> {
+  Map.of(tab.stored_keys(:local), key => (key, tab.stored(:local, key) else panic("it's listed")))
+}
+
+// The writes that would turn `was` into `now`. A key that's gone has none.
+pub fn writes_between(was: Map<Text, Text>, now: Map<Text, Text>) -> List<(Text, Text?)> {
+  keys = was.keys().filter(key => not now.has(key)) + now.keys()
+  keys.filter(key => was.get(key) != now.get(key)).map(key => (key, now.get(key)))
+}
+
 pub fn sealed_lines(tab: BrowserTab) -> List<Text> { tab.texts(css("#sealed li")) }
 
 pub fn warnings(tab: BrowserTab) -> List<Text> { tab.texts(css("[data-kind=warning], .alert")) }
