@@ -4,7 +4,7 @@ import test_tabs { BrowserTab, css, open_tab, role, wait }
 import ./game { Move }
 import ./label { Label }
 import ./library { Mixtape }
-import ./people { anas_link, open_as }
+import ./people { all_stored, anas_link, open_as, store_all }
 import ./player { Recipe, hand_titles, level, tape_titles }
 
 with test_tabs
@@ -99,15 +99,11 @@ test "the list follows another tab's changes" {
   expect listed(tab) == ["1 of 3 deals", "Beach Radio Mix Deal no. 1 87 Silver"]
 }
 
-fn saved(tab: BrowserTab) -> List<Text?> {
-  ["tapes", "friends", "name", "sound"].map(key => tab.stored(:local, key))
-}
-
 test "typing picks no card, makes no move and saves nothing" {
   set_time_limit(120s)
   tab = open_daily()
   tab.press("3")
-  (before, picked) = (saved(tab), tab.texts(css(".held[aria-pressed=true] .title")))
+  (before, picked) = (all_stored(tab), tab.texts(css(".held[aria-pressed=true] .title")))
   expect picked == ["Paper Planets"]
   tab.click("Shelf")
   for key in ["r", "1", "left", "right", "enter"] { tab.press_in(field, key) }
@@ -115,7 +111,7 @@ test "typing picks no card, makes no move and saves nothing" {
   tab.click("Close")
   expect tape_titles(tab) == ["Last Bus Home", "Lemon Soda"]
   expect tab.is_visible(role(:img, "2 pencils left"))
-  expect tab.texts(css(".held[aria-pressed=true] .title")) == picked and saved(tab) == before
+  expect tab.texts(css(".held[aria-pressed=true] .title")) == picked and all_stored(tab) == before
 }
 
 test "a long text doesn't widen the shelf on a small phone" {
@@ -148,11 +144,11 @@ test "an empty shelf has no field, and keys make no move if it empties under som
   tab = open_as("Ben", [anas_link()])
   tab.click("Shelf")
   expect find(tab, "ana") == ["1 of 1 deal", "Blank tape Deal no. 1 1 from a friend 0 of 12"]
-  tab.store(:local, "friends", `{"tapes":[]}`)
+  store_all(tab, all_stored(open_as("Di", [])))
   expect not tab.is_visible(field) and listed(tab) == []
   expect tab.is_visible("Nothing here yet. A tape is kept from its first card on.")
   for key in ["2", "right", "left"] { tab.press(key) }
-  expect tape_titles(tab) == [] and tab.stored(:local, "tapes") is none
+  expect tape_titles(tab) == [] and tab.stored_keys(:local) == ["sound"]
 }
 
 test "a back, or a sealed tape's song or label, is found only while the take has been played" {

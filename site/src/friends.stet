@@ -4,7 +4,8 @@ import json
 import router
 import storage
 import ./deck { DealNumber }
-import ./inbox { FriendTape, Inbox, Sealed }
+import ./drawer { drawer, put_away }
+import ./inbox { FriendTape, Inbox, Ledger, Note, Sealed }
 import ./label { Label }
 import ./library { Mixtape }
 import ./link
@@ -15,20 +16,19 @@ import ./takes { Take }
 const inbox_key = "friends"
 const name_key = "name"
 
-// The tapes that a tab shows and couldn't save, and those that were saved when it last looked.
-data Unsaved { shown: Inbox, saved: Inbox }
-
 // This slot is only read, since one that had failed to save would stop following other tabs.
 live saved_name = storage.slot(name_key, Text(""))
 var unsaved_name: Text? = none
 
-live saved = storage.slot(inbox_key, Inbox(), from_text: inbox.read, shows_notice: false)
+// Earlier releases saved all friends' tapes in this one list. Now each change is a note of its own.
+live older = storage.slot(inbox_key, Inbox(), from_text: inbox.read, shows_notice: false)
+live notes = drawer<Note>("friend/")
 
-// From a failed save until the next that works, the slot ignores other tabs, and this follows them.
-var unsaved: Unsaved? = none
-var text_last_read: Text? = none
-live other_tabs = storage.watch(inbox_key, on.outside_change: catch_up())
-live collection = @unsaved?.shown else @saved.value
+// The keys of both begin with this.
+live other_tabs = storage.watch("friend", on.outside_change: catch_up())
+
+var ledger = Ledger(@older.value, @notes.all)
+live collection = @ledger.inbox()
 
 pub var links_opened = 0
 
@@ -39,10 +39,11 @@ pub live own_name = @unsaved_name else @saved_name.value
 pub live sealed = sealed_here()
 pub live unsealed = unsealed_here()
 pub live counts = @collection.counts()
-pub live has_damaged_tapes = @saved.is_unreadable or not @collection.set_aside.is_empty()
 
-pub live has_unsaved =
-  @own_name != @saved_name.value or (@unsaved is some(held) and held.shown != held.saved)
+pub live has_damaged_tapes =
+  @older.is_unreadable or @notes.has_unreadable or not @collection.set_aside.is_empty()
+
+pub live has_unsaved = @own_name != @saved_name.value or not @ledger.to_save().is_empty()
 
 pub fn rename(name: Text) {
   is_saved = Storage.set(:local, name_key, json.encode(name))
@@ -101,57 +102,55 @@ task forget_warning {
 
 fn receive(sent: Take, label: Label) {
   own = takes.signed(session.mixtape, @own_name)
-
-  // A link with nothing new isn't saved, since with no room that would be reported as a loss.
-  if @unsaved is none {
-    @saved.read_again()
-    if not @saved.value.would_change(sent, label, own) { return }
-  }
-
-  change(tapes => tapes.receive(sent, label, own))
+  change(sent, tapes => tapes.receive(sent, label, own))
 }
 
-pub fn remove(gone: Take) { change(tapes => tapes.remove(gone)) }
+pub fn remove(gone: Take) {
+  change(gone, tapes => tapes.remove(gone))
+
+  // If there's no room even to note a removal, there is for a shorter list.
+  if @older.value.has(gone) and @ledger.to_save().any(note => note.sent == gone) {
+    var shorter = copy @older.value
+    shorter.remove(gone)
+    if Storage.set(:local, inbox_key, json.encode(shorter)) { save_again() }
+  }
+}
 
 // Saves what couldn't be saved before, if there's room by now.
 pub fn save_again() {
-  if @unsaved is not none {
-    change(_ => {})
+  if not @ledger.to_save().is_empty() {
+    catch_up()
+    save_notes()
   }
 
   if @unsaved_name is not none { rename(@own_name) }
 }
 
-// Text that can't be read has no tapes to keep, and the slot sets it aside as it saves.
-fn read_storage() -> Inbox {
-  @text_last_read = Storage.get(:local, inbox_key)
-  text = @text_last_read else return Inbox()
-  inbox.read(text) else Inbox()
-}
-
 fn catch_up() {
-  if edit @unsaved is some(unsaved) and Storage.get(:local, inbox_key) != @text_last_read {
-    now = read_storage()
-    unsaved.shown.catch_up(unsaved.saved, now)
-    unsaved.saved = now
-  }
+  @older.read_again()
+  @notes.read_again()
+  @ledger.catch_up(@older.value, @notes.all)
 }
 
-// Saves a change, along with any that couldn't be saved before.
-fn change(make_change: pure fn(edit Inbox)) {
+// Changes one tape, and saves it along with any that couldn't be saved before.
+fn change(sent: Take, make_change: pure fn(edit Inbox)) {
   // A tab can miss a save, as when it's frozen.
   catch_up()
-  if edit @unsaved is some(unsaved) { make_change(edit unsaved.shown) }
-  if @unsaved is some(unsaved) {
-    // The slot's `change` would go on failing if another tab has saved since the failure.
-    @saved.set(unsaved.shown)
-  } else {
-    @saved.change(make_change)
+  var tapes = copy @collection
+  make_change(edit tapes)
+  @ledger.hold(sent, tapes, Clock.now().ms())
+  save_notes()
+}
+
+fn save_notes() {
+  for note in @ledger.to_save() {
+    if note.is_removal() and not @older.value.has(note.sent) {
+      @notes.remove(note)
+    } else {
+      @notes.put(note)
+    }
   }
 
-  if not @saved.has_failed {
-    @unsaved = none
-  } else if @unsaved is none {
-    @unsaved = Unsaved { shown: @saved.value, saved: read_storage() }
-  }
+  if @older.is_unreadable { put_away(inbox_key) }
+  @ledger.catch_up(@older.value, @notes.all)
 }

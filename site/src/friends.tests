@@ -1,7 +1,10 @@
-import test_tabs { BrowserTab, css, open_tab, role }
+import test_tabs { BrowserTab, css, open_tab, role, wait }
 import ./game { Move }
 import ./link
-import ./people { anas_link, link_to, open_as, says_not_saved, sealed_lines, warnings }
+import ./people {
+  all_stored, older_list, store_all, anas_label, anas_link, link_to, open_as, says_not_saved,
+  sealed_lines, warnings,
+}
 import ./player { Recipe, open_deal_1, other_winner, rewound, tape_titles, win_deal_1, winning }
 
 with test_tabs
@@ -17,16 +20,17 @@ test "a challenge opens its deal for a friend, with the sender's tape sealed" {
   expect sentence == "I scored 106 at Both Sides of the Tape (Deal no. 1). Your turn:"
   expect address.ends_with(anas_link())
 
+  before = all_stored(ana)
   ana.visit(anas_link())
   expect ana.is_visible("Gold tape: 106") and ana.address() == "/?deal=1"
-  expect ana.count(css(".standings")) == 0 and ana.stored(:local, "friends") is none
+  expect ana.count(css(".standings")) == 0 and all_stored(ana) == before
 
   ben = open_tab(anas_link(), browser: "Ben")
   for _ in 0..2 {
     expect tape_titles(ben) == [] and ben.is_visible(role(:img, "3 pencils left"))
     expect ben.texts(css("#target b")) == ["87"] and sealed_lines(ben) == ["Ana scored 106"]
     expect ben.address() == "/?deal=1" and warnings(ben) == []
-    expect ben.stored(:local, "tapes") is none
+    expect ben.stored_keys(:local).all(key => key.starts_with("friend/"))
     ben.reload()
   }
 }
@@ -53,11 +57,11 @@ test "a damaged tape is refused, and the player's own is as it was" {
   )
   tab = open_deal_1()
   tab.press("right")
-  before = tab.stored(:local, "tapes")
+  before = all_stored(tab)
   tab.visit(address)
   expect warnings(tab) == [damaged] and tab.address() == "/?deal=1"
-  expect tape_titles(tab) == ["Lilac Motel"] and tab.stored(:local, "tapes") == before
-  expect sealed_lines(tab) == [] and tab.stored(:local, "friends") is none
+  expect tape_titles(tab) == ["Lilac Motel"] and sealed_lines(tab) == []
+  expect all_stored(tab) == before
 
   plain = open_tab("/?deal=1")
   expect warnings(plain) == [] and tape_titles(plain) == ["Lilac Motel"]
@@ -94,13 +98,13 @@ test "a link whose deal is changed is damaged, and opens that deal, or else toda
   )
   tab = open_tab(anas_link().replace("?deal=1", query))
   expect warnings(tab) == ["{damaged}{instead}"] and tab.address() == "/?deal={opened}"
-  expect tab.stored(:local, "friends") is none
+  expect tab.stored_keys(:local) == []
 }
 
 test "a tab that missed another's link keeps that tape beside its own" {
   tab = open_as("Ben", [anas_link()])
-  theirs = open_as("Di", [anas_link(), link_to(other_winner, "Cy")]).stored(:local, "friends")
-  tab.store(:local, "friends", theirs, is_heard: false)
+  theirs = open_as("Di", [anas_link(), link_to(other_winner, "Cy")])
+  store_all(tab, all_stored(theirs), is_heard: false)
   if each(true, false) { tab.visit(anas_link()) }
   tab.visit(link_to(rewound, ""))
   expect sealed_lines(tab) == ["Ana scored 106", "Cy scored 106", "A friend scored 48"]
@@ -148,8 +152,11 @@ fn fail_to_keep() -> BrowserTab {
 
 test "a tape that couldn't be kept is saved by the next move, with one that another tab has kept" {
   tab = fail_to_keep()
-  theirs = open_as("Di", [link_to(rewound, "Cy"), link_to(other_winner, "Ed")])
-  tab.store(:local, "friends", theirs.stored(:local, "friends"), is_heard: each(true, false))
+  wait(1s)
+  theirs = open_as("Di", [])
+  store_all(theirs, all_stored(tab))
+  theirs.visit(link_to(other_winner, "Ed"))
+  store_all(tab, all_stored(theirs), is_heard: each(true, false))
   tab.press("right")
   expect not says_not_saved(tab)
   tab.reload()
@@ -159,6 +166,7 @@ test "a tape that couldn't be kept is saved by the next move, with one that anot
 test "a tape that couldn't be kept outlasts a storage that's been cleared or damaged meanwhile" {
   left_there: Text? = each(none, some(`{"tapes": [[{"numb`))
   tab = fail_to_keep()
+  store_all(tab, all_stored(open_as("Di", [])))
   tab.store(:local, "friends", left_there)
   tab.press("right")
   tab.reload()
@@ -192,8 +200,41 @@ test "a link that changes nothing isn't said to be unsaved" {
 
 test "a tab that missed a tape's removal brings it back at its link" {
   tab = open_as("Ben", [anas_link()])
-  tab.store(:local, "friends", `{"tapes": []}`, is_heard: false)
+  store_all(tab, all_stored(open_as("Di", [])), is_heard: false)
   tab.visit(anas_link())
   tab.reload()
   expect sealed_lines(tab) == ["Ana scored 106"]
+}
+
+test "tapes that an earlier release saved keep their places, until they're removed" {
+  tab = win_deal_1()
+  tab.store(:local, "friends", older_list([("Ed", winning), ("Cy", winning), ("Di", winning)]))
+  for name in ["Ana", "Ed"] { tab.visit(link_to(winning, name, label: anas_label)) }
+  for control in ["Cy", "Remove it", "Remove"] { tab.click(control) }
+  tab.reload()
+  expect tab.texts(css(".standings bdi")) == ["You", "Ed", "Di", "Ana", "The DJ"]
+  tab.click("Ed")
+  expect tab.texts(css(".sleeve-title")) == [anas_label.title]
+
+  tab.visit(link_to(winning, "Cy"))
+  tab.reload()
+  expect tab.texts(css(".standings bdi")) == ["You", "Ed", "Di", "Ana", "Cy", "The DJ"]
+}
+
+test "a note's key and text are pinned, and a new tape goes after it though the clock is behind" {
+  tab = open_as("Ben", [link_to(rewound, "Zoë/2", retakes: 1)])
+  key = "friend/1/1/0R1R3L6L5R7L2L10R4R9R8R12LW12RF/Zoë/2"
+  moves = `[{"add":[0,"right"]},{"add":[1,"right"]},{"add":[3,"left"]},{"add":[6,"left"]},`
+    + `{"add":[5,"right"]},{"add":[7,"left"]},{"add":[2,"left"]},{"add":[10,"right"]},`
+    + `{"add":[4,"right"]},{"add":[9,"right"]},{"add":[8,"right"]},{"add":[12,"left"]},`
+    + `"rewind",{"add":[12,"right"]},"flip"]`
+  sent = `{"sent":{"number":1,"name":"Zoë/2","retakes":1,"moves":`
+    + moves
+    + `},"label":{"title":"","recipient":"","cover":"skyline"},"arrived":`
+  expect tab.stored(:local, key)?.first_bytes(sent.size) == sent
+
+  tab.store(:local, key, sent + "9000000000000}")
+  for name in ["Cy", "Ana"] { tab.visit(link_to(winning, name)) }
+  tab.reload()
+  expect sealed_lines(tab) == ["Zoë/2 scored 48 (take 2)", "Cy scored 106", "Ana scored 106"]
 }

@@ -1,6 +1,7 @@
 // The tapes that friends have sent, and what may be seen of them.
 import json { Json, RawJson }
 import ./deck { DealNumber }
+import ./drawer { Keyed }
 import ./game { Game }
 import ./label { Label }
 import ./library { Mixtape }
@@ -62,12 +63,10 @@ pub fn Inbox.receive(edit self, sent: Take, label: Label, own: Take?) {
   claim every other: Take { other == sent or @tapes.get(other) == was.get(other) }
   claim @set_aside == old @set_aside
 
-  if @would_change(sent, label, own) { @tapes[sent] = label }
+  if @has(sent) or own != sent { @tapes[sent] = label }
 }
 
-pub fn Inbox.would_change(self, sent: Take, label: Label, own: Take?) -> Bool {
-  if @tapes.get(sent) is some(kept) { kept != label } else { own != sent }
-}
+pub fn Inbox.has(self, sent: Take) -> Bool { @tapes.has(sent) }
 
 pub fn Inbox.remove(edit self, gone: Take) {
   claim @tapes.keys() == (old @tapes).keys().filter(other => other != gone)
@@ -77,37 +76,126 @@ pub fn Inbox.remove(edit self, gone: Take) {
   @tapes.retain((sent, _) => sent != gone)
 }
 
-// For a tab that couldn't save: takes up what other tabs have changed between the saves `was` and
-// `now`. Where both have changed one tape, what's saved stands.
-pub fn Inbox.catch_up(edit self, was: Inbox, now: Inbox) {
+// What has become of one friend's tape. Each is saved by itself.
+pub type Note {
+  pub readonly sent: Take,
+  // This is none if the tape has been removed.
+  label: Label?,
+  // When it arrived, in milliseconds. A tape that keeps its place in the older list has none.
+  arrived: Int?,
+}
+
+pub Note is Json { is_saved = true }
+
+pub Note is Keyed {
+  fn key(self) -> Text { @sent.key() }
+}
+
+pub fn Note.is_removal(self) -> Bool { @label is none }
+
+// Friends' tapes as one tab has them. Earlier releases saved them all in one `older` list. The
+// `saved` notes go over that, and the notes that this tab has yet to save go over both.
+pub type Ledger { older: Inbox, saved: Map<Take, Note>, unsaved: Map<Take, Note> = Map() }
+  claim every sent, note in @unsaved {
+    note.sent == sent and note.label != saved_label(@older, @saved, sent)
+  }
+
+fn saved_label(older: Inbox, saved: Map<Take, Note>, sent: Take) -> Label? {
+  if saved.get(sent) is some(note) { note.label } else { older.tapes.get(sent) }
+}
+
+fn by_take(notes: [Note]) -> Map<Take, Note> { Map.of(notes, note => (note.sent, note)) }
+
+pub fn Ledger.new(take older: Inbox, saved: [Note]) -> Ledger {
+  Ledger { older, saved: by_take(saved) }
+}
+
+fn Ledger.label(self, sent: Take) -> Label? {
+  if @unsaved.get(sent) is some(note) { note.label } else { saved_label(@older, @saved, sent) }
+}
+
+// What the tab shows. Tapes that arrived at one instant are ordered by their keys, so that
+// every tab agrees.
+pub fn Ledger.inbox(self) -> Inbox {
+  claim every sent: Take { result.tapes.get(sent) == @label(sent) }
+  claim result.set_aside == @older.set_aside
+
+  var notes = copy @saved
+  for sent, note in @unsaved { notes[sent] = note }
+
+  var inbox = copy @older
+  inbox.tapes.retain((sent, _) => {
+    if notes.get(sent) is some(note) {
+      note.label is not none and note.arrived is none
+    } else {
+      true
+    }
+  })
+
+  turns = notes.map((sent, note) => (note.arrived else 0, sent.key(), sent))
+  for (_, _, sent) in turns.sorted_by(turn => (turn.0, turn.1[..])) {
+    if notes[sent].label is some(label) { inbox.tapes[sent] = label }
+  }
+
+  inbox
+}
+
+// Takes one tape from a `changed` copy of the inbox, to be saved.
+pub fn Ledger.hold(edit self, sent: Take, changed: Inbox, now: Int) {
+  claim identical(@older, old @older) and identical(@saved, old @saved)
+  claim every other: Take {
+    @label(other) == if other == sent { changed.tapes.get(sent) } else { old @label(other) }
+  }
+
+  label = changed.tapes.get(sent)
+  if label == saved_label(@older, @saved, sent) {
+    @unsaved.retain((other, _) => other != sent)
+    return
+  }
+
+  arrived = if @label(sent) is none {
+    some(@next_arrival(now))
+  } else if @unsaved.has(sent) {
+    @unsaved[sent].arrived
+  } else {
+    @saved.get(sent)?.arrived
+  }
+
+  @unsaved[sent] = Note { sent, label, arrived }
+}
+
+// A new tape goes last, even if the device's clock has been put back.
+fn Ledger.next_arrival(self, now: Int) -> Int {
+  latest = (@saved.values() + @unsaved.values()).filter_map(note => note.arrived).max() else 0
+
+  // Only a damaged time has none after it, and a tie loses nothing.
+  max(now, latest.checked_add(1) else latest)
+}
+
+// Takes up what's saved now. Where the saved tape has changed too, what's saved stands.
+pub fn Ledger.catch_up(edit self, take older: Inbox, notes: [Note]) {
+  spec was = old self
+  claim identical(@older, older) and identical(@saved, by_take(notes))
   claim every sent: Take {
-    @tapes.get(sent)
-      == if now.tapes.get(sent) == was.tapes.get(sent) {
-        old @tapes.get(sent)
+    @label(sent)
+      == if saved_label(@older, @saved, sent) == saved_label(was.older, was.saved, sent) {
+        was.label(sent)
       } else {
-        now.tapes.get(sent)
+        saved_label(@older, @saved, sent)
       }
   }
 
-  claim @set_aside == now.set_aside
+  saved = by_take(notes)
+  @unsaved.retain((sent, _) => saved_label(older, saved, sent) == saved_label(@older, @saved, sent))
+  (@older, @saved) = (older, saved)
+}
 
-  for sent, label in now.tapes {
-    invariant every other: Take {
-      @tapes.get(other)
-        == if now.tapes.has(other)
-            and not _rest.has(other)
-            and now.tapes.get(other) != was.tapes.get(other) {
-              now.tapes.get(other)
-            } else {
-              old @tapes.get(other)
-            }
-    }
+// Removals come first, since they may make room for the rest.
+pub fn Ledger.to_save(self) -> List<Note> {
+  // There's none just when every tape that the tab shows is as it's saved.
+  claim result.is_empty() == every sent: Take { @label(sent) == saved_label(@older, @saved, sent) }
 
-    if was.tapes.get(sent) != label { @tapes[sent] = label }
-  }
-
-  @tapes.retain((sent, _) => now.tapes.has(sent) or not was.tapes.has(sent))
-  @set_aside = now.set_aside
+  @unsaved.values().sorted_by(note => not note.is_removal())
 }
 
 // All that shows of a friend's tape while it's sealed.

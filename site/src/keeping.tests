@@ -3,7 +3,7 @@
 import random
 import test_tabs { BrowserTab, css, wait }
 import ./label { Label }
-import ./people { link_to, says_not_saved }
+import ./people { link_to, older_list, says_not_saved }
 import ./player { Recipe, finish_deal_1, level, open_deal_1, rewound, winning }
 
 with test_tabs
@@ -29,9 +29,14 @@ fn Model.title(self, at: Int, name: Str) -> Text? {
   @tabs[at].unsaved.get(name) else @saved_title(name)
 }
 
+// A removal needs no room, unless it's of Di's tape, which is in an earlier release's list.
 fn Model.save(edit self, at: Int) {
-  if @is_full { return }
   for name, title in replace(edit @tabs[at].unsaved, Map()) {
+    if @is_full and (title is not none or name == "Di") {
+      @tabs[at].unsaved[name] = title
+      continue
+    }
+
     if title != @saved_title(name) { @tabs[1 - at].unsaved.swap_remove(name) }
     @saved[name] = title
   }
@@ -65,6 +70,9 @@ test "two tabs keep and show the friends' tapes that the model does, whenever th
   set_time_limit(300s)
   pages = [finish_deal_1(), open_deal_1()]
   var model = Model { tabs: pages.map(page => ModelTab { page }) }
+  pages[0].store(:local, "friends", older_list([("Di", rewound)]))
+  pages[1].reload()
+  model.saved["Di"] = "Unsent Letters Mix"
 
   // A run takes seconds, so there are only a few. Widen this range for a longer search.
   var rng = random.new(each(0..6))

@@ -1,7 +1,9 @@
 // What the tests of friends' tapes share. Each person has a browser of their own.
+import json
 import test_tabs { BoundingBox, BrowserTab, css, open_blank_tab }
 import ./deck { DealNumber, deal }
 import ./game { Game }
+import ./inbox { take_of }
 import ./label { Label }
 import ./library { Mixtape }
 import ./link
@@ -61,6 +63,19 @@ pub fn all_stored(tab: BrowserTab) -> Map<Text, Text> {
 pub fn writes_between(was: Map<Text, Text>, now: Map<Text, Text>) -> List<(Text, Text?)> {
   keys = was.keys().filter(key => not now.has(key)) + now.keys()
   keys.filter(key => was.get(key) != now.get(key)).map(key => (key, now.get(key)))
+}
+
+// Leaves the storage as `now`, as another tab's writes would.
+pub fn store_all(tab: BrowserTab, now: Map<Text, Text>, is_heard: Bool = true) {
+  for (key, text) in writes_between(all_stored(tab), now) {
+    tab.store(:local, key, text, is_heard: is_heard)
+  }
+}
+
+// Friends' tapes of deal 1, in the one list that earlier releases saved.
+pub fn older_list(senders: [(Text, Recipe)]) -> Text {
+  tapes = senders.map(((name, recipe)) => (take_of(name, recipe), Label {}))
+  `{"tapes":` + json.encode(tapes) + "}"
 }
 
 pub fn sealed_lines(tab: BrowserTab) -> List<Text> { tab.texts(css("#sealed li")) }

@@ -1,6 +1,8 @@
 import test_tabs { css }
 import ./library
-import ./people { anas_link, link_to, open_as, sealed_lines, shelf_rows }
+import ./people {
+  all_stored, older_list, store_all, anas_link, link_to, open_as, sealed_lines, shelf_rows,
+}
 import ./player { open_deal_1, rewound, win_deal_1, winning }
 
 with test_tabs
@@ -88,14 +90,16 @@ test "a deal with a friend's tape is on the shelf before it's begun, and only on
 test "a friend's damaged tape is reported, takes no other with it, and outlasts the next save" {
   set_time_limit(120s)
   notice = "Something that was saved here is damaged, and has been set aside."
-  tab = open_as("Ben", [link_to(rewound, "Cy"), anas_link()])
-  tab.store(:local, "friends", tab.stored(:local, "friends")?.replace(`"rewind",`, ""))
+  tab = open_as("Ben", ["/?deal=1"])
+  older = older_list([("Cy", rewound), ("Ana", winning)])
+  tab.store(:local, "friends", older.replace(`"rewind",`, ""))
   tab.visit(link_to(winning, "Di"))
   expect sealed_lines(tab) == ["Ana scored 106", "Di scored 106"]
   expect tab.stored(:local, "friends")?.contains("Cy") == true
   tab.click("Shelf")
   expect tab.is_visible(notice)
 
+  store_all(tab, all_stored(open_as("Di", [])))
   tab.store(:local, "friends", `{"tapes": [[{"numb`)
   tab.reload()
   tab.click("Shelf")
@@ -103,6 +107,25 @@ test "a friend's damaged tape is reported, takes no other with it, and outlasts 
   tab.visit(anas_link())
   expect sealed_lines(tab) == ["Ana scored 106"]
   expect tab.stored(:local, "friends.unread") == `{"tapes": [[{"numb`
+}
+
+test "a friend's damaged note is reported, and is kept aside when their link brings the tape back" {
+  set_time_limit(120s)
+  tab = open_as("Ben", [link_to(rewound, "Cy"), anas_link()])
+  [anas, cys, _] = tab.stored_keys(:local).sorted_by(key => not key.ends_with("Ana"))
+    else panic("each tape has a key")
+  damaged = [Text(`{"sent":{"numb`), all_stored(tab)[anas]]
+  for text in damaged {
+    tab.store(:local, cys, text)
+    expect sealed_lines(tab) == ["Ana scored 106"]
+    tab.visit(link_to(rewound, "Cy"))
+  }
+
+  tab.reload()
+  expect sealed_lines(tab) == ["Ana scored 106", "Cy scored 48"]
+  expect all_stored(tab).filter((key, _) => key.contains("unread")).values() == damaged
+  tab.click("Shelf")
+  expect tab.is_visible("Something that was saved here is damaged, and has been set aside.")
 }
 
 test "a retake of a daily deal with friends' tapes fits its spine on a small phone" {

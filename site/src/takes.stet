@@ -68,6 +68,18 @@ pub fn Take.labeled(self, label: Label) -> Mixtape {
   Mixtape(@number, @moves, label, @retakes)
 }
 
+// No two takes have the same key. It names one in the browser's storage, so it can't change.
+pub fn Take.key(self) -> Text {
+  moves = @moves.map(move => match move {
+    :add(card, :left) => "{card}L"
+    :add(card, :right) => "{card}R"
+    :rewind => Text("W")
+    :flip => Text("F")
+  })
+
+  "{@number}/{@retakes}/{moves.join("")}/{@name}"
+}
+
 // A tape with no sender is the player's own.
 pub fn whose_tape(sender: Text?) -> Text {
   if sender is some(name) { "{name}'s tape" } else { "Your tape" }

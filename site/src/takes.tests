@@ -1,4 +1,4 @@
-import ./player { Recipe, level, other_winner, rewound, winning }
+import ./player { Recipe, level, losing, other_winner, rewound, winning }
 import ./score
 
 test "the ticket's four tapes are whole games, and score what it says" {
@@ -39,4 +39,17 @@ test "a saved take reads back, unless it's no longer a whole game" {
   expect json.try_decode<Take>(saved) == made
   expect json.try_decode<Take>(saved.replace(`"rewind",`, "")) is none
   expect json.try_decode<Take>(saved.replace(`"retakes":1`, `"retakes":-1`)) is none
+}
+
+test "takes that differ in anything have different keys" {
+  var all = List<Take>()
+  for recipe in [winning, losing, rewound] {
+    for (number, retakes) in [(1, 0), (1, 1), (1, 11), (11, 1)] {
+      for name in ["", "Ana", "ana", "F/Ana", "Ana/"] {
+        all.push(Take.of(number, name, retakes, recipe.moves()) else panic("not a whole game"))
+      }
+    }
+  }
+
+  expect Set.of(all.map(sent => sent.key())).size == 60
 }

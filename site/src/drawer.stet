@@ -1,0 +1,66 @@
+// Keeps many values in the browser's plain storage, each under a key of its own. So tabs that save
+// different values at one instant can't write over each other.
+import json { Json }
+
+pub trait Keyed { key(self) -> Text uses nothing }
+
+// The value is none if the text can't be read, or belongs under another key.
+data Entry<T> { text: Text, value: T? }
+
+pub helper drawer<T: Keyed + Json + Copy + Owned>(prefix: Str) {
+  var entries = read(Map())
+
+  pub live all = @entries.values().filter_map(entry => entry.value)
+  pub live has_unreadable = @entries.any((_, entry) => entry.value is none)
+
+  // Years of tapes are slow to decode, so that's done only for a text that isn't `known`.
+  fn read(known: Map<Text, Entry<T>>) -> Map<Text, Entry<T>> {
+    var found = Map<Text, Entry<T>>()
+    for key in Storage.keys(:local).filter(key => key.starts_with(prefix)) {
+      text = Storage.get(:local, key) else continue
+      found[key] = match known.get(key) {
+        some(entry) if entry.text == text => entry
+        else => Entry { text, value: decode(key, text) }
+      }
+    }
+
+    found
+  }
+
+  fn decode(key: Str, text: Str) -> T? {
+    value = try json.try_decode<T>(text)
+    if key == prefix + value.key() { value } else { none }
+  }
+
+  // The owner calls this when another tab may have saved.
+  pub fn read_again() { @entries = read(@entries) }
+
+  // These two leave `all` as it was if the browser refuses.
+  pub fn put(value: T) {
+    (key, text) = (prefix + value.key(), json.encode(value))
+    if set_aside(key) and Storage.set(:local, key, text) { @entries[key] = Entry { text, value } }
+  }
+
+  pub fn remove(value: T) {
+    key = prefix + value.key()
+    if set_aside(key) and Storage.set(:local, key, none) { @entries.swap_remove(key) }
+  }
+
+  // Copies a damaged text out of harm's way, so that it can be mended. Gives false if it couldn't.
+  fn set_aside(key: Str) -> Bool {
+    damaged = copy (@entries.get(key) else return true)
+    if damaged.value is not none { return true }
+
+    var aside = "{prefix}unread/{key}"
+    while @entries.get(aside) is some(other) and other.text != damaged.text { aside.add("+") }
+    if not Storage.set(:local, aside, damaged.text) { return false }
+    @entries[aside] = damaged
+    true
+  }
+}
+
+// Moves the text of a slot that can't be read to where the slot would have put it, if there's room.
+pub fn put_away(key: Str) {
+  text = Storage.get(:local, key) else return
+  if Storage.set(:local, "{key}.unread", text) { _ = Storage.set(:local, key, none) }
+}
