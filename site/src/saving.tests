@@ -1,11 +1,13 @@
 // Two tabs work on two tapes while the storage fills and empties, beside a model of README.md's
 // rule.
+import json
 import random
 import test_tabs { BrowserTab, css, wait }
 import ./deck { DealNumber }
-import ./library { Library }
-import ./people { says_not_saved }
-import ./player { finish_deal_1, open_deal_1, tape_titles }
+import ./label { Label }
+import ./library { Library, Mixtape }
+import ./people { all_stored, anas_link, older_list, open_as, play, says_not_saved, writes_between }
+import ./player { finish_deal_1, open_deal_1, rewound, tape_titles, winning }
 
 with test_tabs
 
@@ -125,4 +127,41 @@ test "two tabs save and show what the model does, whenever the storage fills" {
     // If another tab's retake removes a field that's being typed in, Stet drops keys until a pause.
     wait(3s)
   }
+}
+
+// Chromium puts off writing to the disk by a minute for every 170 KB that a page has stored. So for
+// a killed browser to lose only a minute, no save may grow with the shelf.
+test "whatever the player does, little is written, however much has been saved before" {
+  set_time_limit(300s)
+  count = each(0, 100)
+  tab = open_as("Ben", ["/?deal=1"])
+  tapes = List.filled_by(count, at => Mixtape(at + 2, winning.moves(), Label {}, 0))
+  senders = List.filled_by(count / 10, at => ("Friend {at}", winning)) + [("Cy", winning)]
+  tab.store(:local, "tapes", `{"tapes":` + json.encode(tapes) + "}")
+  tab.store(:local, "friends", older_list(senders))
+
+  expect_small_writes(tab, () => tab.visit(anas_link()))
+  expect_small_writes(tab, () => play(tab, rewound))
+  for field in ["Title", "Made for", "Your name"] {
+    expect_small_writes(tab, () => tab.type(field, "Late Bus"))
+  }
+
+  steps: List<List<Str>> = [
+    ["Bubbles"],
+    ["Cy", "Remove it", "Remove"],
+    ["Record over it", "Record over"],
+  ]
+  for controls in steps {
+    expect_small_writes(tab, () => {
+      for control in controls { tab.click(control) }
+    })
+  }
+}
+
+fn expect_small_writes(tab: BrowserTab, act: fn()) {
+  before = all_stored(tab)
+  act()
+  written =
+    writes_between(before, all_stored(tab)).sum(((key, text)) => key.size + (text?.size else 0))
+  expect 0 < written < 1000
 }

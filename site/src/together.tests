@@ -103,3 +103,15 @@ test "a tape that's removed stays removed, though its link's tab is still open" 
     at_once(tabs, at => tabs[at].reload())
   }
 }
+
+test "moves that are made at once in different deals are all kept, in one order in every tab" {
+  set_time_limit(120s)
+  tabs = ["1", "2", "3"].map(deal => open_as("Tab {deal}", ["/?deal={deal}"]))
+  at_once(tabs, at => if at == 1 { tabs[at].press("right") })
+  for _ in 0..2 { at_once(tabs, at => tabs[at].press("right")) }
+  for tab in tabs {
+    tab.click("Shelf")
+    expect tab.texts(css(".spine small")) == ["Deal no. 3", "Deal no. 1", "Deal no. 2"]
+    expect tab.texts(css(".standing")) == ["2 of 12", "2 of 12", "3 of 12"]
+  }
+}
