@@ -51,4 +51,10 @@ async function survivesKill(saved) {
   });
 }
 
-await survivesKill({ tapes: JSON.stringify({ tapes }) });
+const filed = tapes.map((tape, place) => [`tape/${tape.number}`, JSON.stringify({ place, tape })]);
+await Promise.all([
+  survivesKill(Object.fromEntries(filed)),
+
+  // This is how earlier releases saved them.
+  survivesKill({ tapes: JSON.stringify({ tapes }) }),
+]);

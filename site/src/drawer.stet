@@ -38,20 +38,20 @@ pub helper drawer<T: Keyed + Json + Copy + Owned>(prefix: Str) {
   // These two leave `all` as it was if the browser refuses.
   pub fn put(value: T) {
     (key, text) = (prefix + value.key(), json.encode(value))
-    if set_aside(key) and Storage.set(:local, key, text) { @entries[key] = Entry { text, value } }
+    if set_aside(value.key()) and Storage.set(:local, key, text) { @entries[key] = Entry { text, value } }
   }
 
   pub fn remove(value: T) {
     key = prefix + value.key()
-    if set_aside(key) and Storage.set(:local, key, none) { @entries.swap_remove(key) }
+    if set_aside(value.key()) and Storage.set(:local, key, none) { @entries.swap_remove(key) }
   }
 
   // Copies a damaged text out of harm's way, so that it can be mended. Gives false if it couldn't.
-  fn set_aside(key: Str) -> Bool {
-    damaged = copy (@entries.get(key) else return true)
+  fn set_aside(name: Str) -> Bool {
+    damaged = copy (@entries.get(prefix + name) else return true)
     if damaged.value is not none { return true }
 
-    var aside = "{prefix}unread/{key}"
+    var aside = "{prefix}unread/{name}"
     while @entries.get(aside) is some(other) and other.text != damaged.text { aside.add("+") }
     if not Storage.set(:local, aside, damaged.text) { return false }
     @entries[aside] = damaged

@@ -2,6 +2,7 @@
 // can't change a hidden tempo or give back a pencil.
 import json { Json, RawJson }
 import ./deck { DealNumber, deal }
+import ./drawer { Keyed }
 import ./game { Game, Move, replay }
 import ./label { Label, LabelEdit, tidy }
 import ./rulebook { is_legal, progress }
@@ -253,6 +254,60 @@ pub fn Library.record_over(edit self, shown: Mixtape) -> Bool {
   true
 }
 
+// A tape as it's saved, by itself. Its `place` puts the deals in the order that they were begun.
+pub data Filed { place: Int, tape: Mixtape }
+
+pub Filed is Json { is_saved = true }
+
+pub Filed is Keyed {
+  fn key(self) -> Text { "{@tape.number}" }
+}
+
+// A tape keeps its place among those that are `filed`, and a new one goes last.
+pub fn Mixtape.filed_among(self, filed: [Filed]) -> Filed {
+  claim result.tape == self
+
+  if filed.first_where(other => other.tape.number == @number) is some(kept) {
+    return Filed { place: kept.place, tape: self }
+  }
+
+  // Only a damaged place has none after it, and a tie loses nothing.
+  last = filed.map(other => other.place).max() else 0
+  Filed { place: last.checked_add(1) else last, tape: self }
+}
+
+// No move or retake makes this less.
+fn Mixtape.reach(self) -> (Int, Bool, Int) { (@retakes, @moves.has(:flip), @moves.size) }
+
+// Earlier releases saved the whole library at once. This lays the tapes that have been `filed`
+// since over it. A tab that's still running one of those can go on saving, so the further tape
+// stands.
+pub fn Library.with_filed(self, filed: [Filed]) -> Library {
+  // Each older tape keeps its place, and is as it was unless its deal has been filed since.
+  claim result.set_aside == @set_aside and result.tapes.size >= @tapes.size
+  claim every at, tape in @tapes {
+    result.tapes[at].number == tape.number and result.tapes[at].reach() >= tape.reach()
+  }
+
+  claim every tape in result.tapes {
+    @tapes.has(tape) or any one in filed { one.tape == tape }
+  }
+
+  claim every one in filed {
+    any tape in result.tapes {
+      tape.number == one.tape.number and tape.reach() >= one.tape.reach()
+    }
+  }
+
+  var tapes = Map.of(@tapes, tape => (tape.number, tape))
+  for one in filed.sorted_by(one => (one.place, one.tape.number)) {
+    if tapes.get(one.tape.number) is some(older) and older.reach() > one.tape.reach() { continue }
+    tapes[one.tape.number] = one.tape
+  }
+
+  Library { tapes: tapes.values(), set_aside: @set_aside }
+}
+
 // What a tab has changed and couldn't save. It's kept apart from what is saved, tape by tape, since
 // other tabs may go on saving.
 pub type Backlog { saved: Library, unsaved: Map<DealNumber, Mixtape> = Map() }
@@ -278,10 +333,12 @@ pub fn Backlog.library(self) -> Library {
   library
 }
 
-pub fn Backlog.is_empty(self) -> Bool {
-  claim if result { identical(@library(), @saved) }
+pub fn Backlog.to_save(self) -> List<Mixtape> {
+  claim every number: DealNumber {
+    result.has(@library().tape(number)) or @library().tape(number) == @saved.tape(number)
+  }
 
-  @unsaved.is_empty()
+  @unsaved.values()
 }
 
 // Keeps this tab's version of a tape. One that's the same as the saved one has nothing to lose.

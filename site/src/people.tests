@@ -5,7 +5,7 @@ import ./deck { DealNumber, deal }
 import ./game { Game }
 import ./inbox { take_of }
 import ./label { Label }
-import ./library { Mixtape }
+import ./library { Filed, Library, Mixtape }
 import ./link
 import ./player { Recipe, winning }
 
@@ -57,6 +57,14 @@ pub fn is_in_sight(box: BoundingBox, width: Int, height: Int) -> Bool {
 // All that a browser has saved, however the page lays it out.
 pub fn all_stored(tab: BrowserTab) -> Map<Text, Text> {
   Map.of(tab.stored_keys(:local), key => (key, tab.stored(:local, key) else panic("it's listed")))
+}
+
+pub fn saved_library(tab: BrowserTab) -> Library {
+  older = library.read(tab.stored(:local, "tapes") else "") else panic("the save can't be read")
+  texts = all_stored(tab).filter((key, _) => key.starts_with("tape/")).values()
+  older.with_filed(
+    texts.map(text => json.try_decode<Filed>(text) else panic("a tape can't be read"))
+  )
 }
 
 // The writes that would turn `was` into `now`. A key that's gone has none.

@@ -6,7 +6,9 @@ import test_tabs { BrowserTab, css, wait }
 import ./deck { DealNumber }
 import ./label { Label }
 import ./library { Library, Mixtape }
-import ./people { all_stored, anas_link, older_list, open_as, play, says_not_saved, writes_between }
+import ./people {
+  all_stored, anas_link, older_list, open_as, play, saved_library, says_not_saved, writes_between,
+}
 import ./player { finish_deal_1, open_deal_1, rewound, tape_titles, winning }
 
 with test_tabs
@@ -68,13 +70,9 @@ fn Model.change(edit self, at: Int, step: Int, roll: Int) {
   @save(at, tapes)
 }
 
-fn stored(tab: BrowserTab) -> Library {
-  library.read(tab.stored(:local, "tapes") else "") else panic("the save can't be read")
-}
-
 fn Model.compare(self) {
   for deal in deals {
-    expect stored(@tabs[0].page).tape(deal) == (@saved.get(deal) else Library()).tape(deal)
+    expect saved_library(@tabs[0].page).tape(deal) == (@saved.get(deal) else Library()).tape(deal)
   }
 
   for tab in @tabs {
@@ -99,7 +97,7 @@ test "two tabs save and show what the model does, whenever the storage fills" {
   }
 
   var model = Model { tabs: pages.map(page => ModelTab { page }), saved: Map() }
-  model.saved[1] = stored(pages[0])
+  model.saved[1] = saved_library(pages[0])
 
   // A run takes seconds, so there are only a few. Widen this range for a longer search.
   var rng = random.new(each(20..36))

@@ -7,22 +7,28 @@ import widgets/toasts
 import ./daily { deal_name }
 import ./deck { DealNumber }
 import ./dj
+import ./drawer { drawer, put_away }
 import ./friends
 import ./game { CardId, End, Move }
 import ./label { LabelEdit }
-import ./library { Backlog, Library, Mixtape }
+import ./library { Backlog, Filed, Library, Mixtape }
 import ./score { Outcome }
 import ./sound
 
 const tapes_key = "tapes"
 
-live saved = storage.slot(tapes_key, Library(), from_text: library.read, shows_notice: false)
+// Earlier releases saved every tape in this one list. A browser puts off writing a large text to
+// the disk, and all that follows it, so now a tape that changes is filed by itself.
+live older = storage.slot(tapes_key, Library(), from_text: library.read, shows_notice: false)
+live filed = drawer<Filed>("tape/")
+live saved = @older.value.with_filed(@filed.all)
 
-// From a failed save until the next that works, the slot ignores other tabs, and this follows them.
+// The keys of both begin with this.
+live other_tabs = storage.watch("tape", on.outside_change: catch_up())
+
+// There's one only while this tab has a tape that it couldn't save.
 var backlog: Backlog? = none
-var text_last_read: Text? = none
-live other_tabs = storage.watch(tapes_key, on.outside_change: catch_up())
-live collection = @backlog?.library() else @saved.value
+live collection = @backlog?.library() else @saved
 
 // This is read once, so midnight doesn't take a tape away from someone who's making it.
 var opening_deal = todays_deal()
@@ -33,8 +39,11 @@ pub live has_bad_link = router.query("deal") is not none and @linked_deal is non
 pub live number = @linked_deal else @opening_deal
 
 pub live all_tapes = @collection.tapes
-pub live has_damaged_tapes = @saved.is_unreadable or not @collection.set_aside.is_empty()
-pub live has_unsaved = @backlog is some(backlog) and not backlog.is_empty()
+
+pub live has_damaged_tapes =
+  @older.is_unreadable or @filed.has_unreadable or not @collection.set_aside.is_empty()
+
+pub live has_unsaved = @backlog is not none
 pub live mixtape = @collection.tape(@number)
 pub live current = @mixtape.game()
 pub live outcome = outcome_of(@number)
@@ -66,48 +75,39 @@ pub fn open(number: DealNumber) {
 
 pub fn open_random() { open(1 + Random.below(daily.last_random_deal)) }
 
-// Text that can't be read has no tapes to keep, and the slot sets it aside as it saves.
-fn read_storage() -> Library {
-  @text_last_read = Storage.get(:local, tapes_key)
-  text = @text_last_read else return Library()
-  library.read(text) else Library()
+fn catch_up() {
+  @older.read_again()
+  @filed.read_again()
+  for deal in settle_backlog() {
+    toasts.show(
+      "Another tab has saved a tape ({deal_name(deal)}), so your unsaved changes to it here were dropped.",
+      kind: :warning,
+      duration: 0s,
+    )
+  }
 }
 
-fn catch_up() {
-  // Years of tapes are slow to read, so that waits until they've changed.
-  if edit @backlog is some(backlog) and Storage.get(:local, tapes_key) != @text_last_read {
-    for deal in backlog.catch_up(read_storage()) {
-      toasts.show(
-        "Another tab has saved a tape ({deal_name(deal)}), so your unsaved changes to it here were dropped.",
-        kind: :warning,
-        duration: 0s,
-      )
-    }
-  }
+// Lets go of each unsaved tape whose deal has been saved since, and returns those deals.
+fn settle_backlog() -> List<DealNumber> {
+  var unsaved = @backlog else return []
+  settled = unsaved.catch_up(@saved)
+  @backlog = if unsaved.to_save().is_empty() { none } else { unsaved }
+  settled
 }
 
 // Changes one deal's tape, and saves it along with any that couldn't be saved before.
 fn change<R: Owned>(deal: DealNumber, make_change: pure fn(edit Library) -> R) -> R {
   // A tab can miss a save, as when it's frozen.
   catch_up()
-  answer = if @backlog is some(backlog) {
-    var tapes = backlog.library()
-    answer = make_change(edit tapes)
+  var tapes = copy @collection
+  answer = make_change(edit tapes)
 
-    // The slot's `change` would go on failing if another tab has saved since the failure.
-    @saved.set(tapes)
-    answer
-  } else {
-    @saved.change(make_change)
-  }
-
-  if @saved.has_failed {
-    var unsaved = @backlog else Backlog(read_storage())
-    unsaved.hold(@saved.value.tape(deal))
-    @backlog = unsaved
-  } else {
-    @backlog = none
-  }
+  var unsaved = @backlog else Backlog(@saved)
+  unsaved.hold(tapes.tape(deal))
+  for tape in unsaved.to_save() { @filed.put(tape.filed_among(@filed.all)) }
+  if @older.is_unreadable { put_away(tapes_key) }
+  @backlog = unsaved
+  _ = settle_backlog()
 
   friends.save_again()
   answer

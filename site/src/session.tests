@@ -1,5 +1,6 @@
 import messages
 import test_tabs { BrowserTab, css, open_tab, role }
+import ./people { all_stored, open_as, saved_library, shelf_rows, store_all }
 import ./player { add_card, add_five, finish_deal_1, hand_titles, open_deal_1, tape_titles }
 
 with test_tabs
@@ -125,8 +126,21 @@ test "a damaged tape takes no other with it, and isn't erased by the next save" 
   tab.click("Add to the left end")
   tab.visit("/?deal=1")
   expect tab.is_visible("Demo tape: 52")
-  kept = library.read(tab.stored(:local, "tapes") else "") else panic("the save can't be read")
+  kept = saved_library(tab)
   expect kept.tapes.map(tape => Int(tape.number)) == [1, 2] and kept.set_aside == [damaged]
+}
+
+test "a damaged tape that was filed by itself is reported, and kept aside as its deal starts afresh" {
+  set_time_limit(120s)
+  damaged = each(`{"place":1,"tape":{"numb`, `{"place":1,"tape":{"number":2}}`)
+  tab = open_deal_1()
+  tab.store(:local, "tape/1", damaged)
+  expect shelf_rows(tab) == []
+  tab.press("right")
+  tab.reload()
+  expect tape_titles(tab) == ["Lilac Motel"] and tab.stored(:local, "tape/unread/1") == damaged
+  tab.click("Shelf")
+  expect tab.is_visible("Something that was saved here is damaged, and has been set aside.")
 }
 
 test "saved text that can't be split into tapes is kept when the next save replaces it" {
@@ -214,7 +228,8 @@ test "a tab that missed another's save still erases none of it as it catches up"
   tab.press("left")
   tab.set_storage_full(false)
   theirs = `{"number":` + "{deal}" + `,"moves":[{"add":[2,"left"]}]}`
-  tab.store(:local, "tapes", `{"tapes":[` + theirs + `,{"number":0}]}`, is_heard: false)
+  tab.store(:local, "tape/{deal}", `{"place":1,"tape":` + theirs + "}", is_heard: false)
+  tab.store(:local, "tapes", `{"tapes":[{"number":0}]}`, is_heard: false)
   tab.press("left")
   expect tab.count(css("[data-kind=warning]")) == drops
 
@@ -222,13 +237,14 @@ test "a tab that missed another's save still erases none of it as it catches up"
   expect tape_titles(tab).size == 2
   tab.back()
   expect tape_titles(tab).join("/") == titles
-  kept = library.read(tab.stored(:local, "tapes") else "") else panic("the save can't be read")
+  kept = saved_library(tab)
   expect kept.tape(deal).moves == [:add(2, :left)] and kept.set_aside == [`{"number":0}`]
 }
 
 test "unsaved work outlasts a storage that's been cleared or damaged meanwhile" {
   left_there: Text? = each(none, some(`{"tapes": [{"numb`))
   tab = fail_to_save()
+  store_all(tab, all_stored(open_as("Di", [])))
   tab.store(:local, "tapes", left_there)
   tab.press("left")
   expect not tab.has_text(css("body"), not_saved) and tab.count(css("[data-kind]")) == 0
@@ -266,4 +282,65 @@ test "a tab that missed another's label changes only the part that's edited in i
   tab.reload()
   expect tab.texts(css(".sleeve-title, .dedication, .segmented [aria-pressed=true]"))
     == [title, dedication, cover]
+}
+
+// These three texts are just as the last release that kept one list of each saved them.
+const older_tapes = `{"tapes":[{"number":1,"moves":[{"add":[2,"right"]},{"add":[0,"left"]},`
+  + `{"add":[4,"left"]},{"add":[1,"right"]},{"add":[3,"right"]},{"add":[6,"right"]},`
+  + `{"add":[9,"left"]},{"add":[5,"right"]},{"add":[11,"left"]},{"add":[7,"left"]},`
+  + `{"add":[10,"left"]},{"add":[14,"left"]},"flip"],`
+  + `"label":{"title":"Late Bus","recipient":"","cover":"skyline"},"retakes":0},`
+  + `{"number":2,"moves":[{"add":[0,"right"]}],`
+  + `"label":{"title":"","recipient":"","cover":"skyline"},"retakes":0}],"set_aside":[]}`
+
+const older_friends =
+  `{"tapes":[[{"number":1,"name":"Ana","retakes":0,"moves":[{"add":[0,"right"]},`
+    + `{"add":[4,"right"]},{"add":[3,"left"]},{"add":[6,"left"]},{"add":[7,"left"]},`
+    + `{"add":[2,"right"]},{"add":[9,"right"]},{"add":[10,"left"]},{"add":[11,"right"]},`
+    + `{"add":[12,"left"]},{"add":[1,"left"]},{"add":[5,"left"]},"flip"]},`
+    + `{"title":"","recipient":"","cover":"skyline"}]],"set_aside":[]}`
+
+const older_name = `"Ben"`
+
+test "what an earlier release saved is all there, and keeps its order as tapes change" {
+  set_time_limit(120s)
+  tab = open_as("Ben", [])
+  tab.store(:local, "tapes", older_tapes)
+  tab.store(:local, "friends", older_friends)
+  tab.store(:local, "name", older_name)
+  tab.visit("/?deal=1")
+  rows: List<Text> = [
+    "Iron Tango Mix Deal no. 2 1 of 12",
+    "Late Bus Deal no. 1 1 from a friend 87 Silver",
+  ]
+  expect shelf_rows(tab) == rows and tab.value("Your name") == "Ben"
+
+  for deal in [4711, 7, 4711] {
+    tab.visit("/?deal={deal}")
+    tab.press("right")
+  }
+
+  tab.visit("/?deal=1")
+  tab.type("Made for", "Robin")
+  tab.reload()
+  expect shelf_rows(tab)[2..] == rows and tab.value("Made for") == "Robin"
+  expect tab.texts(css(".standings bdi")) == ["Ana", "You", "The DJ"]
+  expect saved_library(tab).tapes.map(tape => Int(tape.number)) == [1, 2, 4711, 7]
+}
+
+test "of a filed tape and one that an earlier release's tab saves, the further stands" {
+  (moves, titles) = each(
+    (`{"add":[3,"left"]}`, "Lilac Motel/Smoke Signal"),
+    (`{"add":[3,"left"]},{"add":[2,"left"]}`, "Lilac Motel/Smoke Signal"),
+    (`{"add":[3,"left"]},{"add":[2,"left"]},"rewind"`, "November Again"),
+  )
+  tab = open_deal_1()
+  for _ in 0..2 { tab.press("right") }
+  tab.store(:local, "tapes", `{"tapes":[{"number":1,"moves":[` + moves + "]}]}")
+  expect tape_titles(tab).join("/") == titles
+
+  tab.press("right")
+  shown = tape_titles(tab)
+  tab.reload()
+  expect tape_titles(tab) == shown and shown[..shown.size - 1].join("/") == titles
 }
