@@ -1,5 +1,6 @@
-import test_tabs { css, wait }
-import ./player { add_twelve, open_deal_1, side_a, side_b, tape_titles }
+import test_tabs { BrowserTab, becomes_true, css, wait }
+import ./people { is_in_sight, open_phone, tap_card }
+import ./player { add_twelve, level, open_deal_1, side_a, side_b, tape_titles }
 
 with test_tabs
 
@@ -73,4 +74,28 @@ test "leaving for another deal stops the music" {
   expect tab.is_visible("Add to the left end")
   tab.back()
   expect not tab.is_visible("Skip to the sleeve")
+}
+
+fn expect_side_in_sight(tab: BrowserTab, width: Int, height: Int) {
+  expect tab.count(css(".cards li")) == 12
+  for box in tab.bounding_boxes(css(".letter, .points, .run, .cards li")) {
+    expect is_in_sight(box, width, height)
+  }
+}
+
+test "on a short screen, each side's score is in sight as it's reached, and again at Listen again" {
+  set_time_limit(300s)
+  (width, height) = each((375, 553), (844, 390), (320, 568))
+  tab = open_phone(width, height)
+  tab.set_frame_rate(4)
+  for at in 0..12 { tap_card(tab, level, at) }
+  for control in ["Play the tape", "Listen again"] {
+    tab.tap(control)
+    for (side, points) in [("A", "17 points"), ("B", "70 points")] {
+      expect becomes_true(15s, () => tab.texts(css(".letter, .points")) == [side, points])
+      expect_side_in_sight(tab, width, height)
+    }
+
+    expect becomes_true(15s, () => tab.is_visible("Silver tape: 87"))
+  }
 }
