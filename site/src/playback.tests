@@ -1,5 +1,9 @@
+import json
+import random
 import test_tabs { BrowserTab, becomes_true, css, wait }
-import ./people { is_in_sight, open_phone, tap_card }
+import ./label { Label }
+import ./library { Mixtape }
+import ./people { anas_link, is_in_sight, open_phone, tap_card }
 import ./player { add_twelve, level, open_deal_1, side_a, side_b, tape_titles }
 
 with test_tabs
@@ -97,5 +101,34 @@ test "on a short screen, each side's score is in sight as it's reached, and agai
     }
 
     expect becomes_true(15s, () => tab.is_visible("Silver tape: 87"))
+  }
+}
+
+test "however playback begins, on any screen, it stays in sight and can be skipped" {
+  set_time_limit(300s)
+  (width, height) = each((320, 480), (568, 320), (740, 360), (844, 390), (1024, 600), (1280, 800))
+  var rng = random.new(width)
+  tab = open_phone(width, height)
+  tab.set_frame_rate(4)
+  full = Mixtape(1, level.moves(is_played: false), Label {}, 0)
+  tab.store(:local, "tapes", `{"tapes":[` + json.encode(full) + "]}")
+  tab.visit(anas_link())
+
+  for control in ["Play the tape", "Listen again", "Listen"] {
+    // The notice of unsaved work takes some of the room, from the time that it's first shown.
+    tab.set_storage_full(rng.below(2) == 0)
+    if control == "Listen again" { tab.tap("Bubbles") }
+    if control == "Listen" { tab.tap("Ana") }
+    tab.scroll_by(css("main"), 0.0, F64(rng.below(1000)))
+    wait(1s)
+    tab.tap(control)
+    for _ in 0..9 {
+      expect_side_in_sight(tab, width, height)
+      wait(2800ms)
+    }
+
+    expect tab.texts(css(".letter")) == ["B"]
+    if rng.below(2) == 0 { tab.tap("Skip to the sleeve") } else { tab.press("enter") }
+    expect tab.is_visible("Save the sleeve")
   }
 }
