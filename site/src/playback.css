@@ -16,3 +16,14 @@
 @media (width < 46rem) {
   .player { grid-template-columns: minmax(0, 20rem); padding-top: 0.75rem; text-align: center }
 }
+
+/* On a short screen the button comes right below the cards, so that both are in sight. */
+@media (height < 40rem) {
+  .player { align-items: start; padding-top: 0 }
+  .display { display: grid; justify-items: start }
+  .display button { order: -1; margin: 0 0 1rem }
+}
+
+@media (height < 40rem) and (width < 46rem) {
+  .display { order: -1; justify-items: center }
+}

@@ -44,7 +44,10 @@ pub view Playback(outcome: Outcome, label: Str, whose: Str, on.end) {
     await on.end()
   }
 
-  <Well aria-label={whose}>
+  // The page may have been scrolled down to the button that began this, or to Skip.
+  task bring_into_sight { Window.scroll_into_view("playing") }
+
+  <Well id="playing" aria-label={whose}>
     <Caption side={@side} points={@scored.points_within(@begun)}>{@side.description}</Caption>
     <div class="ribbon stage">
       <div class="turning" class.away={@is_turning_away} class.arriving={@side == :b}>

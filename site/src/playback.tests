@@ -4,7 +4,7 @@ import test_tabs { BrowserTab, becomes_true, css, wait }
 import ./label { Label }
 import ./library { Mixtape }
 import ./people { anas_link, is_in_sight, open_phone, tap_card }
-import ./player { add_twelve, level, open_deal_1, side_a, side_b, tape_titles }
+import ./player { add_twelve, level, load_deal_1, open_deal_1, side_a, side_b, tape_titles }
 
 with test_tabs
 
@@ -95,6 +95,7 @@ test "on a short screen, each side's score is in sight as it's reached, and agai
   for at in 0..12 { tap_card(tab, level, at) }
   for control in ["Play the tape", "Listen again"] {
     tab.tap(control)
+    expect is_in_sight(tab.bounding_box("Skip to the sleeve"), width, height)
     for (side, points) in [("A", "17 points"), ("B", "70 points")] {
       expect becomes_true(15s, () => tab.texts(css(".letter, .points")) == [side, points])
       expect_side_in_sight(tab, width, height)
@@ -131,4 +132,12 @@ test "however playback begins, on any screen, it stays in sight and can be skipp
     if rng.below(2) == 0 { tab.tap("Skip to the sleeve") } else { tab.press("enter") }
     expect tab.is_visible("Save the sleeve")
   }
+}
+
+test "a double click on Play doesn't skip, though Skip comes up under the pointer" {
+  set_time_limit(120s)
+  tab = load_deal_1(level)
+  tab.resize(568, 320)
+  tab.double_click("Play the tape")
+  expect tab.is_visible("Skip to the sleeve")
 }
