@@ -5,7 +5,7 @@ import ./game { Move }
 import ./label { Label }
 import ./library { Mixtape }
 import ./people { all_stored, anas_link, open_as, store_all }
-import ./player { Recipe, hand_titles, level, tape_titles }
+import ./player { Recipe, hand_titles, level, load_deal_1, tape_titles }
 
 with test_tabs
 
@@ -192,4 +192,18 @@ test "How to play tells of the field" {
   tab = open_as("Ben", ["/?deal=1"])
   tab.click("How to play")
   expect tab.has_text(css("dialog"), "Find a tape by typing")
+}
+
+test "a title with two spaces is found as it's shown, and is kept as it was typed" {
+  set_time_limit(120s)
+  tab = load_deal_1(level, is_played: true)
+  tab.type("Title", "Late  Bus")
+  tab.click("Shelf")
+  for typed in ["Late Bus", "late   bus", "e b", "late\u{a0}bus"] {
+    expect find(tab, typed) == ["1 of 1 deal", "Late Bus Deal no. 1 87 Silver"]
+  }
+
+  expect find(tab, "latebus") == [no_match]
+  tab.reload()
+  expect tab.value("Title") == "Late  Bus"
 }
