@@ -21,7 +21,7 @@ test finds_title {
   "ΟΔΟΣΤΡΩΜΑ", "ΟΔΟΣ"              => true
   "夏の終わり", "\u{3000}夏\u{a0}" => true
   "a\u{1}b", "a b"                 => true
-  "Late Bus", "late  bus"          => false
+  "Late Bus", "late  bus"          => true
   "Late Bus", "l.te"               => false
   "Late Bus", "blank tape"         => false
   " ", "blank tape"                => true
@@ -36,6 +36,47 @@ test "the text has to lie within one phrase" {
   }
 
   for typed in ["no. 1", "e bu", "di", "teeth first"] { expect found(shelf, Inbox(), typed) == [1] }
+}
+
+table Space   | text: Str {
+  plain       | " "
+  no_break    | "\u{a0}"
+  narrow      | "\u{202f}"
+  figure      | "\u{2007}"
+  ideographic | "\u{3000}"
+}
+
+type Gap = List<Space> where it.size <= 3
+
+fn spaced(words: [Str], gaps: (Gap, Gap)) -> Text {
+  [first, second] =
+    [gaps.0, gaps.1].map(gap => gap.map(space => space.text).join("")) else panic("there are two")
+  "{words[0]}{first}{words[1]}{second}{words[2]}"
+}
+
+test "words are found just when they're apart in the same places" (
+  kept: (Gap, Gap),
+  typed: (Gap, Gap),
+) {
+  is_alike = kept.0.is_empty() == typed.0.is_empty() and kept.1.is_empty() == typed.1.is_empty()
+  (written, wanted) = (spaced(["Zoë's", "Late", "Van"], kept), spaced(["s", "late", "v"], typed))
+  for label in [Label { title: written }, Label { recipient: written }] {
+    var inbox = Inbox()
+    inbox.receive(take_of("Ana", winning), label, none)
+    expect (found([Mixtape(1, [], label, 0)], Inbox(), wanted) == [1]) == is_alike
+    expect (found([Mixtape(1, level.moves(), Label {}, 0)], inbox, wanted) == [1]) == is_alike
+  }
+
+  var named = Inbox()
+  named.receive(take_of(written, winning), Label {}, none)
+  shelf = [Mixtape(1, winning.moves()[..3], Label {}, 0)]
+  expect (found(shelf, named, wanted) == [1]) == is_alike
+
+  // A deal's name and a song's title have single spaces.
+  is_apart = not typed.0.is_empty() and not typed.1.is_empty()
+  expect (found(shelf, Inbox(), spaced(["deal", "no.", "1"], typed)) == [1]) == is_apart
+  expect (found(shelf, Inbox(), spaced(["sleep", "walker", ""], typed)) == [1])
+    == not typed.0.is_empty()
 }
 
 // `flipped_early` has a saved flip that breaks the rules, and so hasn't been played.
