@@ -7,11 +7,14 @@ import ./label { tidy }
 import ./library { Mixtape }
 import ./rulebook { laid_out, progress }
 
-// The text must lie within one phrase. Each is kept as its `name_key`, which ignores capitals.
+// The text must lie within one phrase. Each is kept as its key.
 data Entry { number: DealNumber, keys: List<Text> }
 
 // Years of tapes are slow to replay, so that's done once and not for each letter that's typed.
 pub type Index { entries: List<Entry> }
+
+// Capitals make no difference, and any run of spaces counts as one, as it does on the page.
+fn key_of(text: Str) -> Text { unicode.name_key(unicode.words(text).join(" ")) }
 
 fn phrases(mixtape: Mixtape) -> List<Text> {
   // It has the label and the songs that are on the tape, but no back until that's been played.
@@ -39,12 +42,10 @@ fn phrases(mixtape: Mixtape) -> List<Text> {
 }
 
 fn entry(number: DealNumber, phrases: [Text]) -> Entry {
-  Entry { number, keys: phrases.map(phrase => unicode.name_key(phrase)) }
+  Entry { number, keys: phrases.map(phrase => key_of(phrase)) }
 }
 
-spec fn is_in(phrase: Str, typed: Str) -> Bool {
-  unicode.name_key(phrase).contains(unicode.name_key(typed))
-}
+spec fn is_in(phrase: Str, typed: Str) -> Bool { key_of(phrase).contains(key_of(typed)) }
 
 spec fn is_on(mixtape: Mixtape, typed: Str) -> Bool {
   any phrase in phrases(mixtape) { is_in(phrase, typed) }
@@ -56,7 +57,7 @@ spec fn is_theirs(friend: Known, typed: Str) -> Bool {
 
 spec fn Index.finds(self, number: DealNumber, typed: Str) -> Bool {
   any entry in @entries {
-    entry.number == number and any key in entry.keys { key.contains(unicode.name_key(typed)) }
+    entry.number == number and any key in entry.keys { key.contains(key_of(typed)) }
   }
 }
 
@@ -92,7 +93,7 @@ pub fn Index.matching(self, shelf: [Mixtape], typed: Str) -> List<Mixtape> {
   // It only hides rows. None is added, repeated, moved or altered.
   claim result == shelf.filter(tape => @finds(tape.number, typed))
 
-  wanted = unicode.name_key(typed)
+  wanted = key_of(typed)
   hits = @entries.filter(entry => entry.keys.any(key => key.contains(wanted)))
   found = Set.of(hits.map(entry => entry.number))
   prove every number: DealNumber { found.has(number) == @finds(number, typed) }
