@@ -38,7 +38,9 @@ pub helper drawer<T: Keyed + Json + Copy + Owned>(prefix: Str) {
   // These two leave `all` as it was if the browser refuses.
   pub fn put(value: T) {
     (key, text) = (prefix + value.key(), json.encode(value))
-    if set_aside(value.key()) and Storage.set(:local, key, text) { @entries[key] = Entry { text, value } }
+    if set_aside(value.key()) and Storage.set(:local, key, text) {
+      @entries[key] = Entry { text, value }
+    }
   }
 
   pub fn remove(value: T) {

@@ -114,30 +114,58 @@ fn Ledger.label(self, sent: Take) -> Label? {
   if @unsaved.get(sent) is some(note) { note.label } else { saved_label(@older, @saved, sent) }
 }
 
-// What the tab shows. Tapes that arrived at one instant are ordered by their keys, so that
-// every tab agrees.
+// What the tab shows.
 pub fn Ledger.inbox(self) -> Inbox {
   claim every sent: Take { result.tapes.get(sent) == @label(sent) }
   claim result.set_aside == @older.set_aside
 
   var notes = copy @saved
-  for sent, note in @unsaved { notes[sent] = note }
-
-  var inbox = copy @older
-  inbox.tapes.retain((sent, _) => {
-    if notes.get(sent) is some(note) {
-      note.label is not none and note.arrived is none
-    } else {
-      true
+  for sent, note in @unsaved {
+    invariant every other: Take {
+      notes.get(other)
+        == if @unsaved.has(other) and not _rest.has(other) {
+          @unsaved.get(other)
+        } else {
+          @saved.get(other)
+        }
     }
+
+    notes[sent] = note
+  }
+
+  with_notes(@older, notes)
+}
+
+fn with_notes(older: Inbox, notes: Map<Take, Note>) -> Inbox {
+  claim every sent: Take { result.tapes.get(sent) == saved_label(older, notes, sent) }
+  claim result.set_aside == older.set_aside
+
+  // A tape that was removed and has come back gives up its old place.
+  var inbox = copy older
+  inbox.tapes.retain((sent, _) => {
+    not notes.has(sent) or (notes[sent].label is not none and notes[sent].arrived is none)
   })
 
-  turns = notes.map((sent, note) => (note.arrived else 0, sent.key(), sent))
-  for (_, _, sent) in turns.sorted_by(turn => (turn.0, turn.1[..])) {
+  arrivals = in_order(notes)
+  for done, sent in arrivals {
+    invariant inbox.set_aside == older.set_aside
+    invariant every other: Take {
+      inbox.tapes.get(other) == saved_label(older, notes, other)
+        or (arrivals[done..].has(other) and notes[other].label is not none)
+    }
+
     if notes[sent].label is some(label) { inbox.tapes[sent] = label }
   }
 
   inbox
+}
+
+// Tapes that arrived at one instant go by their keys, so that every tab agrees.
+fn in_order(notes: Map<Take, Note>) -> List<Take> {
+  claim every sent: Take { result.has(sent) == notes.has(sent) }
+
+  turns = notes.map((sent, note) => (note.arrived else 0, sent.key(), sent))
+  turns.sorted_by(turn => (turn.0, turn.1[..])).map(turn => turn.2)
 }
 
 // Takes one tape from a `changed` copy of the inbox, to be saved.

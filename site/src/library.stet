@@ -283,29 +283,46 @@ fn Mixtape.reach(self) -> (Int, Bool, Int) { (@retakes, @moves.has(:flip), @move
 // since over it. A tab that's still running one of those can go on saving, so the further tape
 // stands.
 pub fn Library.with_filed(self, filed: [Filed]) -> Library {
-  // Each older tape keeps its place, and is as it was unless its deal has been filed since.
+  // No deal is lost or set back, and the older ones keep their places.
   claim result.set_aside == @set_aside and result.tapes.size >= @tapes.size
   claim every at, tape in @tapes {
     result.tapes[at].number == tape.number and result.tapes[at].reach() >= tape.reach()
   }
 
-  claim every tape in result.tapes {
-    @tapes.has(tape) or any one in filed { one.tape == tape }
-  }
-
   claim every one in filed {
-    any tape in result.tapes {
-      tape.number == one.tape.number and tape.reach() >= one.tape.reach()
-    }
+    any tape in result.tapes { tape.number == one.tape.number }
   }
 
+  // Each tape is just as it was saved, and an older one stands only if none that's filed is as far.
+  claim every tape in result.tapes {
+    (any one in filed { one.tape == tape }) or (@tapes.has(tape) and is_further(tape, filed))
+  }
+
+  in_order = filed.sorted_by(one => (one.place, one.tape.number))
   var tapes = Map.of(@tapes, tape => (tape.number, tape))
-  for one in filed.sorted_by(one => (one.place, one.tape.number)) {
+  for done, one in in_order {
+    invariant tapes.size >= @tapes.size and every at, tape in @tapes {
+      tapes.keys()[at] == tape.number and tapes[tape.number].reach() >= tape.reach()
+    }
+
+    invariant every other in in_order[..done] { tapes.has(other.tape.number) }
+    invariant every number, tape in tapes {
+      tape.number == number
+        and ((any other in filed { other.tape == tape })
+          or (@tapes.has(tape) and is_further(tape, in_order[..done])))
+    }
+
     if tapes.get(one.tape.number) is some(older) and older.reach() > one.tape.reach() { continue }
     tapes[one.tape.number] = one.tape
   }
 
   Library { tapes: tapes.values(), set_aside: @set_aside }
+}
+
+spec fn is_further(tape: Mixtape, filed: [Filed]) -> Bool {
+  every one in filed {
+    one.tape.number != tape.number or tape.reach() > one.tape.reach()
+  }
 }
 
 // What a tab has changed and couldn't save. It's kept apart from what is saved, tape by tape, since
