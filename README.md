@@ -6,6 +6,7 @@ and the backs play in reverse as side B. You end with a cassette sleeve to label
 
     stet run --watch    # serves it at http://127.0.0.1:8080
     stet test           # runs the tests, some of which need Chromium
+    stet test --scripts # also runs test/, which needs node and drives a real Chromium
     stet prove          # proves the claims
     stet release        # writes a static site to site/dist, which works in any folder
 
@@ -14,7 +15,9 @@ It's written in Stet, whose pages are experimental. It has been tried only in Ch
 ## How to play
 
 Pick one of the cards in your hand and click an end of the tape, or drag it there. By the keyboard,
-a number picks, ← and → add, and R rewinds. When the tape is full, play it.
+a number picks, ← and → add, and R rewinds. When the tape is full, play it. As it plays, the
+side's letter, points, runs and cards are in sight, even on a short screen, unless you scroll.
+"Skip to the sleeve" has the focus, and on a short screen it's right below the cards.
 
 Neighboring songs score when they make a smooth run:
 
@@ -38,6 +41,8 @@ retake as a first take. Points aren't sent. They're worked out from the moves.
 - A link opens its deal with your own tape as it stands, and keeps the friend's. No link changes
   your tapes or takes away a friend's. One that's cut short, or isn't a whole legal game, is said to
   be damaged, and nothing of it is kept.
+- Links that are opened together are all kept. Their tapes are listed after those that were there
+  before, in the same order in every tab. One that you then remove stays removed.
 - A tape with the same deal, name, take and moves as a kept one only brings that one's label up to
   date. If all four match your own tape, nothing is added. A blank name arrives as "A friend".
 - Until you play your current take, a friend's tape shows only its name, total and take. Recording
@@ -60,6 +65,8 @@ count such as "2 of 3 deals", or says "No tape matches." A blank field shows the
   side B isn't searched, and a friend's sealed tape is found only by their name. Otherwise typing a
   song's title would give away a back, and so its tempo.
 - Capitals make no difference, spaces round the text are ignored, and no character is special.
+- Any run of spaces, no-break ones too, counts as one space, in what you type and in what's searched.
+  A space still has to match a space. Labels and names are kept as they were typed.
 - Searching only hides rows. It changes no tape, saves nothing and makes no move. The list follows
   other tabs' changes. The field is empty each time that the shelf opens, and an empty shelf has none.
 
@@ -82,17 +89,32 @@ SPEC.md leaves these open.
   replaced that take by the time of the yes, nothing is erased.
 - A retake keeps its points and its award, but it's played with the hidden tempos known. So from take
   2 on, the sleeve, the result's heading, the shelf and the challenge say which take it is.
-- If a save fails, the page says so and the game goes on. Once there's room, that tab's next move,
-  label or retake saves all of its unsaved work, and keeps what other tabs have saved. If another tab
-  saves a change to the same tape first, that tape stands. The first tab takes it up as soon as it
-  hears of it, and says that its own unsaved changes to that tape were dropped.
-- The tapes are in the browser's plain storage. A browser that's killed can lose its last minute of
-  saves, and two tabs that save at the same instant can lose one. A tab that's closed or reloaded
-  loses what it couldn't save. The notice is about tapes and your name, and not the sound's switch.
+- For just as long as a tab has a tape, a friend's tape or a name that it couldn't save, it says so,
+  on the board, in playback and on the result. The notice can't be dismissed and covers nothing. It
+  scrolls with the page, and is brought into sight as it first appears. It isn't about the sound's
+  switch. The game goes on, but a tab that's closed or reloaded loses what it couldn't save.
+- Once there's room, that tab's next move, label or retake saves its unsaved work, or as much as
+  fits, and keeps what other tabs have saved. If another tab saves a change to the same tape first,
+  that tape stands. The first tab takes it up as soon as it hears of it, and says that its own
+  unsaved changes to that tape were dropped.
+- The tapes are in the browser's plain storage, each under its own key. Tabs that save different
+  tapes at the same instant lose nothing. If two change the very same tape, the later save stands.
+- A browser that's killed can lose its last minute of saves, however long the shelf is. **It's longer
+  only after a large write,** since Chromium then holds back later ones for up to a minute for every
+  170 KB. That's about seven minutes for a list of 3,650 tapes, or 14 if a label has a character
+  outside Latin-1. These write that much:
+  - A tab that's still running an earlier release, each time that it saves.
+  - Removing a friend's tape that an earlier release saved, while the storage is full. That rewrites
+    that release's list of friends' tapes.
+  - Setting aside an earlier release's list that can't be read.
+  - Any other page at the same site's address, if it stores a lot.
+- Earlier releases saved one list of your tapes and one of friends'. Both are still read, and later
+  changes go over them. An earlier release doesn't see those changes. If a tab that's running one
+  saves a tape of yours that has also been changed here, the one that's further along stands.
 - A saved move that breaks the rules is skipped. A saved tape that can't be read is set aside in the
-  browser's storage, its deal starts afresh, and the shelf says so. A second tape for one deal is
-  set aside too. If the saved text can't even be split into tapes, the shelf starts empty, and the
-  next save keeps that text under `tapes.unread`.
+  browser's storage, and the shelf says so. Its deal starts afresh, or from where an earlier release
+  left it. A second tape for one deal is set aside too. If an earlier release's list can't even be
+  split into tapes, none of them is shown, and the next save keeps that text under `tapes.unread`.
 - A link has its tape after a `#`, so the site's host never sees it, and pasting it into a tab that
   has its deal open doesn't reload that tab. Moved to another deal's address, the tape is damaged.
 - A link holds up to 96 bytes of a name or of a label's line, which is room for any 24 characters.
@@ -102,7 +124,8 @@ SPEC.md leaves these open.
 - Friends' tapes and your name are saved apart from your own tapes. What couldn't be saved of them
   is saved with that tab's next move, label or retake, and the tapes with its next link or removal
   too. If another tab saves a change to the same friend's tape first, that stands. The last name to
-  be saved stands. A damaged friend's tape is set aside alone, and the shelf says so.
+  be saved stands. Removing a friend's tape needs no room. A damaged friend's tape is set aside
+  alone, and the shelf says so.
 - In a search, accents count, so "zoe" doesn't find "Zoë", and capitals pair by Unicode's default
   rules, not Turkish ones. A deal's name is "Deal no. 7" or "Daily, Jan 8, 2027", without its take.
   A row that's shown as "Blank tape" is found by that title.
@@ -155,9 +178,13 @@ that hands each rule the right deal, move or tape. Nor do the proofs rule out a 
   If the take to be erased has been replaced meanwhile, nothing is.
 - **Catching up after a failed save erases nothing that another tab has saved.** It drops your
   unsaved changes to a tape just when another tab has saved a change to that tape, and reports which.
-- **A damaged tape takes no other with it,** so long as the saved text can still be split into tapes.
-  Your first readable tape of each deal is kept, and so is every readable friend's. The rest are set
-  aside. No deal ever has two tapes of yours.
+- **A damaged tape in an earlier release's list takes no other with it,** so long as the text can
+  still be split into tapes. Your first readable tape of each deal is kept, and so is every readable
+  friend's. The rest are set aside. That the same goes for a tape under its own key is only tested.
+  No deal ever has two tapes of yours.
+- **Your tapes from an earlier release keep their places,** and none is lost or set back. Each is as
+  it was saved, unless a tape that's at least as far along has been saved for its deal since. The
+  order of the deals that were begun later is only tested.
 
 **Friends**
 
@@ -166,11 +193,14 @@ that hands each rule the right deal, move or tape. Nor do the proofs rule out a 
   That the name arrives as it was typed, and that a cut or changed link is noticed, are only tested.
 - **A sealed tape gives just its name, total and take.** It takes a played tape to unseal it, and the
   total is then the same. That the played tape is yours, and of that deal, is only tested.
-- **Receiving a tape takes away no other, and changes no other's label.** It goes last, or brings a
+- **Receiving a tape takes away no other, and changes no other's label.** It's added, or brings a
   kept one's label up to date, or isn't added if it's your own. Removing takes away just the one,
   and only after a yes in a dialog. Each deal's count, as in "3 from friends", is right.
+- **A friend's tape from an earlier release is as it was,** unless it's been relabeled or removed
+  since. The order of friends' tapes is only tested, and so is giving each a key of its own.
 - **Catching up after a failed save** takes up each friend's tape that another tab has added,
-  relabeled or removed, and leaves the others as this tab has them. Their order afterward isn't proved.
+  relabeled or removed, and leaves the others as this tab has them. A tab has friends' tapes left to
+  save just when one that it shows isn't as it's saved. Showing the notice is only tested.
 - **The standings** have the order and the places given above, and ranking drops and repeats nobody.
   Giving each row its name, total and take beforehand is only tested.
 
@@ -188,7 +218,8 @@ is shown with, and handing the search your friends' tapes with the right ones se
 The compiler also checks that:
 
 - Only a move, a label, a retake, a name, a link, a removal and the sound's switch write to storage.
-- Opening a link never reaches the code that changes your tapes, or that removes a friend's.
+- Opening a link never reaches the code that changes your tapes, or that removes a friend's. It can
+  only save a removal that you'd already made.
 - No view deals its own deck, or peeks at side B by filling and flipping a copy of the game. It
   doesn't check that the DJ's tape is held back until the flip.
 
@@ -217,7 +248,17 @@ to a `tested claim`.
 - The longest link adds at most 500 characters. One that's cut short anywhere, or has a letter
   changed, is damaged. One link is pinned, so that those already sent go on being read.
 - Two tabs save, show and report what a model says, as the storage fills and empties at random. A
-  second model does the same for friends' tapes, and a third for the standings.
+  second model does the same for friends' tapes, and a third for the standings. The notice of unsaved
+  work is compared with those at every step, and with a fourth for your name. At 320 by 568 it's in
+  sight on each screen, and covers no card or control.
+- Tabs that open links, remove tapes or make moves at one instant lose nothing, and agree on the
+  order. `test/links-together.mjs` opens four links at once in a real browser, eight times over.
+- No move, label, name, link, removal or retake writes as much as 1,000 bytes, with 100 tapes or with
+  none. `slow/killed-browser.mjs` kills a real browser a minute after a tape is made beside 3,650
+  others, and finds it whole. It takes three minutes, so run it by hand.
+- What the last release saved opens as it was. A friend's tape from it can be removed from a real
+  storage that's full.
+- Playback stays in sight on eight screens, from 320 by 480 and 568 by 320 up.
 - Typing in "Find a tape" picks no card, makes no move and saves nothing. What it finds agrees with a
   slow model, and it's tried by keyboard, with two tabs, 320 pixels wide and on 3,650 tapes.
 - Whatever is typed or pasted into a label, the saved sleeve gets only characters that SVG allows.
@@ -231,17 +272,17 @@ to it. Dragging is tested with a mouse and with Chromium's simulated finger, but
 ## The code
 
 It's all in `site/src`, where a file's styles and tests have its name. The page tests of "Find a tape"
-are in `finding.tests`.
+are in `finding.tests`, and those of tabs that save at once are in `together.tests`.
 
 | | Files |
 |-|-|
 | Rules, with no vars or views | `songs`, `deck`, `game`, `runs`, `score`, `dj`, `library`, `label`, `daily`, `music`, `search` |
 | The same, for friends' tapes | `takes`, `link`, `inbox`, `ranking` |
 | Only for proofs | `rulebook`, `hidden` |
-| State and the browser | `session`, `friends`, `keys`, `sound`, `sharing` |
+| State and the browser | `session`, `friends`, `drawer`, `keys`, `sound`, `sharing` |
 | Making a tape | `board`, `desk`, `hand`, `pencils`, `legend` |
 | Hearing it, and its sleeve | `playback`, `result`, `sleeve`, `covers`, `tally`, `standings` |
-| The frame, and shared drawings | `app`, `help`, `shelf`, `well`, `strip`, `cards`, `cassette` |
+| The frame, and shared drawings | `app`, `help`, `shelf`, `unsaved`, `well`, `strip`, `cards`, `cassette` |
 
 A saved tape is just its deal's number, its moves and its label. So a change to the catalog in
 `deck.stet`, to the scoring or to the DJ would change the tapes that people already have. The pins
@@ -249,10 +290,14 @@ in `deck.tests` and `dj.tests` are there to stop that. A friend's tape is checke
 as it's read, so `saved/` records those too, along with the link's format.
 
 It uses Stet's look, icons, dialogs, tabs, toasts, tooltips and shortcuts, extra/data_table for the
-standings, and the drag of extra/sortable. Four parts were left:
+standings, and the drag of extra/sortable. Six parts were left:
 
 - extra/sortable's lists let a row go anywhere, and a card may go only on an end.
 - extra/undo goes back to a whole earlier state, which would return the pencil and the drawn card.
 - extra/data_table draws no other list. The track list is part of an SVG that's saved as a file, the
   shelf is a list of buttons, and sealed tapes are short sentences.
 - widgets/combobox offers options to pick from, and "Find a tape" only hides some of the shelf's rows.
+- storage.records would keep each tape by itself, but it loads and saves a moment late. A move has to
+  be made on the newest saved tape, and a link's tape saved before the address is cleared. So
+  `drawer.stet` does the same in plain storage, where the tapes have about 5 MB, as before.
+- Stet's notice of a failed save can be dismissed, and floats over the page.
