@@ -1,8 +1,7 @@
 import test_tabs { css, role, wait }
-import ./people { link_to }
-import ./player {
-  add_card, add_five, finish_deal_1, hand_titles, open_deal_1, tape_titles, winning,
-}
+import ./helpers/people { link_to }
+import ./helpers/player { add_card, add_five, finish_deal_1, hand_titles, open_deal_1, tape_titles }
+import ./helpers/recipes { winning }
 
 with test_tabs
 

@@ -2,10 +2,12 @@
 import json
 import test_tabs { BrowserTab, css, open_tab, role, wait }
 import ./game { Move }
+import ./helpers/people { anas_link, open_as }
+import ./helpers/player { hand_titles, load_deal_1, tape_titles }
+import ./helpers/recipes { Recipe, level }
+import ./helpers/saves { all_stored, store_all }
 import ./label { Label }
 import ./library { Mixtape }
-import ./people { all_stored, anas_link, open_as, store_all }
-import ./player { Recipe, hand_titles, level, load_deal_1, tape_titles }
 
 with test_tabs
 

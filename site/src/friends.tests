@@ -1,11 +1,10 @@
 import test_tabs { BrowserTab, css, open_tab, role, wait }
 import ./game { Move }
+import ./helpers/people { anas_label, anas_link, link_to, open_as, sealed_lines }
+import ./helpers/player { open_deal_1, says_not_saved, tape_titles, warnings, win_deal_1 }
+import ./helpers/recipes { Recipe, other_winner, rewound, winning }
+import ./helpers/saves { all_stored, older_list, store_all }
 import ./link
-import ./people {
-  all_stored, older_list, store_all, anas_label, anas_link, link_to, open_as, says_not_saved,
-  sealed_lines, warnings,
-}
-import ./player { Recipe, open_deal_1, other_winner, rewound, tape_titles, win_deal_1, winning }
 
 with test_tabs
 

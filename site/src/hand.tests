@@ -1,5 +1,5 @@
 import test_tabs { BrowserTab, css, open_blank_tab, wait }
-import ./player { add_card, open_deal_1, tape_titles }
+import ./helpers/player { add_card, open_deal_1, tape_titles }
 
 with test_tabs
 

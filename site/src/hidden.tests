@@ -1,11 +1,11 @@
 import test_tabs { BrowserTab, css, open_tab, wait }
 import ./deck { DealNumber, deal }
-import ./label { Label }
-import ./people { anas_link, link_to, open_as, sealed_lines, shelf_rows }
-import ./player {
-  add_card, add_twelve, finish_deal_1, level, load_deal_1, losing, open_deal_1, other_winner,
-  winning,
+import ./helpers/people { anas_link, link_to, open_as, sealed_lines }
+import ./helpers/player {
+  add_card, add_twelve, finish_deal_1, load_deal_1, open_deal_1, shelf_rows,
 }
+import ./helpers/recipes { level, losing, other_winner, winning }
+import ./label { Label }
 
 // A search of all the deals found these two. Their first six cards look alike, and yet each of the
 // six has a different hidden tempo. A hand holds four, so two cards can go on the tape.

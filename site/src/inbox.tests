@@ -1,8 +1,4 @@
-import ./player { Recipe, other_winner, rewound, winning }
-
-pub fn take_of(name: Str, recipe: Recipe, retakes: Int = 0, number: DealNumber = 1) -> Take {
-  Take.of(number, name, retakes, recipe.moves()) else panic("that isn't a whole game")
-}
+import ./helpers/recipes { other_winner, rewound, take_of, winning }
 
 test "a tape is a new one if its deal, name, take or moves differ, and not if its label does" {
   var inbox = Inbox()

@@ -2,9 +2,11 @@
 // README.md's rule.
 import random
 import test_tabs { BrowserTab, css, wait }
+import ./helpers/people { link_to }
+import ./helpers/player { finish_deal_1, open_deal_1, says_not_saved }
+import ./helpers/recipes { Recipe, level, rewound, winning }
+import ./helpers/saves { older_list }
 import ./label { Label }
-import ./people { link_to, older_list, says_not_saved }
-import ./player { Recipe, finish_deal_1, level, open_deal_1, rewound, winning }
 
 with test_tabs
 

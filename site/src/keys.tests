@@ -1,5 +1,5 @@
 import test_tabs { css }
-import ./player { finish_deal_1, open_deal_1, tape_titles }
+import ./helpers/player { finish_deal_1, open_deal_1, tape_titles }
 
 with test_tabs
 

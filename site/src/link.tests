@@ -1,7 +1,7 @@
-import ./library { most_retakes }
-import ./people { anas_label }
-import ./player { Recipe, rewound, winning }
 import ./dj
+import ./helpers/people { anas_label }
+import ./helpers/recipes { Recipe, rewound, winning }
+import ./library { most_retakes }
 
 fn anas_fragment() -> Text { fragment(Mixtape(1, winning.moves(), anas_label, 0), "Ana") }
 

@@ -1,10 +1,12 @@
 import json
 import random
 import test_tabs { BrowserTab, becomes_true, css, wait }
+import ./helpers/people { anas_link }
+import ./helpers/phone { is_in_sight, open_phone, tap_card }
+import ./helpers/player { add_twelve, load_deal_1, open_deal_1, tape_titles }
+import ./helpers/recipes { level, side_a, side_b }
 import ./label { Label }
 import ./library { Mixtape }
-import ./people { anas_link, is_in_sight, open_phone, tap_card }
-import ./player { add_twelve, level, load_deal_1, open_deal_1, side_a, side_b, tape_titles }
 
 with test_tabs
 

@@ -1,11 +1,12 @@
 import test_tabs { BrowserTab, css, wait }
+import ./helpers/player {
+  add_card, add_twelve, finish_deal_1, open_deal_1, tape_titles, win_deal_1,
+}
+import ./helpers/recipes { losing, side_a, side_b }
 import ./label { Label }
 import ./library
 import ./link
 import ./takes { Take }
-import ./player {
-  add_card, add_twelve, finish_deal_1, open_deal_1, side_a, side_b, tape_titles, win_deal_1, losing,
-}
 
 with test_tabs
 

@@ -4,12 +4,12 @@ import json
 import random
 import test_tabs { BrowserTab, css, wait }
 import ./deck { DealNumber }
+import ./helpers/people { anas_link, open_as }
+import ./helpers/player { finish_deal_1, open_deal_1, play, says_not_saved, tape_titles }
+import ./helpers/recipes { rewound, winning }
+import ./helpers/saves { all_stored, older_list, saved_library, writes_between }
 import ./label { Label }
 import ./library { Library, Mixtape }
-import ./people {
-  all_stored, anas_link, older_list, open_as, play, saved_library, says_not_saved, writes_between,
-}
-import ./player { finish_deal_1, open_deal_1, rewound, tape_titles, winning }
 
 with test_tabs
 

@@ -1,8 +1,7 @@
 import ./deck { deal }
 import ./game { CardId, Move }
-import ./inbox { take_of }
+import ./helpers/recipes { Recipe, level, losing, rewound, take_of, winning }
 import ./label { Label }
-import ./player { Recipe, level, losing, winning }
 
 fn found(shelf: [Mixtape], inbox: Inbox, typed: Str) -> List<DealNumber> {
   Index(shelf, inbox).matching(shelf, typed).map(tape => tape.number)

@@ -1,7 +1,10 @@
 import messages
 import test_tabs { BrowserTab, css, open_tab, role }
-import ./people { all_stored, open_as, saved_library, shelf_rows, store_all }
-import ./player { add_card, add_five, finish_deal_1, hand_titles, open_deal_1, tape_titles }
+import ./helpers/people { open_as }
+import ./helpers/player {
+  add_card, add_five, finish_deal_1, hand_titles, open_deal_1, shelf_rows, tape_titles,
+}
+import ./helpers/saves { all_stored, saved_library, store_all }
 
 with test_tabs
 

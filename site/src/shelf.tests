@@ -1,9 +1,9 @@
 import test_tabs { css }
+import ./helpers/people { anas_link, link_to, open_as, sealed_lines }
+import ./helpers/player { open_deal_1, shelf_rows, win_deal_1 }
+import ./helpers/recipes { rewound, winning }
+import ./helpers/saves { all_stored, older_list, store_all }
 import ./library
-import ./people {
-  all_stored, older_list, store_all, anas_link, link_to, open_as, sealed_lines, shelf_rows,
-}
-import ./player { open_deal_1, rewound, win_deal_1, winning }
 
 with test_tabs
 

@@ -1,5 +1,5 @@
 import test_tabs { open_tab, wait }
-import ./player { add_twelve }
+import ./helpers/player { add_twelve }
 
 with test_tabs
 

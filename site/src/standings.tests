@@ -1,7 +1,8 @@
 import test_tabs { BrowserTab, css, wait }
+import ./helpers/people { anas_link, link_to, open_as, sealed_lines, standings }
+import ./helpers/player { load_deal_1, play, shelf_rows, tape_titles, win_deal_1 }
+import ./helpers/recipes { level, other_winner, rewound, winning }
 import ./label { Label }
-import ./people { anas_link, link_to, open_as, play, sealed_lines, standings }
-import ./player { level, other_winner, load_deal_1, rewound, tape_titles, win_deal_1, winning }
 
 with test_tabs
 
@@ -27,7 +28,7 @@ test "equal totals share a place, and a retake has none" {
   tab.visit(link_to(winning, "Ana", retakes: 1))
   expect standings(tab)
     == ["1 Ana 106", "1 Cy 106", "3 You 87", "3 The DJ 87", "5 A friend 48", "Ana (take 2) 106"]
-  expect people.shelf_rows(tab) == ["Beach Radio Mix Deal no. 1 4 from friends 87 Silver"]
+  expect shelf_rows(tab) == ["Beach Radio Mix Deal no. 1 4 from friends 87 Silver"]
 }
 
 // Ben has played the level tape against Ana's, and has labeled his.

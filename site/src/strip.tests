@@ -1,5 +1,6 @@
 import test_tabs { css, wait }
-import ./player { add_twelve, load_deal_1, losing, open_deal_1 }
+import ./helpers/player { add_twelve, load_deal_1, open_deal_1 }
+import ./helpers/recipes { losing }
 
 with test_tabs
 

@@ -1,4 +1,4 @@
-import ./player { Recipe, level, losing, other_winner, rewound, winning }
+import ./helpers/recipes { Recipe, level, losing, other_winner, rewound, winning }
 import ./score
 
 test "the ticket's four tapes are whole games, and score what it says" {

@@ -1,7 +1,8 @@
 import test_tabs { css, role }
 import ./deck { deal }
 import ./dj
-import ./player { finish_deal_1, open_deal_1, side_a, side_b, tape_titles }
+import ./helpers/player { finish_deal_1, open_deal_1, tape_titles }
+import ./helpers/recipes { side_a, side_b }
 
 with test_tabs
 

@@ -4,12 +4,12 @@ import json
 import random
 import test_tabs { BrowserTab, css, wait }
 import ./deck { DealNumber }
+import ./helpers/people { link_to, open_as, sealed_lines, standings }
+import ./helpers/player { play, says_not_saved }
+import ./helpers/recipes { level, other_winner, winning }
+import ./helpers/saves { all_stored, writes_between }
 import ./label { Label }
 import ./library { Mixtape }
-import ./people {
-  all_stored, link_to, open_as, play, says_not_saved, sealed_lines, standings, writes_between,
-}
-import ./player { level, other_winner, winning }
 
 with test_tabs
 

@@ -1,7 +1,8 @@
 import random
 import test_tabs { BrowserTab, css, role, wait }
-import ./people { is_in_sight, open_phone, says_not_saved, tap_card }
-import ./player { add_card, finish_deal_1, level, open_deal_1, tape_titles }
+import ./helpers/phone { is_in_sight, open_phone, tap_card }
+import ./helpers/player { add_card, finish_deal_1, open_deal_1, says_not_saved, tape_titles }
+import ./helpers/recipes { level }
 
 with test_tabs
 

@@ -1,4 +1,4 @@
-// What the page tests share. They mostly play deal 1, whose cards come in this order.
+// The tapes that the tests make. They're mostly of deal 1, whose cards come in this order.
 //
 //   Front                         Back
 //   Lilac Motel     Dreamy 100    Night Swim     Dreamy 100
@@ -17,45 +17,9 @@
 //   Moth & Lamp     Dreamy  80    Slow Orbit     Dreamy  80
 //   Beach Radio     Sunny  140    Cold Coffee    Blue    60
 //   Blown Fuse      Fierce 140    Kick the Door  Fierce 140
-import test_tabs { BrowserTab, css, open_tab }
-import ./game { CardId, Move }
-
-// The sound is off, since it would move a test to Chromium, which is far slower.
-pub fn open_deal_1() -> BrowserTab {
-  tab = open_tab("/?deal=1")
-  tab.store(:local, "sound", "false")
-  tab
-}
-
-pub fn add_card(tab: BrowserTab, title: Str, end: Str) {
-  tab.click(css(".held[aria-label^=\"{title},\"]"))
-  tab.click("Add to the {end} end")
-}
-
-pub fn tape_titles(tab: BrowserTab) -> List<Text> { tab.texts(css(".cards .title")) }
-
-pub fn hand_titles(tab: BrowserTab) -> List<Text> { tab.texts(css(".hand .title")) }
-
-// Side A is then 60, 80, 100, 120 for a Build of 18, and a last song that is in no run.
-pub fn add_five(tab: BrowserTab) {
-  add_card(tab, "Lilac Motel", "right")
-  add_card(tab, "Smoke Signal", "right")
-  add_card(tab, "November Again", "left")
-  add_card(tab, "Low Tide", "left")
-  add_card(tab, "Teeth First", "right")
-}
-
-// This goes on to fill the tape, whose sides are then the two lists below.
-pub fn add_twelve(tab: BrowserTab) {
-  add_five(tab)
-  add_card(tab, "Wrong Number", "left")
-  add_card(tab, "Unsent Letters", "left")
-  add_card(tab, "Riot Diet", "right")
-  add_card(tab, "Sleep Walker", "right")
-  add_card(tab, "Soft Static", "right")
-  add_card(tab, "Half Asleep", "right")
-  add_card(tab, "Keep the Key", "left")
-}
+import ../deck { DealNumber }
+import ../game { CardId, Move }
+import ../takes { Take }
 
 // A tape's cards in the order that they're added. Each is given by its row in the list above, from
 // 0, and `ends` has an L or an R for each. `then` has any moves that follow those.
@@ -69,6 +33,10 @@ pub fn Recipe.moves(self, is_played: Bool = true) -> List<Move> {
   moves.extend(@then)
   if is_played { moves.push(:flip) }
   moves
+}
+
+pub fn take_of(name: Str, recipe: Recipe, retakes: Int = 0, number: DealNumber = 1) -> Take {
+  Take.of(number, name, retakes, recipe.moves()) else panic("that isn't a whole game")
 }
 
 // This is the tape that add_twelve makes.
@@ -86,23 +54,6 @@ pub const other_winner = Recipe {
 
 pub const level = Recipe { cards: [2, 0, 4, 1, 3, 6, 9, 5, 11, 7, 10, 14], ends: "RLLRRRLRLLLL" }
 pub const rewound = Recipe { ..losing, then: [:rewind, :add(12, :right)] }
-
-// Loading a tape is much quicker than making it.
-pub fn load_deal_1(recipe: Recipe, is_played: Bool = false) -> BrowserTab {
-  moves = recipe.moves(is_played: is_played).map(move => match move {
-    :add(card, end) => "\{\"add\": [{card}, \"{end.name}\"]}"
-    :rewind => Text(`"rewind"`)
-    :flip => Text(`"flip"`)
-  })
-
-  tab = open_deal_1()
-  tab.store(:local, "tapes", `{"tapes": [{"number": 1, "moves": [` + moves.join(",") + `]}]}`)
-  tab
-}
-
-pub fn finish_deal_1() -> BrowserTab { load_deal_1(losing, is_played: true) }
-
-pub fn win_deal_1() -> BrowserTab { load_deal_1(winning, is_played: true) }
 
 // Three Blue songs score 6, a Build of four 18, a Fierce pair 2 and three Dreamy songs 6, for 32.
 pub const side_a: List<Text> = [

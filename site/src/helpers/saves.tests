@@ -1,0 +1,38 @@
+// Setting up what a browser has saved, and reading it back.
+import json
+import test_tabs { BrowserTab }
+import ../label { Label }
+import ../library { Filed, Library }
+import ./recipes { Recipe, take_of }
+
+// All that a browser has saved, however the page lays it out.
+pub fn all_stored(tab: BrowserTab) -> Map<Text, Text> {
+  Map.of(tab.stored_keys(:local), key => (key, tab.stored(:local, key) else panic("it's listed")))
+}
+
+pub fn saved_library(tab: BrowserTab) -> Library {
+  older = library.read(tab.stored(:local, "tapes") else "") else panic("the save can't be read")
+  texts = all_stored(tab).filter((key, _) => key.starts_with("tape/")).values()
+  older.with_filed(
+    texts.map(text => json.try_decode<Filed>(text) else panic("a tape can't be read"))
+  )
+}
+
+// The writes that would turn `was` into `now`. A key that's gone has none.
+pub fn writes_between(was: Map<Text, Text>, now: Map<Text, Text>) -> List<(Text, Text?)> {
+  keys = was.keys().filter(key => not now.has(key)) + now.keys()
+  keys.filter(key => was.get(key) != now.get(key)).map(key => (key, now.get(key)))
+}
+
+// Leaves the storage as `now`, as another tab's writes would.
+pub fn store_all(tab: BrowserTab, now: Map<Text, Text>, is_heard: Bool = true) {
+  for (key, text) in writes_between(all_stored(tab), now) {
+    tab.store(:local, key, text, is_heard: is_heard)
+  }
+}
+
+// Friends' tapes of deal 1, in the one list that earlier releases saved.
+pub fn older_list(senders: [(Text, Recipe)]) -> Text {
+  tapes = senders.map(((name, recipe)) => (take_of(name, recipe), Label {}))
+  `{"tapes":` + json.encode(tapes) + "}"
+}
