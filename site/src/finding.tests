@@ -2,7 +2,7 @@
 import json
 import test_tabs { BrowserTab, css, open_tab, role, wait }
 import ./game { Move }
-import ./helpers/people { anas_link, open_as }
+import ./helpers/people { anas_link, open_as, remove_friend }
 import ./helpers/player { hand_titles, load_deal_1, tape_titles }
 import ./helpers/recipes { Recipe, level }
 import ./helpers/saves { all_stored, store_all }
@@ -91,9 +91,7 @@ test "the list follows another tab's changes" {
   tab = open_shelf()
   expect find(tab, "keep the key") == ["2 of 3 deals", late_bus, deal_1]
   other = open_tab("/?deal=1", browser: "Ben")
-  other.click("Ana")
-  other.click("Remove it")
-  other.click(css(".confirm-buttons .danger"))
+  remove_friend(other, "Ana")
   expect listed(tab) == ["1 of 3 deals", late_bus]
   expect find(tab, "ana") == [no_match]
 

@@ -1,6 +1,6 @@
 import test_tabs { BrowserTab, css, open_tab, role, wait }
 import ./game { Move }
-import ./helpers/people { anas_label, anas_link, link_to, open_as, sealed_lines }
+import ./helpers/people { anas_label, anas_link, link_to, open_as, remove_friend, sealed_lines }
 import ./helpers/player { open_deal_1, says_not_saved, tape_titles, warnings, win_deal_1 }
 import ./helpers/recipes { Recipe, other_winner, rewound, winning }
 import ./helpers/saves { all_stored, older_list, store_all }
@@ -209,7 +209,7 @@ test "tapes that an earlier release saved keep their places, until they're remov
   tab = win_deal_1()
   tab.store(:local, "friends", older_list([("Ed", winning), ("Cy", winning), ("Di", winning)]))
   for name in ["Ana", "Ed"] { tab.visit(link_to(winning, name, label: anas_label)) }
-  for control in ["Cy", "Remove it", "Remove"] { tab.click(control) }
+  remove_friend(tab, "Cy")
   tab.reload()
   expect tab.texts(css(".standings bdi")) == ["You", "Ed", "Di", "Ana", "The DJ"]
   tab.click("Ed")

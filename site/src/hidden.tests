@@ -2,7 +2,7 @@ import test_tabs { BrowserTab, css, open_tab, wait }
 import ./deck { DealNumber, deal }
 import ./helpers/people { anas_link, link_to, open_as, sealed_lines }
 import ./helpers/player {
-  add_card, add_twelve, finish_deal_1, load_deal_1, open_deal_1, shelf_rows,
+  add_cards, finish_deal_1, load_deal_1, open_deal_1, play_and_skip, shelf_rows,
 }
 import ./helpers/recipes { level, losing, other_winner, winning }
 import ./label { Label }
@@ -66,7 +66,7 @@ test "a full tape that's yet to be played shows only its fronts and its backs' m
     with test_tabs {
   set_time_limit(120s)
   tab = open_deal_1()
-  add_twelve(tab)
+  add_cards(tab, losing)
   cards = [
     "100 Keep the Key 120–160", "100 Unsent Letters 60–100", "80 Wrong Number 120–160",
     "60 Low Tide 120–160", "80 November Again 120–160", "100 Lilac Motel 80–120",
@@ -125,19 +125,12 @@ test "until Play, the page and the shelf are the same for two friends' tapes wit
     expect sealed_lines(tabs[0]) == ["Ana scored 106"] and tabs[0].screen() == tabs[1].screen()
     expect markup(tabs[0], "#sealed") == markup(tabs[1], "#sealed")
     if turn % 6 == 0 { expect shelf_rows(tabs[0]) == shelf_rows(tabs[1]) }
-    card = level.cards.get(turn) else break
-    for tab in tabs {
-      add_card(
-        tab,
-        deal(1)[card].front.title,
-        if level.ends[turn] == 'L' { "left" } else { "right" },
-      )
-    }
+    if turn == 12 { break }
+    for tab in tabs { add_cards(tab, level, from: turn, to: turn + 1) }
   }
 
   for tab in tabs {
-    tab.click("Play the tape")
-    tab.click("Skip to the sleeve")
+    play_and_skip(tab)
     expect tab.is_visible("Silver tape: 87")
   }
 }

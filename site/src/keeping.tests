@@ -2,7 +2,7 @@
 // README.md's rule.
 import random
 import test_tabs { BrowserTab, css, wait }
-import ./helpers/people { link_to }
+import ./helpers/people { friends_listed, link_to, remove_friend }
 import ./helpers/player { finish_deal_1, open_deal_1, says_not_saved }
 import ./helpers/recipes { Recipe, level, rewound, winning }
 import ./helpers/saves { older_list }
@@ -54,8 +54,7 @@ fn Model.change(edit self, at: Int, name: Str, title: Text?) {
 fn Model.compare(self, at: Int, opened: Str) {
   page = @tabs[at].page
   kept = senders.map(sender => sender.0).filter(name => @title(at, name) is not none)
-  expect page.texts(css(".standings bdi")).filter(name => name != "You" and name != "The DJ")
-    == kept
+  expect friends_listed(page) == kept
   if @title(at, opened) is some(title) {
     page.click(opened)
     expect page.texts(css(".sleeve-title")) == [title]
@@ -98,7 +97,7 @@ test "two tabs keep and show the friends' tapes that the model does, whenever th
         model.save(0)
       }
       10..=13 if model.title(at, name) is not none => {
-        for control in [name, "Remove it", "Remove"] { pages[at].click(control) }
+        remove_friend(pages[at], name)
         model.change(at, name, none)
       }
       else => {

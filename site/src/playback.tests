@@ -3,8 +3,8 @@ import random
 import test_tabs { BrowserTab, becomes_true, css, wait }
 import ./helpers/people { anas_link }
 import ./helpers/phone { is_in_sight, open_phone, tap_card }
-import ./helpers/player { add_twelve, load_deal_1, open_deal_1, tape_titles }
-import ./helpers/recipes { level, side_a, side_b }
+import ./helpers/player { add_cards, load_deal_1, open_deal_1, tape_titles }
+import ./helpers/recipes { level, losing, side_a, side_b }
 import ./label { Label }
 import ./library { Mixtape }
 
@@ -13,7 +13,7 @@ with test_tabs
 test "a full tape can still be rewound, and only a full one can be played" {
   set_time_limit(120s)
   tab = open_deal_1()
-  add_twelve(tab)
+  add_cards(tab, losing)
   expect tab.is_visible("Play the tape") and not tab.is_visible("Add to the left end")
   tab.click("Rewind")
   expect not tab.is_visible("Play the tape") and tab.is_visible("Add to the left end")
@@ -24,14 +24,14 @@ test "the tape winds from the left reel to the right one" {
   tab = open_deal_1()
   reels = ["96", "224"].map(x => css(".wound[cx='{x}']"))
   expect reels.map(reel => tab.attribute(reel, "r")) == [some("59"), some("31")]
-  add_twelve(tab)
+  add_cards(tab, losing)
   expect reels.map(reel => tab.attribute(reel, "r")) == [some("31"), some("59")]
 }
 
 test "no back is on the page until side B plays it" {
   set_time_limit(120s)
   tab = open_deal_1()
-  add_twelve(tab)
+  add_cards(tab, losing)
   expect side_b.all(title => not tab.has_text(css("body"), title))
   tab.click("Play the tape")
   wait(13s)
@@ -44,7 +44,7 @@ test "no back is on the page until side B plays it" {
 test "each side scores its runs as they finish" {
   set_time_limit(120s)
   tab = open_deal_1()
-  add_twelve(tab)
+  add_cards(tab, losing)
   tab.click("Play the tape")
   wait(500ms)
   expect tape_titles(tab) == side_a and tab.texts(css(".points")) == ["0 points"]
@@ -62,7 +62,7 @@ test "each side scores its runs as they finish" {
 test "a reload during side A can't get the pencils back" {
   set_time_limit(120s)
   tab = open_deal_1()
-  add_twelve(tab)
+  add_cards(tab, losing)
   expect tab.is_visible("Rewind")
   tab.click("Play the tape")
   tab.reload()
@@ -72,7 +72,7 @@ test "a reload during side A can't get the pencils back" {
 test "leaving for another deal stops the music" {
   set_time_limit(120s)
   tab = open_deal_1()
-  add_twelve(tab)
+  add_cards(tab, losing)
   tab.click("Play the tape")
   expect tab.is_visible("Skip to the sleeve")
   tab.click("New deal")

@@ -1,8 +1,9 @@
 import test_tabs { BrowserTab, css, wait }
 import ./helpers/player {
-  add_card, add_twelve, finish_deal_1, open_deal_1, tape_titles, win_deal_1,
+  add_cards, finish_deal_1, open_deal_1, play_and_skip, start_retake, shelf_rows, tape_titles,
+  win_deal_1,
 }
-import ./helpers/recipes { losing, side_a, side_b }
+import ./helpers/recipes { losing, side_a, side_b, winning }
 import ./label { Label }
 import ./library
 import ./link
@@ -139,23 +140,14 @@ test "recording over a tape asks first, and the next sleeve says that it's a sec
   tab.click("Keep it")
   expect tab.is_visible("Demo tape: 52")
 
-  tab.click("Record over it")
-  tab.click("Record over")
+  start_retake(tab)
   expect tape_titles(tab) == []
-  add_twelve(tab)
+  add_cards(tab, losing)
   tab.click("Rewind")
   tab.click("Add to the left end")
-  tab.click("Play the tape")
-  tab.click("Skip to the sleeve")
+  play_and_skip(tab)
   expect tab.texts(css(".tracks-b .track")) == side_b
   expect tab.texts(css(".footnote")) == ["Deal no. 1 · 1 rewind · take 2"]
-}
-
-fn shelf_row(tab: BrowserTab) -> List<Text> {
-  tab.click("Shelf")
-  row = tab.texts(css(".spine small, .standing"))
-  tab.click("Close")
-  row
 }
 
 fn challenge(tab: BrowserTab) -> Text {
@@ -169,26 +161,18 @@ test "the heading, the shelf and the challenge name a retake, and not a first ta
   set_time_limit(300s)
   tab = win_deal_1()
   expect tab.texts(css(".notes h2")) == ["Gold tape: 106"]
-  expect shelf_row(tab) == ["Deal no. 1", "106 Gold"]
+  expect shelf_rows(tab) == ["Teeth First Mix Deal no. 1 106 Gold"]
   expect challenge(tab) == "I scored 106 at Both Sides of the Tape (Deal no. 1). Your turn:"
 
-  tab.click("Record over it")
-  tab.click("Record over")
-  add_card(tab, "Lilac Motel", "right")
-  expect shelf_row(tab) == ["Deal no. 1 · take 2", "1 of 12"]
+  start_retake(tab)
+  add_cards(tab, winning, to: 1)
+  expect shelf_rows(tab) == ["Lilac Motel Mix Deal no. 1 · take 2 1 of 12"]
 
-  rest: List<(Str, Str)> = [
-    ("Sleep Walker", "right"), ("November Again", "left"), ("Low Tide", "left"),
-    ("Wrong Number", "left"), ("Unsent Letters", "right"), ("Soft Static", "right"),
-    ("Riot Diet", "left"), ("Rain on Tin", "right"), ("Keep the Key", "left"),
-    ("Smoke Signal", "left"), ("Teeth First", "left"),
-  ]
-  for (title, end) in rest { add_card(tab, title, end) }
-  tab.click("Play the tape")
-  tab.click("Skip to the sleeve")
+  add_cards(tab, winning, from: 1)
+  play_and_skip(tab)
   for _ in 0..2 {
     expect tab.texts(css(".notes h2")) == ["Gold tape: 106 (take 2)"]
-    expect shelf_row(tab) == ["Deal no. 1 · take 2", "106 Gold"]
+    expect shelf_rows(tab) == ["Teeth First Mix Deal no. 1 · take 2 106 Gold"]
     expect challenge(tab)
       == "I scored 106 at Both Sides of the Tape (Deal no. 1, take 2). Your turn:"
     tab.reload()
@@ -199,8 +183,7 @@ test "a tape that another tab records over stops playing" {
   set_time_limit(120s)
   (first, second) = (finish_deal_1(), open_deal_1())
   first.click("Listen again")
-  second.click("Record over it")
-  second.click("Record over")
+  start_retake(second)
   wait(30s)
   expect first.is_visible("Add to the left end")
 }
@@ -209,11 +192,9 @@ test "a yes that was about one take doesn't erase the next, which another tab ha
   set_time_limit(120s)
   (first, second) = (finish_deal_1(), open_deal_1())
   first.click("Record over it")
-  second.click("Record over it")
-  second.click("Record over")
+  start_retake(second)
   for _ in 0..12 { second.press("right") }
-  second.click("Play the tape")
-  second.click("Skip to the sleeve")
+  play_and_skip(second)
 
   first.click("Record over")
   expect second.texts(css(".footnote")) == ["Deal no. 1 · 0 rewinds · take 2"]

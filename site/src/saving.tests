@@ -4,8 +4,10 @@ import json
 import random
 import test_tabs { BrowserTab, css, wait }
 import ./deck { DealNumber }
-import ./helpers/people { anas_link, open_as }
-import ./helpers/player { finish_deal_1, open_deal_1, play, says_not_saved, tape_titles }
+import ./helpers/people { anas_link, open_as, remove_friend }
+import ./helpers/player {
+  finish_deal_1, open_deal_1, play, play_and_skip, start_retake, says_not_saved, tape_titles,
+}
 import ./helpers/recipes { rewound, winning }
 import ./helpers/saves { all_stored, older_list, saved_library, writes_between }
 import ./label { Label }
@@ -48,15 +50,13 @@ fn Model.change(edit self, at: Int, step: Int, roll: Int) {
   var tapes = @seen_by(@tabs[at])
   game = tapes.tape(deal).game()
   if game.is_flipped and roll == 0 {
-    page.click("Record over it")
-    page.click("Record over")
+    start_retake(page)
     expect tapes.record_over(tapes.tape(deal))
   } else if game.is_flipped {
     page.type("Title", "Step {step}")
     tapes.relabel(deal, :title("Step {step}"))
   } else if game.is_full() {
-    page.click("Play the tape")
-    page.click("Skip to the sleeve")
+    play_and_skip(page)
     expect tapes.play(deal, :flip)
   } else if game.can_rewind() and roll == 0 {
     page.press("r")
@@ -144,16 +144,9 @@ test "whatever the player does, little is written, however much has been saved b
     expect_small_writes(tab, () => tab.type(field, "Late Bus"))
   }
 
-  steps: List<List<Str>> = [
-    ["Bubbles"],
-    ["Cy", "Remove it", "Remove"],
-    ["Record over it", "Record over"],
-  ]
-  for controls in steps {
-    expect_small_writes(tab, () => {
-      for control in controls { tab.click(control) }
-    })
-  }
+  expect_small_writes(tab, () => tab.click("Bubbles"))
+  expect_small_writes(tab, () => remove_friend(tab, "Cy"))
+  expect_small_writes(tab, () => start_retake(tab))
 }
 
 fn expect_small_writes(tab: BrowserTab, act: fn()) {

@@ -2,7 +2,8 @@ import messages
 import test_tabs { BrowserTab, css, open_tab, role }
 import ./helpers/people { open_as }
 import ./helpers/player {
-  add_card, add_five, finish_deal_1, hand_titles, open_deal_1, shelf_rows, tape_titles,
+  add_card, add_five, finish_deal_1, hand_titles, open_deal_1, play_and_skip, says_not_saved,
+  shelf_rows, start_retake, tape_titles,
 }
 import ./helpers/saves { all_stored, saved_library, store_all }
 
@@ -85,12 +86,10 @@ test "a label and a retake go to the tape that's on the table" {
   tab = finish_deal_1()
   tab.visit("/?deal=4711")
   for _ in 0..12 { tab.press("right") }
-  tab.click("Play the tape")
-  tab.click("Skip to the sleeve")
+  play_and_skip(tab)
   tab.type("Title", "Second")
   expect tab.texts(css(".sleeve-title")) == ["Second"]
-  tab.click("Record over it")
-  tab.click("Record over")
+  start_retake(tab)
   expect tape_titles(tab) == []
 
   tab.visit("/?deal=1")
@@ -164,15 +163,13 @@ test "the game goes on when nothing can be saved" {
   expect tape_titles(tab) == ["Lilac Motel", "Smoke Signal"]
 }
 
-const not_saved = "Your changes couldn't be saved on this device."
-
 // Lilac Motel is saved and Smoke Signal isn't, and there's room again.
 fn fail_to_save() -> BrowserTab {
   tab = open_deal_1()
   add_card(tab, "Lilac Motel", "right")
   tab.set_storage_full(true)
   add_card(tab, "Smoke Signal", "right")
-  expect tab.has_text(css("body"), not_saved)
+  expect says_not_saved(tab)
   tab.set_storage_full(false)
   tab
 }
@@ -181,7 +178,7 @@ test "after a failed save, the next move saves it all, and keeps another tab's t
   (first, second) = (fail_to_save(), open_tab("/?deal=4711"))
   add_card(second, "Low Tide", "left")
   add_card(first, "November Again", "left")
-  expect not first.has_text(css("body"), not_saved) and first.count(css("[data-kind]")) == 0
+  expect not says_not_saved(first) and first.count(css("[data-kind]")) == 0
 
   for tab in [first, second] { tab.reload() }
   expect tape_titles(first) == ["November Again", "Lilac Motel", "Smoke Signal"]
@@ -196,7 +193,7 @@ test "a tape that another tab has saved stands, and the tab that couldn't save s
   expect first.texts(css("[data-kind=warning]")) == [
     "Another tab has saved a tape (Deal no. 1), so your unsaved changes to it here were dropped. ×",
   ]
-  expect not first.has_text(css("body"), not_saved)
+  expect not says_not_saved(first)
 
   for _ in 0..2 {
     for tab in [first, second] {
@@ -250,7 +247,7 @@ test "unsaved work outlasts a storage that's been cleared or damaged meanwhile" 
   store_all(tab, all_stored(open_as("Di", [])))
   tab.store(:local, "tapes", left_there)
   tab.press("left")
-  expect not tab.has_text(css("body"), not_saved) and tab.count(css("[data-kind]")) == 0
+  expect not says_not_saved(tab) and tab.count(css("[data-kind]")) == 0
   tab.reload()
   expect tape_titles(tab) == ["Unsent Letters", "Lilac Motel", "Smoke Signal"]
   expect tab.stored(:local, "tapes.unread") == left_there
@@ -263,7 +260,7 @@ test "the notice goes at the next move, even if the sound's switch couldn't be s
   tab.click("Sound")
   tab.set_storage_full(false)
   tab.click("Add to the left end")
-  expect not tab.has_text(css("body"), not_saved)
+  expect not says_not_saved(tab)
 }
 
 test "a tab that missed another's label changes only the part that's edited in it" {

@@ -1,5 +1,6 @@
 import test_tabs { open_tab, wait }
-import ./helpers/player { add_twelve }
+import ./helpers/player { add_cards }
+import ./helpers/recipes { losing }
 
 with test_tabs
 
@@ -15,7 +16,7 @@ test "the sound starts on, and stays off once it's turned off" {
 test "a whole game can be played with the sound on" {
   set_time_limit(120s)
   tab = open_tab("/?deal=1")
-  add_twelve(tab)
+  add_cards(tab, losing)
   tab.click("Rewind")
   tab.click("Add to the left end")
   tab.click("Play the tape")

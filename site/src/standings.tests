@@ -1,6 +1,6 @@
 import test_tabs { BrowserTab, css, wait }
-import ./helpers/people { anas_link, link_to, open_as, sealed_lines, standings }
-import ./helpers/player { load_deal_1, play, shelf_rows, tape_titles, win_deal_1 }
+import ./helpers/people { anas_link, link_to, open_as, remove_friend, sealed_lines, standings }
+import ./helpers/player { load_deal_1, play, start_retake, shelf_rows, tape_titles, win_deal_1 }
 import ./helpers/recipes { level, other_winner, rewound, winning }
 import ./label { Label }
 
@@ -152,11 +152,8 @@ test "a friend's tape is removed after a yes, and only its link brings it back" 
 test "recording over seals friends' tapes again, and the player's retake has no place" {
   set_time_limit(120s)
   tab = after_four_friends()
-  tab.click("A friend")
-  tab.click("Remove it")
-  tab.click("Remove")
-  tab.click("Record over it")
-  tab.click("Record over")
+  remove_friend(tab, "A friend")
+  start_retake(tab)
   expect sealed_lines(tab) == ["Ana scored 106", "Cy scored 106", "Ana scored 106 (take 2)"]
   expect tab.count(css(".standings, #sleeve, #sealed button")) == 0
 
@@ -171,13 +168,7 @@ test "a friend's tape stops playing if another tab removes it, or seals it by re
   first.click("Ana")
   first.click("Listen")
   is_removed = each(true, false)
-  steps: List<Str> = if is_removed {
-    ["Ana", "Remove it", "Remove"]
-  } else {
-    ["Record over it", "Record over"]
-  }
-
-  for step in steps { second.click(step) }
+  if is_removed { remove_friend(second, "Ana") } else { start_retake(second) }
   expect not first.is_visible("Skip to the sleeve") and not first.screen().contains("<Rain>")
   expect first.is_visible(if is_removed { "Silver tape: 87" } else { "Ana scored 106" })
 }
@@ -186,7 +177,7 @@ test "a yes removes the tape that it was about, though another tab has removed a
   (first, second) = (after_four_friends(), open_as("Ben", ["/?deal=1"]))
   first.click("A friend")
   first.click("Remove it")
-  for step in ["Ana", "Remove it", "Remove"] { second.click(step) }
+  remove_friend(second, "Ana")
   first.click("Remove")
   for tab in [first, second] {
     expect standings(tab) == ["1 Cy 106", "2 You 87", "2 The DJ 87", "Ana (take 2) 106"]

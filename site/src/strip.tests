@@ -1,5 +1,5 @@
 import test_tabs { css, wait }
-import ./helpers/player { add_twelve, load_deal_1, open_deal_1 }
+import ./helpers/player { add_cards, load_deal_1, open_deal_1 }
 import ./helpers/recipes { losing }
 
 with test_tabs
@@ -10,7 +10,7 @@ test "just the card that a pencil would pull back is marked, until there are no 
   tab.resize(320, 640)
   expect tab.count(css(".mark, .marked")) == 0
 
-  add_twelve(tab)
+  add_cards(tab, losing)
   turns: List<(Str, Str)> = [
     ("Keep the Key", "first"), ("Half Asleep", "last"), ("Soft Static", "last"),
   ]

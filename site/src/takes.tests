@@ -1,7 +1,7 @@
 import ./helpers/recipes { Recipe, level, losing, other_winner, rewound, winning }
 import ./score
 
-test "the ticket's four tapes are whole games, and score what it says" {
+test "the recipes that friends send are whole games, and score what was worked out by hand" {
   (recipe, a, b) =
     each((winning, 22, 84), (other_winner, 30, 76), (level, 17, 70), (rewound, 28, 20))
   made = Take.of(1, "Ana", 0, recipe.moves()) else panic("it was refused")

@@ -4,7 +4,7 @@ import json
 import random
 import test_tabs { BrowserTab, css, wait }
 import ./deck { DealNumber }
-import ./helpers/people { link_to, open_as, sealed_lines, standings }
+import ./helpers/people { friends_listed, link_to, open_as, remove_friend, sealed_lines, standings }
 import ./helpers/player { play, says_not_saved }
 import ./helpers/recipes { level, other_winner, winning }
 import ./helpers/saves { all_stored, writes_between }
@@ -19,15 +19,6 @@ fn at_once(tabs: [BrowserTab], act: fn(Int)) {
   for (key, text) in tabs.flat_map(tab => writes_between(before, all_stored(tab))) {
     for tab in tabs { tab.store(:local, key, text) }
   }
-}
-
-// Friends with the same total are listed as they arrived.
-fn friends_listed(tab: BrowserTab) -> List<Text> {
-  tab.texts(css(".standings bdi")).filter(name => name != "You" and name != "The DJ")
-}
-
-fn remove_friend(tab: BrowserTab, name: Str) {
-  for control in [name, "Remove it", "Remove"] { tab.click(control) }
 }
 
 test "links that are opened at once are all kept, after the rest, and in one order in every tab" {

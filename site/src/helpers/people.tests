@@ -31,3 +31,12 @@ pub fn open_as(person: Str, links: [Text]) -> BrowserTab {
 pub fn sealed_lines(tab: BrowserTab) -> List<Text> { tab.texts(css("#sealed li")) }
 
 pub fn standings(tab: BrowserTab) -> List<Text> { tab.texts(css(".standings tbody tr")) }
+
+// The friends in the standings. Those with the same total are listed as they arrived.
+pub fn friends_listed(tab: BrowserTab) -> List<Text> {
+  tab.texts(css(".standings bdi")).filter(name => name != "You" and name != "The DJ")
+}
+
+pub fn remove_friend(tab: BrowserTab, name: Str) {
+  for control in [name, "Remove it", "Remove"] { tab.click(control) }
+}

@@ -1,7 +1,7 @@
 // Playing on a touch screen, and what can be seen on it.
 import test_tabs { BoundingBox, BrowserTab, css }
-import ../deck { deal }
 import ./people { open_as }
+import ./player { held }
 import ./recipes { Recipe }
 
 // Opens deal 1 on a touch screen of this size, with the sound off.
@@ -15,8 +15,8 @@ pub fn open_phone(width: Int, height: Int) -> BrowserTab {
 
 // Adds a recipe's card to deal 1 by touch.
 pub fn tap_card(tab: BrowserTab, recipe: Recipe, at: Int) {
-  tab.tap(css(".held[aria-label^=\"{deal(1)[recipe.cards[at]].front.title},\"]"))
-  tab.tap("Add to the {if recipe.ends[at] == 'L' { "left" } else { "right" }} end")
+  tab.tap(css(held(recipe.title(at))))
+  tab.tap("Add to the {recipe.end(at).name} end")
 }
 
 pub fn is_in_sight(box: BoundingBox, width: Int, height: Int) -> Bool {

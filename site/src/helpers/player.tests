@@ -11,35 +11,35 @@ pub fn open_deal_1() -> BrowserTab {
   tab
 }
 
+// The selector for a card in the hand.
+pub fn held(title: Str) -> Text { ".held[aria-label^=\"{title},\"]" }
+
 pub fn add_card(tab: BrowserTab, title: Str, end: Str) {
-  tab.click(css(".held[aria-label^=\"{title},\"]"))
+  tab.click(css(held(title)))
   tab.click("Add to the {end} end")
+}
+
+// Adds a recipe's cards to deal 1 by the mouse, from the one at `from` up to the one before `to`.
+pub fn add_cards(tab: BrowserTab, recipe: Recipe, from: Int = 0, to: Int = 12) {
+  for at in from..to { add_card(tab, recipe.title(at), recipe.end(at).name) }
+}
+
+// Side A is then 60, 80, 100, 120 for a Build of 18, and a last song that is in no run.
+pub fn add_five(tab: BrowserTab) { add_cards(tab, losing, to: 5) }
+
+pub fn play_and_skip(tab: BrowserTab) {
+  tab.click("Play the tape")
+  tab.click("Skip to the sleeve")
+}
+
+pub fn start_retake(tab: BrowserTab) {
+  tab.click("Record over it")
+  tab.click("Record over")
 }
 
 pub fn tape_titles(tab: BrowserTab) -> List<Text> { tab.texts(css(".cards .title")) }
 
 pub fn hand_titles(tab: BrowserTab) -> List<Text> { tab.texts(css(".hand .title")) }
-
-// Side A is then 60, 80, 100, 120 for a Build of 18, and a last song that is in no run.
-pub fn add_five(tab: BrowserTab) {
-  add_card(tab, "Lilac Motel", "right")
-  add_card(tab, "Smoke Signal", "right")
-  add_card(tab, "November Again", "left")
-  add_card(tab, "Low Tide", "left")
-  add_card(tab, "Teeth First", "right")
-}
-
-// This goes on to fill the tape, whose sides are then `side_a` and `side_b`.
-pub fn add_twelve(tab: BrowserTab) {
-  add_five(tab)
-  add_card(tab, "Wrong Number", "left")
-  add_card(tab, "Unsent Letters", "left")
-  add_card(tab, "Riot Diet", "right")
-  add_card(tab, "Sleep Walker", "right")
-  add_card(tab, "Soft Static", "right")
-  add_card(tab, "Half Asleep", "right")
-  add_card(tab, "Keep the Key", "left")
-}
 
 // Loading a tape is much quicker than making it.
 pub fn load_deal_1(recipe: Recipe, is_played: Bool = false) -> BrowserTab {
@@ -64,17 +64,15 @@ pub fn play(tab: BrowserTab, recipe: Recipe) {
   for move in recipe.moves() {
     match move {
       :add(card, end) => {
-        tab.press("{1 + (game.hand().find_where(held => held.id == card) else panic("not held"))}")
+        tab.press("{1 + (game.hand().find_where(seen => seen.id == card) else panic("not held"))}")
         tab.press(end.name)
       }
       :rewind => tab.press("r")
-      :flip => tab.click("Play the tape")
+      :flip => play_and_skip(tab)
     }
 
     expect game.play(move)
   }
-
-  tab.click("Skip to the sleeve")
 }
 
 pub fn shelf_rows(tab: BrowserTab) -> List<Text> {
@@ -86,4 +84,9 @@ pub fn shelf_rows(tab: BrowserTab) -> List<Text> {
 
 pub fn warnings(tab: BrowserTab) -> List<Text> { tab.texts(css("[data-kind=warning], .alert")) }
 
-pub fn says_not_saved(tab: BrowserTab) -> Bool { tab.has_text(css("body"), "couldn't be saved") }
+// Whether the notice of unsaved work shows. No other words may say that a save failed.
+pub fn says_not_saved(tab: BrowserTab) -> Bool {
+  if not tab.has_text(css("body"), "couldn't be saved") { return false }
+  expect tab.has_text(css("#unsaved"), "Your changes couldn't be saved on this device.")
+  true
+}

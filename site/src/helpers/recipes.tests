@@ -17,19 +17,22 @@
 //   Moth & Lamp     Dreamy  80    Slow Orbit     Dreamy  80
 //   Beach Radio     Sunny  140    Cold Coffee    Blue    60
 //   Blown Fuse      Fierce 140    Kick the Door  Fierce 140
-import ../deck { DealNumber }
-import ../game { CardId, Move }
+import ../deck { DealNumber, deal }
+import ../game { CardId, End, Move }
 import ../takes { Take }
 
 // A tape's cards in the order that they're added. Each is given by its row in the list above, from
 // 0, and `ends` has an L or an R for each. `then` has any moves that follow those.
 pub data Recipe { cards: List<CardId>, ends: Text, then: List<Move> = [] }
 
-pub fn Recipe.moves(self, is_played: Bool = true) -> List<Move> {
-  var moves = List.filled_by(@cards.size, at => {
-    Move.add(@cards[at], if @ends[at] == 'L' { :left } else { :right })
-  })
+pub fn Recipe.end(self, at: Int) -> End {
+  if @ends[at] == 'L' { :left } else { :right }
+}
 
+pub fn Recipe.title(self, at: Int) -> Text { deal(1)[@cards[at]].front.title }
+
+pub fn Recipe.moves(self, is_played: Bool = true) -> List<Move> {
+  var moves = List.filled_by(@cards.size, at => Move.add(@cards[at], @end(at)))
   moves.extend(@then)
   if is_played { moves.push(:flip) }
   moves
@@ -39,7 +42,7 @@ pub fn take_of(name: Str, recipe: Recipe, retakes: Int = 0, number: DealNumber =
   Take.of(number, name, retakes, recipe.moves()) else panic("that isn't a whole game")
 }
 
-// This is the tape that add_twelve makes.
+// Its sides are `side_a` and `side_b`, below.
 pub const losing = Recipe { cards: [0, 1, 3, 6, 5, 7, 2, 10, 4, 9, 8, 12], ends: "RRLLRLLRRRRL" }
 
 // Side A has a Build of four and two pairs, for 22. Side B has a Groove of five, a Mood run of five
