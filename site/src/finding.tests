@@ -1,11 +1,10 @@
 // "Find a tape", on the shelf.
-import json
 import test_tabs { BrowserTab, css, open_tab, role, wait }
 import ./game { Move }
 import ./helpers/people { anas_link, open_as, remove_friend }
 import ./helpers/player { hand_titles, load_deal_1, tape_titles }
 import ./helpers/recipes { Recipe, level }
-import ./helpers/saves { all_stored, store_all }
+import ./helpers/saves { Layout, all_stored, store_all, store_tapes }
 import ./label { Label }
 import ./library { Mixtape }
 
@@ -18,19 +17,15 @@ const daily = "Last Bus Home Mix Daily, Jan 8, 2027 2 of 12"
 const late_bus = "Late Bus Deal no. 4711 47 Demo"
 const deal_1 = "Beach Radio Mix Deal no. 1 1 from a friend 87 Silver"
 
-fn store_tapes(tab: BrowserTab, tapes: [Mixtape]) {
-  tab.store(:local, "tapes", `{"tapes":` + json.encode(tapes) + "}")
-}
-
 // Opens the daily deal, with the three rows above on the shelf.
 fn open_daily() -> BrowserTab {
   in_order = Recipe { cards: List.filled_by(12, at => at), ends: "RRRRRRRRRRRR" }
   begun = Recipe { cards: [0, 1, 2], ends: "RRR", then: [:rewind] }
   tab = open_as("Ben", [anas_link(), "/?deal=20270108"])
   store_tapes(tab, [
-    Mixtape(1, level.moves(), Label { recipient: "Zoë" }, 0),
-    Mixtape(4711, in_order.moves(), Label { title: "Late Bus" }, 0),
-    Mixtape(20270108, begun.moves(is_played: false), Label {}, 0),
+    level.tape(label: Label { recipient: "Zoë" }),
+    in_order.tape(number: 4711, label: Label { title: "Late Bus" }),
+    begun.tape(number: 20270108, is_played: false),
   ])
   tab
 }
@@ -173,7 +168,8 @@ test "a back, or a sealed tape's song or label, is found only while the take has
 test "on a shelf of 3,650 tapes, rows that weren't drawn are found, and the field stays in view" {
   set_time_limit(300s)
   tab = open_as("Ben", ["/?deal=1"])
-  store_tapes(tab, List.filled_by(3650, at => Mixtape(at + 1, level.moves(), Label {}, 0)))
+  tapes = List.filled_by(3650, at => level.tape(number: at + 1))
+  store_tapes(tab, tapes, layout: each(Layout.all))
   tab.click("Shelf")
   top = tab.bounding_box(field).y
   expect find(tab, "deal")[0] == "3,650 of 3,650 deals"

@@ -3,7 +3,7 @@ import ./game { Move }
 import ./helpers/people { anas_label, anas_link, link_to, open_as, remove_friend, sealed_lines }
 import ./helpers/player { open_deal_1, says_not_saved, tape_titles, warnings, win_deal_1 }
 import ./helpers/recipes { Recipe, other_winner, rewound, winning }
-import ./helpers/saves { all_stored, older_list, store_all }
+import ./helpers/saves { all_stored, older_friends_list, store_all, store_tapes }
 import ./link
 
 with test_tabs
@@ -109,9 +109,9 @@ test "a tab that missed another's link keeps that tape beside its own" {
   expect sealed_lines(tab) == ["Ana scored 106", "Cy scored 106", "A friend scored 48"]
 }
 
-test "a tab that knows only the player's own tapes erases no friend's as it saves them" {
+test "an earlier release's tab that knows only the player's own tapes erases no friend's as it saves them" {
   tab = open_as("Ben", [anas_link()])
-  tab.store(:local, "tapes", `{"tapes": [{"number": 1, "moves": [{"add": [0, "right"]}]}]}`)
+  store_tapes(tab, [Mixtape(1, [:add(0, :right)], Label {}, 0)], layout: :older)
   tab.reload()
   expect tape_titles(tab) == ["Lilac Motel"] and sealed_lines(tab) == ["Ana scored 106"]
 }
@@ -207,7 +207,11 @@ test "a tab that missed a tape's removal brings it back at its link" {
 
 test "tapes that an earlier release saved keep their places, until they're removed" {
   tab = win_deal_1()
-  tab.store(:local, "friends", older_list([("Ed", winning), ("Cy", winning), ("Di", winning)]))
+  tab.store(:local, "friends", older_friends_list([
+    ("Ed", winning),
+    ("Cy", winning),
+    ("Di", winning),
+  ]))
   for name in ["Ana", "Ed"] { tab.visit(link_to(winning, name, label: anas_label)) }
   remove_friend(tab, "Cy")
   tab.reload()

@@ -5,7 +5,7 @@ import test_tabs { BrowserTab, css, wait }
 import ./helpers/people { friends_listed, link_to, remove_friend }
 import ./helpers/player { finish_deal_1, open_deal_1, says_not_saved }
 import ./helpers/recipes { Recipe, level, rewound, winning }
-import ./helpers/saves { older_list }
+import ./helpers/saves { older_friends_list }
 import ./label { Label }
 
 with test_tabs
@@ -71,7 +71,7 @@ test "two tabs keep and show the friends' tapes that the model does, whenever th
   set_time_limit(300s)
   pages = [finish_deal_1(), open_deal_1()]
   var model = Model { tabs: pages.map(page => ModelTab { page }) }
-  pages[0].store(:local, "friends", older_list([("Di", rewound)]))
+  pages[0].store(:local, "friends", older_friends_list([("Di", rewound)]))
   pages[1].reload()
   model.saved["Di"] = "Unsent Letters Mix"
 

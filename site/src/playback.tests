@@ -1,12 +1,10 @@
-import json
 import random
 import test_tabs { BrowserTab, becomes_true, css, wait }
 import ./helpers/people { anas_link }
 import ./helpers/phone { is_in_sight, open_phone, tap_card }
 import ./helpers/player { add_cards, load_deal_1, open_deal_1, tape_titles }
 import ./helpers/recipes { level, losing, side_a, side_b }
-import ./label { Label }
-import ./library { Mixtape }
+import ./helpers/saves { store_tapes }
 
 with test_tabs
 
@@ -113,8 +111,7 @@ test "however playback begins, on any screen, it stays in sight and can be skipp
   var rng = random.new(width)
   tab = open_phone(width, height)
   tab.set_frame_rate(4)
-  full = Mixtape(1, level.moves(is_played: false), Label {}, 0)
-  tab.store(:local, "tapes", `{"tapes":[` + json.encode(full) + "]}")
+  store_tapes(tab, [level.tape(is_played: false)])
   tab.visit(anas_link())
 
   for control in ["Play the tape", "Listen again", "Listen"] {

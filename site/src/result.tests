@@ -1,11 +1,11 @@
 import test_tabs { BrowserTab, css, wait }
 import ./helpers/player {
-  add_cards, finish_deal_1, open_deal_1, play_and_skip, start_retake, shelf_rows, tape_titles,
+  add_cards, finish_deal_1, open_deal_1, play_and_skip, shelf_rows, start_retake, tape_titles,
   win_deal_1,
 }
 import ./helpers/recipes { losing, side_a, side_b, winning }
+import ./helpers/saves { Layout, saved_library, store_tape_texts, store_tapes }
 import ./label { Label }
-import ./library
 import ./link
 import ./takes { Take }
 
@@ -117,7 +117,7 @@ test "a challenge has the score and a link to the deal, which carries the tape" 
 test "the player's name is remembered for every deal, and is as long as a label's" {
   tab = finish_deal_1()
   tab.type("Your name", "Ana")
-  tab.store(:local, "tapes", tab.stored(:local, "tapes")?.replace(`"number": 1`, `"number": 2`))
+  store_tapes(tab, [losing.tape(number: 2)])
   tab.visit("/?deal=2")
   expect tab.value("Your name") == "Ana" and tab.attribute("Your name", "maxlength") == "24"
 }
@@ -202,17 +202,21 @@ test "a yes that was about one take doesn't erase the next, which another tab ha
 }
 
 test "a saved count of takes that no play could reach is treated as damage" {
-  count = each("9223372036854775807", "-5")
-  tab = finish_deal_1()
-  damaged = tab.stored(:local, "tapes")?.replace(`"moves"`, `"retakes": ` + count + `, "moves"`)
-  tab.store(:local, "tapes", damaged)
-  expect tape_titles(tab) == [] and library.read(damaged else "")?.set_aside.size == 1
+  (count, layout) = (each("9223372036854775807", "-5"), each(Layout.all))
+  tab = finish_deal_1(layout: layout)
+  damaged = `{"number":1,"retakes":` + count + `,"moves":[{"add":[0,"left"]}]}`
+  store_tape_texts(tab, [(1, damaged)], layout: layout)
+  expect tape_titles(tab) == []
+  tab.press("right")
+  expect match layout {
+    :filed => tab.stored(:local, "tape/unread/1")?.contains(damaged) == true
+    :older => saved_library(tab).set_aside == [damaged]
+  }
 }
 
 test "a tape on the last take that can be counted is shown, and can't be recorded over" {
-  tab = finish_deal_1()
-  last = tab.stored(:local, "tapes")?.replace(`"moves"`, `"retakes": 999999999, "moves"`)
-  tab.store(:local, "tapes", last)
+  tab = open_deal_1()
+  store_tapes(tab, [losing.tape(retakes: 999_999_999)], layout: each(Layout.all))
   expect tab.texts(css(".footnote")) == ["Deal no. 1 · 0 rewinds · take 1000000000"]
   expect tab.is_disabled("Record over it")
 }

@@ -1,17 +1,17 @@
 // Two tabs work on two tapes while the storage fills and empties, beside a model of README.md's
 // rule.
-import json
 import random
 import test_tabs { BrowserTab, css, wait }
 import ./deck { DealNumber }
 import ./helpers/people { anas_link, open_as, remove_friend }
 import ./helpers/player {
-  finish_deal_1, open_deal_1, play, play_and_skip, start_retake, says_not_saved, tape_titles,
+  finish_deal_1, open_deal_1, play, play_and_skip, says_not_saved, start_retake, tape_titles,
 }
 import ./helpers/recipes { rewound, winning }
-import ./helpers/saves { all_stored, older_list, saved_library, writes_between }
-import ./label { Label }
-import ./library { Library, Mixtape }
+import ./helpers/saves {
+  Layout, all_stored, older_friends_list, saved_library, store_tapes, writes_between,
+}
+import ./library { Library }
 
 with test_tabs
 
@@ -90,7 +90,7 @@ fn Model.compare(self) {
 
 test "two tabs save and show what the model does, whenever the storage fills" {
   set_time_limit(300s)
-  pages = [finish_deal_1(), open_deal_1()]
+  pages = [finish_deal_1(layout: each(Layout.all)), open_deal_1()]
   for page in pages {
     page.click("Today")
     page.back()
@@ -131,12 +131,12 @@ test "two tabs save and show what the model does, whenever the storage fills" {
 // a killed browser to lose only a minute, no save may grow with the shelf.
 test "whatever the player does, little is written, however much has been saved before" {
   set_time_limit(300s)
-  count = each(0, 100)
+  (count, layout) = each((0, Layout.filed), (100, Layout.filed), (100, Layout.older))
   tab = open_as("Ben", ["/?deal=1"])
-  tapes = List.filled_by(count, at => Mixtape(at + 2, winning.moves(), Label {}, 0))
+  tapes = List.filled_by(count, at => winning.tape(number: at + 2))
   senders = List.filled_by(count / 10, at => ("Friend {at}", winning)) + [("Cy", winning)]
-  tab.store(:local, "tapes", `{"tapes":` + json.encode(tapes) + "}")
-  tab.store(:local, "friends", older_list(senders))
+  store_tapes(tab, tapes, layout: layout)
+  tab.store(:local, "friends", older_friends_list(senders))
 
   expect_small_writes(tab, () => tab.visit(anas_link()))
   expect_small_writes(tab, () => play(tab, rewound))

@@ -1,11 +1,17 @@
+import json
 import messages
 import test_tabs { BrowserTab, css, open_tab, role }
+import ./game { Move }
 import ./helpers/people { open_as }
 import ./helpers/player {
   add_card, add_five, finish_deal_1, hand_titles, open_deal_1, play_and_skip, says_not_saved,
   shelf_rows, start_retake, tape_titles,
 }
-import ./helpers/saves { all_stored, saved_library, store_all }
+import ./helpers/recipes { losing }
+import ./helpers/saves {
+  Layout, all_stored, saved_library, store_all, store_tape_texts, store_tapes,
+}
+import ./label { Label }
 
 with test_tabs
 
@@ -66,7 +72,7 @@ test "two tabs make one tape, and share its pencils" {
 
 test "a label or a retake in one tab leaves the tape that another tab is making" {
   set_time_limit(120s)
-  (first, second) = (finish_deal_1(), open_tab("/?deal=4711"))
+  (first, second) = (finish_deal_1(layout: each(Layout.all)), open_tab("/?deal=4711"))
   add_card(second, "Low Tide", "left")
   first.type("Title", "Keeper")
   add_card(second, "Bad Penny", "right")
@@ -83,7 +89,7 @@ test "a label or a retake in one tab leaves the tape that another tab is making"
 // Most tests finish only deal 1, and so wouldn't notice a change that went to the wrong tape.
 test "a label and a retake go to the tape that's on the table" {
   set_time_limit(120s)
-  tab = finish_deal_1()
+  tab = finish_deal_1(layout: each(Layout.all))
   tab.visit("/?deal=4711")
   for _ in 0..12 { tab.press("right") }
   play_and_skip(tab)
@@ -100,27 +106,27 @@ test "a label and a retake go to the tape that's on the table" {
 test "a tab that missed another's save moves on what's saved, and not on what it shows" {
   tab = open_deal_1()
   add_card(tab, "Lilac Motel", "left")
-  spent = `{"add": [0, "left"]}, "rewind", `.repeat(3)
-  tapes = `{"tapes": [{"number": 1, "moves": [` + spent + `{"add": [1, "left"]}]}, {"number": 2}]}`
-  tab.store(:local, "tapes", tapes, is_heard: false)
+  again: List<Move> = [:add(0, :left), :rewind]
+  spent = Mixtape(1, again + again + again + [:add(1, :left)], Label {}, 0)
+  other = Mixtape(2, [], Label {}, 0)
+  store_tapes(tab, [spent, other], layout: each(Layout.all), is_heard: false)
   tab.click("Rewind")
   tab.reload()
   expect tape_titles(tab) == ["Smoke Signal"] and tab.is_visible("No pencils left.")
-  expect tab.stored(:local, "tapes")?.contains("\{\"number\": 2\}") == true
+  expect saved_library(tab).tapes == [spent, other]
 }
 
 test "saved moves that break the rules are skipped" {
   tab = open_deal_1()
-  moves = `["flip", {"add": [9, "left"]}, {"add": [1, "left"]}, {"add": [1, "right"]}]`
-  tab.store(:local, "tapes", `{"tapes": [{"number": 1, "moves": ` + moves + `}]}`)
+  moves: List<Move> = [:flip, :add(9, :left), :add(1, :left), :add(1, :right)]
+  store_tapes(tab, [Mixtape(1, moves, Label {}, 0)], layout: each(Layout.all))
   expect tape_titles(tab) == ["Smoke Signal"]
 }
 
-test "a damaged tape takes no other with it, and isn't erased by the next save" {
-  tab = finish_deal_1()
-  finished = tab.stored(:local, "tapes")?.strip_suffix("]}") else panic("no tape was saved")
+test "a damaged tape in an earlier release's list takes no other with it, and isn't erased by the next save" {
+  tab = open_deal_1()
   damaged = `{"number":2,"moves":[{"add":[99,"left"]}]}`
-  tab.store(:local, "tapes", finished + "," + damaged + "]}")
+  store_tape_texts(tab, [(1, json.encode(losing.tape())), (2, damaged)], layout: :older)
   expect tab.is_visible("Demo tape: 52")
 
   tab.visit("/?deal=2")
@@ -227,8 +233,7 @@ test "a tab that missed another's save still erases none of it as it catches up"
   tab.set_storage_full(true)
   tab.press("left")
   tab.set_storage_full(false)
-  theirs = `{"number":` + "{deal}" + `,"moves":[{"add":[2,"left"]}]}`
-  tab.store(:local, "tape/{deal}", `{"place":1,"tape":` + theirs + "}", is_heard: false)
+  store_tapes(tab, [Mixtape(deal, [:add(2, :left)], Label {}, 0)], is_heard: false)
   tab.store(:local, "tapes", `{"tapes":[{"number":0}]}`, is_heard: false)
   tab.press("left")
   expect tab.count(css("[data-kind=warning]")) == drops
@@ -270,14 +275,10 @@ test "a tab that missed another's label changes only the part that's edited in i
     ("Made for", "Keeper", "for New", "Bubbles"),
     ("Sunburst", "Keeper", "for Robin", "Sunburst"),
   )
-  tab = finish_deal_1()
-  label = `"label": {"title": "Keeper", "recipient": "Robin", "cover": "bubbles"}, "moves"`
-  tab.store(
-    :local,
-    "tapes",
-    tab.stored(:local, "tapes")?.replace(`"moves"`, label),
-    is_heard: false,
-  )
+  layout = each(Layout.all)
+  tab = finish_deal_1(layout: layout)
+  label = Label { title: "Keeper", recipient: "Robin", cover: :bubbles }
+  store_tapes(tab, [losing.tape(label: label)], layout: layout, is_heard: false)
   if control == "Sunburst" { tab.click(control) } else { tab.type(control, "New") }
   tab.reload()
   expect tab.texts(css(".sleeve-title, .dedication, .segmented [aria-pressed=true]"))
@@ -336,7 +337,7 @@ test "of a filed tape and one that an earlier release's tab saves, the further s
   )
   tab = open_deal_1()
   for _ in 0..2 { tab.press("right") }
-  tab.store(:local, "tapes", `{"tapes":[{"number":1,"moves":[` + moves + "]}]}")
+  store_tape_texts(tab, [(1, `{"number":1,"moves":[` + moves + "]}")], layout: :older)
   expect tape_titles(tab).join("/") == titles
 
   tab.press("right")

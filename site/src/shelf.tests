@@ -1,8 +1,9 @@
 import test_tabs { css }
 import ./helpers/people { anas_link, link_to, open_as, sealed_lines }
-import ./helpers/player { open_deal_1, shelf_rows, win_deal_1 }
+import ./helpers/player { finish_deal_1, open_deal_1, shelf_rows, win_deal_1 }
 import ./helpers/recipes { rewound, winning }
-import ./helpers/saves { all_stored, older_list, store_all }
+import ./helpers/saves { all_stored, older_friends_list, store_all, store_tape_texts, store_tapes }
+import ./label { Label }
 import ./library
 
 with test_tabs
@@ -32,7 +33,7 @@ test "the shelf has finished and unfinished tapes, newest first, and opens them"
 test "a retake of a daily deal fits its spine on a small phone" {
   set_time_limit(120s)
   tab = open_deal_1()
-  tab.store(:local, "tapes", `{"tapes": [{"number": 20271228, "retakes": 11}]}`)
+  store_tapes(tab, [Mixtape(20271228, [], Label {}, 11)])
   tab.resize(320, 640)
   tab.click("Shelf")
   expect tab.texts(css(".spine small")) == ["Daily, Dec 28, 2027 · take 12"]
@@ -40,10 +41,10 @@ test "a retake of a daily deal fits its spine on a small phone" {
   expect name.y + name.height <= spine.y + spine.height
 }
 
-test "the shelf says when something that was saved is damaged" {
+test "the shelf says when an earlier release's list is damaged" {
   set_time_limit(120s)
   notice = "Something that was saved here is damaged, and has been set aside."
-  tab = win_deal_1()
+  tab = finish_deal_1(layout: :older)
   tab.click("Shelf")
   expect not tab.is_visible(notice)
   tab.store(:local, "tapes", `{"tapes": [{"number": 1}, {"number": "two"}]}`)
@@ -58,7 +59,7 @@ test "of two saved tapes for one deal, the shelf has the one that opens, and the
   set_time_limit(120s)
   tab = open_deal_1()
   (first, second) = (`{"number":1,"label":{"title":"One"}}`, `{"number":1,"label":{"title":"Two"}}`)
-  tab.store(:local, "tapes", `{"tapes":[` + first + "," + second + "]}")
+  store_tape_texts(tab, [(1, first), (1, second)], layout: :older)
   tab.click("Add to the left end")
   tab.click("Shelf")
   expect tab.texts(css(".words b")) == ["One"]
@@ -91,7 +92,7 @@ test "a friend's damaged tape is reported, takes no other with it, and outlasts 
   set_time_limit(120s)
   notice = "Something that was saved here is damaged, and has been set aside."
   tab = open_as("Ben", ["/?deal=1"])
-  older = older_list([("Cy", rewound), ("Ana", winning)])
+  older = older_friends_list([("Cy", rewound), ("Ana", winning)])
   tab.store(:local, "friends", older.replace(`"rewind",`, ""))
   tab.visit(link_to(winning, "Di"))
   expect sealed_lines(tab) == ["Ana scored 106", "Di scored 106"]
@@ -131,7 +132,7 @@ test "a friend's damaged note is reported, and is kept aside when their link bri
 test "a retake of a daily deal with friends' tapes fits its spine on a small phone" {
   set_time_limit(120s)
   tab = open_as("Ben", ["Ana", "Cy"].map(name => link_to(winning, name, number: 20271228)))
-  tab.store(:local, "tapes", `{"tapes": [{"number": 20271228, "retakes": 11}]}`)
+  store_tapes(tab, [Mixtape(20271228, [], Label {}, 11)])
   tab.resize(320, 640)
   tab.click("Shelf")
   (spine, count) = (tab.bounding_box(css(".spine")), tab.bounding_box(css(".from-friends")))

@@ -1,15 +1,12 @@
 // Tabs that save at the same instant. A page test takes one step at a time, so here each tab has a
 // browser of its own, and learns of the others' writes only once they've all acted.
-import json
 import random
 import test_tabs { BrowserTab, css, wait }
 import ./deck { DealNumber }
 import ./helpers/people { friends_listed, link_to, open_as, remove_friend, sealed_lines, standings }
 import ./helpers/player { play, says_not_saved }
 import ./helpers/recipes { level, other_winner, winning }
-import ./helpers/saves { all_stored, writes_between }
-import ./label { Label }
-import ./library { Mixtape }
+import ./helpers/saves { all_stored, store_tapes, writes_between }
 
 with test_tabs
 
@@ -25,8 +22,9 @@ test "links that are opened at once are all kept, after the rest, and in one ord
   set_time_limit(300s)
   tabs = ["one", "two", "three"].map(person => open_as(person, ["/?deal=1"]))
   deals: List<DealNumber> = [1, 2]
-  played = json.encode(deals.map(number => Mixtape(number, level.moves(), Label {}, 0)))
-  for tab in tabs { tab.store(:local, "tapes", `{"tapes":` + played + "}") }
+  for tab in tabs {
+    store_tapes(tab, deals.map(number => level.tape(number: number)))
+  }
 
   var rng = random.new(each(0..4))
   var open_deals = [0, 0, 0], kept: List<List<Text>> = [[], []]

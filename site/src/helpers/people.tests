@@ -2,7 +2,6 @@
 import test_tabs { BrowserTab, css, open_blank_tab }
 import ../deck { DealNumber }
 import ../label { Label }
-import ../library { Mixtape }
 import ../link
 import ./recipes { Recipe, winning }
 
@@ -15,7 +14,8 @@ pub fn link_to(
   retakes: Int = 0,
   number: DealNumber = 1,
 ) -> Text {
-  "/?deal={number}#{link.fragment(Mixtape(number, recipe.moves(), label, retakes), name)}"
+  tape = recipe.tape(number: number, label: label, retakes: retakes)
+  "/?deal={number}#{link.fragment(tape, name)}"
 }
 
 pub fn anas_link() -> Text { link_to(winning, "Ana", label: anas_label) }

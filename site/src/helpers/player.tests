@@ -3,6 +3,7 @@ import test_tabs { BrowserTab, css, open_tab }
 import ../deck { deal }
 import ../game { Game }
 import ./recipes { Recipe, losing, winning }
+import ./saves { Layout, store_tapes }
 
 // The sound is off, since it would move a test to Chromium, which is far slower.
 pub fn open_deal_1() -> BrowserTab {
@@ -42,19 +43,15 @@ pub fn tape_titles(tab: BrowserTab) -> List<Text> { tab.texts(css(".cards .title
 pub fn hand_titles(tab: BrowserTab) -> List<Text> { tab.texts(css(".hand .title")) }
 
 // Loading a tape is much quicker than making it.
-pub fn load_deal_1(recipe: Recipe, is_played: Bool = false) -> BrowserTab {
-  moves = recipe.moves(is_played: is_played).map(move => match move {
-    :add(card, end) => "\{\"add\": [{card}, \"{end.name}\"]}"
-    :rewind => Text(`"rewind"`)
-    :flip => Text(`"flip"`)
-  })
-
+pub fn load_deal_1(recipe: Recipe, is_played: Bool = false, layout: Layout = :filed) -> BrowserTab {
   tab = open_deal_1()
-  tab.store(:local, "tapes", `{"tapes": [{"number": 1, "moves": [` + moves.join(",") + `]}]}`)
+  store_tapes(tab, [recipe.tape(is_played: is_played)], layout: layout)
   tab
 }
 
-pub fn finish_deal_1() -> BrowserTab { load_deal_1(losing, is_played: true) }
+pub fn finish_deal_1(layout: Layout = :filed) -> BrowserTab {
+  load_deal_1(losing, is_played: true, layout: layout)
+}
 
 pub fn win_deal_1() -> BrowserTab { load_deal_1(winning, is_played: true) }
 

@@ -19,6 +19,8 @@
 //   Blown Fuse      Fierce 140    Kick the Door  Fierce 140
 import ../deck { DealNumber, deal }
 import ../game { CardId, End, Move }
+import ../label { Label }
+import ../library { Mixtape }
 import ../takes { Take }
 
 // A tape's cards in the order that they're added. Each is given by its row in the list above, from
@@ -36,6 +38,16 @@ pub fn Recipe.moves(self, is_played: Bool = true) -> List<Move> {
   moves.extend(@then)
   if is_played { moves.push(:flip) }
   moves
+}
+
+pub fn Recipe.tape(
+  self,
+  number: DealNumber = 1,
+  is_played: Bool = true,
+  label: Label = Label {},
+  retakes: Int = 0,
+) -> Mixtape {
+  Mixtape(number, @moves(is_played: is_played), label, retakes)
 }
 
 pub fn take_of(name: Str, recipe: Recipe, retakes: Int = 0, number: DealNumber = 1) -> Take {

@@ -1,9 +1,44 @@
 // Setting up what a browser has saved, and reading it back.
 import json
 import test_tabs { BrowserTab }
+import ../deck { DealNumber }
 import ../label { Label }
-import ../library { Filed, Library }
+import ../library { Filed, Library, Mixtape }
 import ./recipes { Recipe, take_of }
+
+// The page files each tape under a key of its own. Earlier releases saved them all in one list.
+pub type Layout = filed | older
+
+// Saves the player's tapes as another tab would, with their deals begun in this order.
+pub fn store_tapes(
+  tab: BrowserTab,
+  tapes: [Mixtape],
+  layout: Layout = :filed,
+  is_heard: Bool = true,
+) {
+  texts = tapes.map(tape => (tape.number, json.encode(tape)))
+  store_tape_texts(tab, texts, layout: layout, is_heard: is_heard)
+}
+
+// The same, from each deal's JSON, which needn't be a tape that the page could have made.
+pub fn store_tape_texts(
+  tab: BrowserTab,
+  texts: [(DealNumber, Text)],
+  layout: Layout = :filed,
+  is_heard: Bool = true,
+) {
+  if layout == :older {
+    list = `{"tapes":[` + texts.map(((_, text)) => text).join(",") + "]}"
+    tab.store(:local, "tapes", list, is_heard: is_heard)
+    return
+  }
+
+  // The page reads every key when it hears of one, so it's told only of the last.
+  for at, (number, text) in texts {
+    filed = `{"place":` + "{at + 1}" + `,"tape":` + text + "}"
+    tab.store(:local, "tape/{number}", filed, is_heard: is_heard and at == texts.size - 1)
+  }
+}
 
 // All that a browser has saved, however the page lays it out.
 pub fn all_stored(tab: BrowserTab) -> Map<Text, Text> {
@@ -11,7 +46,7 @@ pub fn all_stored(tab: BrowserTab) -> Map<Text, Text> {
 }
 
 pub fn saved_library(tab: BrowserTab) -> Library {
-  older = library.read(tab.stored(:local, "tapes") else "") else panic("the save can't be read")
+  older = library.read(tab.stored(:local, "tapes") else "\{}") else panic("the list can't be read")
   texts = all_stored(tab).filter((key, _) => key.starts_with("tape/")).values()
   older.with_filed(
     texts.map(text => json.try_decode<Filed>(text) else panic("a tape can't be read"))
@@ -32,7 +67,7 @@ pub fn store_all(tab: BrowserTab, now: Map<Text, Text>, is_heard: Bool = true) {
 }
 
 // Friends' tapes of deal 1, in the one list that earlier releases saved.
-pub fn older_list(senders: [(Text, Recipe)]) -> Text {
+pub fn older_friends_list(senders: [(Text, Recipe)]) -> Text {
   tapes = senders.map(((name, recipe)) => (take_of(name, recipe), Label {}))
   `{"tapes":` + json.encode(tapes) + "}"
 }
