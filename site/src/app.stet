@@ -20,7 +20,7 @@ import ./session
 import ./shelf { Shelf }
 import ./sound
 import ./takes { Take }
-import ./unsaved { UnsavedNotice }
+import ./unsaved_notice { UnsavedNotice }
 
 const config = site.Config { base: "./" }
 

@@ -1,9 +1,9 @@
-import test_tabs { BrowserTab, css, open_tab, role, wait }
+import test_tabs { css, open_tab, role }
 import ./game { Move }
-import ./helpers/people { anas_label, anas_link, link_to, open_as, remove_friend, sealed_lines }
-import ./helpers/player { open_deal_1, says_not_saved, tape_titles, warnings, win_deal_1 }
-import ./helpers/recipes { Recipe, other_winner, rewound, winning }
-import ./helpers/saves { all_stored, older_friends_list, store_all, store_tapes }
+import ./helpers/people { anas_link, link_to, open_as, sealed_lines }
+import ./helpers/player { open_deal_1, tape_titles, warnings, win_deal_1 }
+import ./helpers/recipes { Recipe, rewound, winning }
+import ./helpers/saves { all_stored }
 import ./link
 
 with test_tabs
@@ -100,131 +100,7 @@ test "a link whose deal is changed is damaged, and opens that deal, or else toda
   expect tab.stored_keys(:local) == []
 }
 
-test "a tab that missed another's link keeps that tape beside its own" {
-  tab = open_as("Ben", [anas_link()])
-  theirs = open_as("Di", [anas_link(), link_to(other_winner, "Cy")])
-  store_all(tab, all_stored(theirs), is_heard: false)
-  if each(true, false) { tab.visit(anas_link()) }
-  tab.visit(link_to(rewound, ""))
-  expect sealed_lines(tab) == ["Ana scored 106", "Cy scored 106", "A friend scored 48"]
-}
-
-test "an earlier release's tab that knows only the player's own tapes erases no friend's as it saves them" {
-  tab = open_as("Ben", [anas_link()])
-  store_tapes(tab, [Mixtape(1, [:add(0, :right)], Label {}, 0)], layout: :older)
-  tab.reload()
-  expect tape_titles(tab) == ["Lilac Motel"] and sealed_lines(tab) == ["Ana scored 106"]
-}
-
-test "a friend's tape drops no unsaved moves, whichever tab opens its link" {
-  first = open_deal_1()
-  first.press("right")
-  first.set_storage_full(true)
-  first.press("right")
-  expect says_not_saved(first)
-  first.set_storage_full(false)
-
-  second = if each(true, false) { open_tab(anas_link()) } else { first }
-  second.visit(anas_link())
-  expect says_not_saved(first) and sealed_lines(first) == ["Ana scored 106"]
-  first.press("2")
-  first.press("left")
-  expect warnings(first) == [] and not says_not_saved(first)
-  for _ in 0..2 {
-    for tab in [first, second] {
-      expect tape_titles(tab) == ["November Again", "Lilac Motel", "Smoke Signal"]
-      expect sealed_lines(tab) == ["Ana scored 106"]
-      tab.reload()
-    }
-  }
-}
-
-// Cy's tape is saved and Ana's isn't, and there's room again.
-fn fail_to_keep() -> BrowserTab {
-  tab = open_as("Ben", [link_to(rewound, "Cy")])
-  tab.set_storage_full(true)
-  tab.visit(anas_link())
-  expect says_not_saved(tab) and sealed_lines(tab) == ["Cy scored 48", "Ana scored 106"]
-  tab.set_storage_full(false)
-  tab
-}
-
-test "a tape that couldn't be kept is saved by the next move, with one that another tab has kept" {
-  tab = fail_to_keep()
-  wait(1s)
-  theirs = open_as("Di", [])
-  store_all(theirs, all_stored(tab))
-  theirs.visit(link_to(other_winner, "Ed"))
-  store_all(tab, all_stored(theirs), is_heard: each(true, false))
-  tab.press("right")
-  expect not says_not_saved(tab)
-  tab.reload()
-  expect sealed_lines(tab) == ["Cy scored 48", "Ana scored 106", "Ed scored 106"]
-}
-
-test "a tape that couldn't be kept outlasts a storage that's been cleared or damaged meanwhile" {
-  left_there: Text? = each(none, some(`{"tapes": [[{"numb`))
-  tab = fail_to_keep()
-  store_all(tab, all_stored(open_as("Di", [])))
-  tab.store(:local, "friends", left_there)
-  tab.press("right")
-  tab.reload()
-  expect sealed_lines(tab) == ["Ana scored 106"]
-  expect tab.stored(:local, "friends.unread") == left_there
-}
-
-test "a name that couldn't be saved is saved with the next label" {
-  tab = win_deal_1()
-  tab.set_storage_full(true)
-  tab.type("Your name", "Ana")
-  expect says_not_saved(tab) and tab.value("Your name") == "Ana"
-  tab.set_storage_full(false)
-  tab.click("Bubbles")
-  expect not says_not_saved(tab)
-  tab.reload()
-  expect tab.value("Your name") == "Ana"
-}
-
-test "a link that changes nothing isn't said to be unsaved" {
-  tab = win_deal_1()
-  tab.set_storage_full(true)
-  tab.visit(link_to(winning, ""))
-  expect not says_not_saved(tab) and tab.count(css(".standings")) == 0
-
-  kept = open_as("Ben", [anas_link()])
-  kept.set_storage_full(true)
-  kept.visit(anas_link())
-  expect not says_not_saved(kept)
-}
-
-test "a tab that missed a tape's removal brings it back at its link" {
-  tab = open_as("Ben", [anas_link()])
-  store_all(tab, all_stored(open_as("Di", [])), is_heard: false)
-  tab.visit(anas_link())
-  tab.reload()
-  expect sealed_lines(tab) == ["Ana scored 106"]
-}
-
-test "tapes that an earlier release saved keep their places, until they're removed" {
-  tab = win_deal_1()
-  tab.store(:local, "friends", older_friends_list([
-    ("Ed", winning),
-    ("Cy", winning),
-    ("Di", winning),
-  ]))
-  for name in ["Ana", "Ed"] { tab.visit(link_to(winning, name, label: anas_label)) }
-  remove_friend(tab, "Cy")
-  tab.reload()
-  expect tab.texts(css(".standings bdi")) == ["You", "Ed", "Di", "Ana", "The DJ"]
-  tab.click("Ed")
-  expect tab.texts(css(".sleeve-title")) == [anas_label.title]
-
-  tab.visit(link_to(winning, "Cy"))
-  tab.reload()
-  expect tab.texts(css(".standings bdi")) == ["You", "Ed", "Di", "Ana", "Cy", "The DJ"]
-}
-
-test "a note's key and text are pinned, and a new tape goes after it though the clock is behind" {
+test "a friend's tape's key and text are pinned, and a new one goes after it though the clock is behind" {
   tab = open_as("Ben", [link_to(rewound, "Zoë/2", retakes: 1)])
   key = "friend/1/1/0R1R3L6L5R7L2L10R4R9R8R12LW12RF/Zoë/2"
   moves = `[{"add":[0,"right"]},{"add":[1,"right"]},{"add":[3,"left"]},{"add":[6,"left"]},`

@@ -6,7 +6,7 @@ import ./score { Outcome, Side }
 import ./songs { bpm }
 import ./sound
 import ./strip { PlayedStrip }
-import ./unsaved { UnsavedNotice }
+import ./unsaved_notice { UnsavedNotice }
 import ./well { Caption, Well }
 
 const song_time = 1s

@@ -14,7 +14,7 @@ import ./sleeve { Sleeve }
 import ./standings { Standings }
 import ./takes { Take, whose_tape }
 import ./tally { Tally }
-import ./unsaved { UnsavedNotice }
+import ./unsaved_notice { UnsavedNotice }
 
 // It shows `theirs` if the player has chosen a friend, and otherwise their `own`.
 pub view Result(own: Outcome, theirs: FriendTape?, on.listen, on.choose: Take?) {

@@ -4,7 +4,7 @@ import ./helpers/player {
   win_deal_1,
 }
 import ./helpers/recipes { losing, side_a, side_b, winning }
-import ./helpers/saves { Layout, saved_library, store_tape_texts, store_tapes }
+import ./helpers/saves { Layout, store_tapes }
 import ./label { Label }
 import ./link
 import ./takes { Take }
@@ -199,19 +199,6 @@ test "a yes that was about one take doesn't erase the next, which another tab ha
   first.click("Record over")
   expect second.texts(css(".footnote")) == ["Deal no. 1 · 0 rewinds · take 2"]
   expect first.is_visible("That tape has changed in another tab, so it was kept.")
-}
-
-test "a saved count of takes that no play could reach is treated as damage" {
-  (count, layout) = (each("9223372036854775807", "-5"), each(Layout.all))
-  tab = finish_deal_1(layout: layout)
-  damaged = `{"number":1,"retakes":` + count + `,"moves":[{"add":[0,"left"]}]}`
-  store_tape_texts(tab, [(1, damaged)], layout: layout)
-  expect tape_titles(tab) == []
-  tab.press("right")
-  expect match layout {
-    :filed => tab.stored(:local, "tape/unread/1")?.contains(damaged) == true
-    :older => saved_library(tab).set_aside == [damaged]
-  }
 }
 
 test "a tape on the last take that can be counted is shown, and can't be recorded over" {

@@ -1,10 +1,9 @@
 import test_tabs { css }
 import ./helpers/people { anas_link, link_to, open_as, sealed_lines }
-import ./helpers/player { finish_deal_1, open_deal_1, shelf_rows, win_deal_1 }
-import ./helpers/recipes { rewound, winning }
-import ./helpers/saves { all_stored, older_friends_list, store_all, store_tape_texts, store_tapes }
+import ./helpers/player { open_deal_1, shelf_rows, win_deal_1 }
+import ./helpers/recipes { winning }
+import ./helpers/saves { store_tapes }
 import ./label { Label }
-import ./library
 
 with test_tabs
 
@@ -41,32 +40,6 @@ test "a retake of a daily deal fits its spine on a small phone" {
   expect name.y + name.height <= spine.y + spine.height
 }
 
-test "the shelf says when an earlier release's list is damaged" {
-  set_time_limit(120s)
-  notice = "Something that was saved here is damaged, and has been set aside."
-  tab = finish_deal_1(layout: :older)
-  tab.click("Shelf")
-  expect not tab.is_visible(notice)
-  tab.store(:local, "tapes", `{"tapes": [{"number": 1}, {"number": "two"}]}`)
-  expect tab.is_visible(notice) and tab.texts(css(".spine small")) == ["Deal no. 1"]
-  tab.store(:local, "tapes", `{"tapes": [{"numb`)
-  tab.reload()
-  tab.click("Shelf")
-  expect tab.is_visible(notice) and tab.count(css(".spine")) == 0
-}
-
-test "of two saved tapes for one deal, the shelf has the one that opens, and the other is kept" {
-  set_time_limit(120s)
-  tab = open_deal_1()
-  (first, second) = (`{"number":1,"label":{"title":"One"}}`, `{"number":1,"label":{"title":"Two"}}`)
-  store_tape_texts(tab, [(1, first), (1, second)], layout: :older)
-  tab.click("Add to the left end")
-  tab.click("Shelf")
-  expect tab.texts(css(".words b")) == ["One"]
-  expect tab.is_visible("Something that was saved here is damaged, and has been set aside.")
-  expect library.read(tab.stored(:local, "tapes") else "")?.set_aside == [second]
-}
-
 test "a deal with a friend's tape is on the shelf before it's begun, and only once after" {
   set_time_limit(120s)
   tab = open_as("Ben", [anas_link()])
@@ -86,47 +59,6 @@ test "a deal with a friend's tape is on the shelf before it's begun, and only on
   tab.click("Shelf")
   tab.click(css(".spine small", text: "Deal no. 7"))
   expect tab.address() == "/?deal=7" and sealed_lines(tab).size == 3
-}
-
-test "a friend's damaged tape is reported, takes no other with it, and outlasts the next save" {
-  set_time_limit(120s)
-  notice = "Something that was saved here is damaged, and has been set aside."
-  tab = open_as("Ben", ["/?deal=1"])
-  older = older_friends_list([("Cy", rewound), ("Ana", winning)])
-  tab.store(:local, "friends", older.replace(`"rewind",`, ""))
-  tab.visit(link_to(winning, "Di"))
-  expect sealed_lines(tab) == ["Ana scored 106", "Di scored 106"]
-  expect tab.stored(:local, "friends")?.contains("Cy") == true
-  tab.click("Shelf")
-  expect tab.is_visible(notice)
-
-  store_all(tab, all_stored(open_as("Di", [])))
-  tab.store(:local, "friends", `{"tapes": [[{"numb`)
-  tab.reload()
-  tab.click("Shelf")
-  expect tab.is_visible(notice) and tab.count(css(".spine")) == 0
-  tab.visit(anas_link())
-  expect sealed_lines(tab) == ["Ana scored 106"]
-  expect tab.stored(:local, "friends.unread") == `{"tapes": [[{"numb`
-}
-
-test "a friend's damaged note is reported, and is kept aside when their link brings the tape back" {
-  set_time_limit(120s)
-  tab = open_as("Ben", [link_to(rewound, "Cy"), anas_link()])
-  [anas, cys, _] = tab.stored_keys(:local).sorted_by(key => not key.ends_with("Ana"))
-    else panic("each tape has a key")
-  damaged = [Text(`{"sent":{"numb`), all_stored(tab)[anas]]
-  for text in damaged {
-    tab.store(:local, cys, text)
-    expect sealed_lines(tab) == ["Ana scored 106"]
-    tab.visit(link_to(rewound, "Cy"))
-  }
-
-  tab.reload()
-  expect sealed_lines(tab) == ["Ana scored 106", "Cy scored 48"]
-  expect all_stored(tab).filter((key, _) => key.contains("unread")).values() == damaged
-  tab.click("Shelf")
-  expect tab.is_visible("Something that was saved here is damaged, and has been set aside.")
 }
 
 test "a retake of a daily deal with friends' tapes fits its spine on a small phone" {

@@ -2,11 +2,13 @@
 // browser of its own, and learns of the others' writes only once they've all acted.
 import random
 import test_tabs { BrowserTab, css, wait }
-import ./deck { DealNumber }
-import ./helpers/people { friends_listed, link_to, open_as, remove_friend, sealed_lines, standings }
-import ./helpers/player { play, says_not_saved }
-import ./helpers/recipes { level, other_winner, winning }
-import ./helpers/saves { all_stored, store_tapes, writes_between }
+import ../deck { DealNumber }
+import ../helpers/people {
+  friends_listed, link_to, open_as, remove_friend, sealed_lines, standings,
+}
+import ../helpers/player { play, says_not_saved }
+import ../helpers/recipes { level, other_winner, winning }
+import ../helpers/saves { all_stored, store_tapes, writes_between }
 
 with test_tabs
 

@@ -2,11 +2,11 @@
 // README.md's rule.
 import random
 import test_tabs { BrowserTab, css, wait }
-import ./helpers/people { friends_listed, link_to, remove_friend }
-import ./helpers/player { finish_deal_1, open_deal_1, says_not_saved }
-import ./helpers/recipes { Recipe, level, rewound, winning }
-import ./helpers/saves { older_friends_list }
-import ./label { Label }
+import ../helpers/people { friends_listed, link_to, remove_friend }
+import ../helpers/player { finish_deal_1, open_deal_1, says_not_saved }
+import ../helpers/recipes { Recipe, level, rewound, winning }
+import ../helpers/saves { older_friends_list }
+import ../label { Label }
 
 with test_tabs
 

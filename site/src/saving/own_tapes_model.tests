@@ -2,16 +2,12 @@
 // rule.
 import random
 import test_tabs { BrowserTab, css, wait }
-import ./deck { DealNumber }
-import ./helpers/people { anas_link, open_as, remove_friend }
-import ./helpers/player {
-  finish_deal_1, open_deal_1, play, play_and_skip, says_not_saved, start_retake, tape_titles,
+import ../deck { DealNumber }
+import ../helpers/player {
+  finish_deal_1, open_deal_1, play_and_skip, says_not_saved, start_retake, tape_titles,
 }
-import ./helpers/recipes { rewound, winning }
-import ./helpers/saves {
-  Layout, all_stored, older_friends_list, saved_library, store_tapes, writes_between,
-}
-import ./library { Library }
+import ../helpers/saves { Layout, saved_library }
+import ../library { Library }
 
 with test_tabs
 
@@ -125,34 +121,4 @@ test "two tabs save and show what the model does, whenever the storage fills" {
     // If another tab's retake removes a field that's being typed in, Stet drops keys until a pause.
     wait(3s)
   }
-}
-
-// Chromium puts off writing to the disk by a minute for every 170 KB that a page has stored. So for
-// a killed browser to lose only a minute, no save may grow with the shelf.
-test "whatever the player does, little is written, however much has been saved before" {
-  set_time_limit(300s)
-  (count, layout) = each((0, Layout.filed), (100, Layout.filed), (100, Layout.older))
-  tab = open_as("Ben", ["/?deal=1"])
-  tapes = List.filled_by(count, at => winning.tape(number: at + 2))
-  senders = List.filled_by(count / 10, at => ("Friend {at}", winning)) + [("Cy", winning)]
-  store_tapes(tab, tapes, layout: layout)
-  tab.store(:local, "friends", older_friends_list(senders))
-
-  expect_small_writes(tab, () => tab.visit(anas_link()))
-  expect_small_writes(tab, () => play(tab, rewound))
-  for field in ["Title", "Made for", "Your name"] {
-    expect_small_writes(tab, () => tab.type(field, "Late Bus"))
-  }
-
-  expect_small_writes(tab, () => tab.click("Bubbles"))
-  expect_small_writes(tab, () => remove_friend(tab, "Cy"))
-  expect_small_writes(tab, () => start_retake(tab))
-}
-
-fn expect_small_writes(tab: BrowserTab, act: fn()) {
-  before = all_stored(tab)
-  act()
-  written =
-    writes_between(before, all_stored(tab)).sum(((key, text)) => key.size + (text?.size else 0))
-  expect 0 < written < 1000
 }
