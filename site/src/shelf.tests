@@ -61,6 +61,20 @@ test "a deal with a friend's tape is on the shelf before it's begun, and only on
   expect tab.address() == "/?deal=7" and sealed_lines(tab).size == 3
 }
 
+test "deals that have only friends' tapes top the shelf, until they're begun" {
+  set_time_limit(120s)
+  links = [link_to(winning, "Ana", number: 2), link_to(winning, "Ana", number: 4711)]
+  tab = open_as("Ben", links)
+  for (deal, from_the_top) in [(1, [4711, 2, 1]), (4711, [2, 4711, 1])] {
+    tab.visit("/?deal={deal}")
+    tab.press("right")
+    tab.click("Shelf")
+    expect tab.texts(css(".spine small:not(.from-friends)"))
+      == from_the_top.map(number => "Deal no. {number}")
+    tab.click("Close")
+  }
+}
+
 test "a retake of a daily deal with friends' tapes fits its spine on a small phone" {
   set_time_limit(120s)
   tab = open_as("Ben", ["Ana", "Cy"].map(name => link_to(winning, name, number: 20271228)))

@@ -71,3 +71,11 @@ pub fn older_friends_list(senders: [(Text, Recipe)]) -> Text {
   tapes = senders.map(((name, recipe)) => (take_of(name, recipe), Label {}))
   `{"tapes":` + json.encode(tapes) + "}"
 }
+
+// Cuts the last character off what's saved under `key`, and returns what's left.
+pub fn cut_short(tab: BrowserTab, key: Str) -> Text {
+  whole = tab.stored(:local, key) else panic("nothing is saved there")
+  left = Text(whole[..whole.size - 1])
+  tab.store(:local, key, left)
+  left
+}

@@ -3,10 +3,13 @@ import json
 import test_tabs { css }
 import ../game { Move }
 import ../helpers/people { anas_link, link_to, open_as, sealed_lines }
-import ../helpers/player { add_card, finish_deal_1, open_deal_1, shelf_rows, tape_titles }
-import ../helpers/recipes { losing, rewound, winning }
+import ../helpers/player {
+  add_card, finish_deal_1, open_deal_1, says_not_saved, shelf_rows, tape_titles,
+}
+import ../helpers/recipes { level, losing, rewound, winning }
 import ../helpers/saves {
-  Layout, all_stored, older_friends_list, saved_library, store_all, store_tape_texts, store_tapes,
+  Layout, all_stored, cut_short, older_friends_list, saved_library, store_all, store_tape_texts,
+  store_tapes,
 }
 import ../label { Label }
 import ../library { Mixtape }
@@ -31,6 +34,35 @@ test "a damaged tape is reported, and kept aside as its deal starts afresh" {
   tab.press("right")
   tab.reload()
   expect tape_titles(tab) == ["Lilac Motel"] and tab.stored(:local, "tape/unread/1") == damaged
+  tab.click("Shelf")
+  expect tab.is_visible(notice)
+}
+
+test "a damaged tape isn't written over until there's room to keep it aside" {
+  tab = open_deal_1()
+  add_card(tab, "Lilac Motel", "right")
+  damaged = cut_short(tab, "tape/1")
+  tab.set_storage_full(true)
+  tab.reload()
+  add_card(tab, "Smoke Signal", "right")
+  expect says_not_saved(tab) and tab.stored(:local, "tape/1") == damaged
+
+  tab.set_storage_full(false)
+  add_card(tab, "November Again", "left")
+  expect not says_not_saved(tab)
+  tab.reload()
+  expect tape_titles(tab) == ["November Again", "Smoke Signal"]
+  expect tab.stored(:local, "tape/unread/1") == damaged
+}
+
+test "a damaged tape's deal goes back to where an earlier release left it" {
+  set_time_limit(120s)
+  tab = open_deal_1()
+  store_tapes(tab, [level.tape(label: Label { title: "Late Bus" })], layout: :older)
+  tab.type("Title", "Early Bus")
+  _ = cut_short(tab, "tape/1")
+  tab.reload()
+  expect shelf_rows(tab) == ["Late Bus Deal no. 1 87 Silver"]
   tab.click("Shelf")
   expect tab.is_visible(notice)
 }
@@ -84,12 +116,12 @@ test "a damaged tape in an earlier release's list takes no other with it, and is
 
 test "an earlier release's list that can't be split into tapes is kept aside at the next save" {
   tab = open_deal_1()
-  cut_short = `{"tapes": [{"number": 1}, {"numb`
-  tab.store(:local, "tapes", cut_short)
+  broken_off = `{"tapes": [{"number": 1}, {"numb`
+  tab.store(:local, "tapes", broken_off)
   tab.reload()
   add_card(tab, "Smoke Signal", "left")
   tab.reload()
-  expect tape_titles(tab) == ["Smoke Signal"] and tab.stored(:local, "tapes.unread") == cut_short
+  expect tape_titles(tab) == ["Smoke Signal"] and tab.stored(:local, "tapes.unread") == broken_off
 }
 
 test "the shelf says when an earlier release's list is damaged" {

@@ -1,8 +1,8 @@
 // Playing on top of the lists that earlier releases saved, which a tab may still be running.
-import test_tabs { css }
+import test_tabs { BrowserTab, css }
 import ../helpers/people { anas_label, anas_link, link_to, open_as, remove_friend, sealed_lines }
-import ../helpers/player { open_deal_1, shelf_rows, tape_titles, win_deal_1 }
-import ../helpers/recipes { winning }
+import ../helpers/player { open_deal_1, shelf_rows, start_retake, tape_titles, win_deal_1 }
+import ../helpers/recipes { level, winning }
 import ../helpers/saves { older_friends_list, saved_library, store_tape_texts, store_tapes }
 import ../label { Label }
 import ../library { Mixtape }
@@ -94,4 +94,29 @@ test "tapes that an earlier release saved keep their places, until they're remov
   tab.visit(link_to(winning, "Cy"))
   tab.reload()
   expect tab.texts(css(".standings bdi")) == ["You", "Ed", "Di", "Ana", "Cy", "The DJ"]
+}
+
+fn open_older_late_bus() -> BrowserTab {
+  tab = open_deal_1()
+  store_tapes(tab, [level.tape(label: Label { title: "Late Bus" })], layout: :older)
+  tab
+}
+
+test "a retake of a tape in the older list outlasts a reload, though it has fewer moves" {
+  set_time_limit(120s)
+  tab = open_older_late_bus()
+  start_retake(tab)
+  tab.reload()
+  expect tape_titles(tab) == [] and shelf_rows(tab) == ["Late Bus Deal no. 1 · take 2 0 of 12"]
+}
+
+test "a label that's changed here stands against an earlier release's, but not against its retake" {
+  set_time_limit(120s)
+  tab = open_older_late_bus()
+  tab.type("Title", "Early Bus")
+  theirs = Label { title: "Night Bus" }
+  store_tapes(tab, [level.tape(label: theirs)], layout: :older)
+  expect shelf_rows(tab) == ["Early Bus Deal no. 1 87 Silver"]
+  store_tapes(tab, [Mixtape(1, [], theirs, 1)], layout: :older)
+  expect shelf_rows(tab) == ["Night Bus Deal no. 1 · take 2 0 of 12"]
 }

@@ -1,11 +1,14 @@
 // What becomes of work that couldn't be saved.
 import test_tabs { BrowserTab, css, open_tab, role, wait }
-import ../helpers/people { anas_link, link_to, open_as, sealed_lines }
-import ../helpers/player {
-  add_card, hand_titles, open_deal_1, says_not_saved, tape_titles, warnings, win_deal_1,
+import ../helpers/people {
+  anas_label, anas_link, friends_listed, link_to, open_as, remove_friend, sealed_lines, standings,
 }
-import ../helpers/recipes { other_winner, rewound, winning }
-import ../helpers/saves { all_stored, saved_library, store_all, store_tapes }
+import ../helpers/player {
+  add_card, finish_deal_1, hand_titles, open_deal_1, play, says_not_saved, tape_titles, warnings,
+  win_deal_1,
+}
+import ../helpers/recipes { level, other_winner, rewound, winning }
+import ../helpers/saves { all_stored, older_friends_list, saved_library, store_all, store_tapes }
 import ../label { Label }
 import ../library { Mixtape }
 
@@ -197,4 +200,73 @@ test "a link that changes nothing isn't said to be unsaved" {
   kept.set_storage_full(true)
   kept.visit(anas_link())
   expect not says_not_saved(kept)
+}
+
+test "giving a name doesn't save an unsaved title, and choosing a cover does" {
+  first = open_deal_1()
+  play(first, level)
+  first.set_storage_full(true)
+  first.type("Title", "Late Bus")
+  first.set_storage_full(false)
+  first.type("Your name", "Ben")
+  second = open_deal_1()
+  expect says_not_saved(first) and second.value("Your name") == "Ben"
+  expect second.texts(css(".sleeve-title")) == ["Beach Radio Mix"]
+
+  first.click("Bubbles")
+  expect not says_not_saved(first) and second.texts(css(".sleeve-title")) == ["Late Bus"]
+}
+
+test "opening a link saves the friend's tape, and not an unsaved name" {
+  first = open_deal_1()
+  play(first, level)
+  first.set_storage_full(true)
+  first.type("Your name", "Ben")
+  first.set_storage_full(false)
+  first.visit(anas_link())
+  second = open_deal_1()
+  expect says_not_saved(first) and second.value("Your name") == ""
+  expect standings(second) == ["1 Ana 106", "2 You 87", "2 The DJ 87"]
+}
+
+test "nothing is said when only the sound's switch couldn't be saved" {
+  set_time_limit(120s)
+  tab = open_tab("/?deal=1")
+  add_card(tab, "Lilac Motel", "right")
+  tab.set_storage_full(true)
+  tab.click("Sound")
+  expect tab.attribute("Sound", "aria-pressed") == "false"
+  expect not says_not_saved(tab) and warnings(tab) == []
+}
+
+test "a removal that wasn't saved is undone by the tape's link, which puts it back in its place" {
+  tab = win_deal_1()
+  tab.store(:local, "friends", older_friends_list([("Ana", winning), ("Cy", winning)]))
+  tab.set_storage_full(true)
+  remove_friend(tab, "Ana")
+  expect says_not_saved(tab) and friends_listed(tab) == ["Cy"]
+  tab.visit(link_to(winning, "Ana", label: anas_label))
+  expect says_not_saved(tab) and friends_listed(tab) == ["Cy", "Ana"]
+  tab.visit(link_to(winning, "Ana"))
+  expect not says_not_saved(tab) and friends_listed(tab) == ["Ana", "Cy"]
+}
+
+test "deals that were begun while nothing could be saved keep their order as they're saved" {
+  set_time_limit(120s)
+  tab = finish_deal_1()
+  tab.set_storage_full(true)
+  var begun = List<Int>()
+  for _ in 0..4 {
+    tab.click("New deal")
+    tab.press("right")
+    begun.push(tab.address().cut('=').1?.to_int() else panic("it has no deal"))
+  }
+
+  tab.set_storage_full(false)
+  tab.back()
+  tab.press("right")
+  expect saved_library(tab).tapes.map(tape => Int(tape.number)) == [1] + begun
+  for at, number in begun {
+    expect tab.stored(:local, "tape/{number}")?.starts_with("\{\"place\":{at + 2},") == true
+  }
 }
