@@ -7,4 +7,7 @@ limits site
   // A deck has every hidden tempo, so no view may deal one for itself.
   only site/src/dj, site/src/library, site/src/session may use site/src/deck.deal
 
+  // A friend's tape arrives only by a link.
+  only site/src/link_opener may use site/src/friends.receive
+
 ui site/

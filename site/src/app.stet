@@ -14,7 +14,9 @@ import ./inbox { Inbox }
 import ./keys
 import ./legend { Legend }
 import ./library { Library }
+import ./link_opener
 import ./playback { Playback }
+import ./player_name
 import ./result { Result }
 import ./session
 import ./shelf { Shelf }
@@ -34,7 +36,7 @@ claim never uses Storage.set except [
   session.relabel,
   session.record_over,
   sound.toggle,
-  friends.rename,
+  player_name.rename,
   friends.receive,
   friends.remove,
 ]
@@ -62,8 +64,10 @@ view Page() {
           "That link doesn't name a deal, so here is today's."
         </p>
       }
-      if friends.warning is some((_, words)) { <p class="alert warning" role="alert">{words}</p> }
-      <Table key={(session.number, session.mixtape.retakes, friends.links_opened)}/>
+      if link_opener.warning is some((_, words)) {
+        <p class="alert warning" role="alert">{words}</p>
+      }
+      <Table key={(session.number, session.mixtape.retakes, link_opener.links_opened)}/>
     </main>
     if @is_shelf_open { <Shelf on.close={@is_shelf_open = false}/> }
     if @is_help_open { <Help on.close={@is_help_open = false}/> }

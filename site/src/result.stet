@@ -7,6 +7,7 @@ import ./friends
 import ./inbox { FriendTape }
 import ./label { Cover, longest_line }
 import ./library { most_retakes }
+import ./player_name
 import ./score { Outcome }
 import ./session
 import ./sharing
@@ -104,8 +105,8 @@ view LabelFields() {
       maxlength={longest_line}
       autocomplete="nickname"
       placeholder="A friend"
-      value={friends.own_name}
-      on.input={friends.rename(value)}
+      value={player_name.shown}
+      on.input={player_name.rename(value)}
     />
   </label>
 }

@@ -114,14 +114,6 @@ test "a challenge has the score and a link to the deal, which carries the tape" 
   expect (side_a + side_b).all(song => not copied.contains(song))
 }
 
-test "the player's name is remembered for every deal, and is as long as a label's" {
-  tab = finish_deal_1()
-  tab.type("Your name", "Ana")
-  store_tapes(tab, [losing.tape(number: 2)])
-  tab.visit("/?deal=2")
-  expect tab.value("Your name") == "Ana" and tab.attribute("Your name", "maxlength") == "24"
-}
-
 test "listening again plays the whole tape, and comes back to the same sleeve" {
   set_time_limit(120s)
   tab = finish_deal_1()

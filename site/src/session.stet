@@ -12,6 +12,7 @@ import ./friends
 import ./game { CardId, End, Move }
 import ./label { LabelEdit }
 import ./library { Backlog, Filed, Library, Mixtape }
+import ./player_name
 import ./score { Outcome }
 import ./sound
 
@@ -110,6 +111,7 @@ fn change<R: Owned>(deal: DealNumber, make_change: pure fn(edit Library) -> R) -
   _ = settle_backlog()
 
   friends.save_again()
+  player_name.save_again()
   answer
 }
 

@@ -2,9 +2,9 @@
 import browser
 import widgets/toasts
 import ./daily { deal_name }
-import ./friends
 import ./library { Mixtape }
 import ./link
+import ./player_name
 
 // The browser mends a file's name if the title has characters that the device doesn't allow.
 pub fn download_sleeve(title: Str) {
@@ -17,7 +17,7 @@ pub fn download_sleeve(title: Str) {
 pub action copy_challenge(mixtape: Mixtape, points: Int) {
   skip if running
 
-  tape = link.fragment(mixtape, friends.own_name)
+  tape = link.fragment(mixtape, player_name.shown)
   address = "{window.origin}{window.location.pathname}?deal={mixtape.number}#{tape}"
   played = mixtape.with_take(deal_name(mixtape.number), ", ")
   challenge = "I scored {points} at Both Sides of the Tape ({played}). Your turn: {address}"

@@ -9,11 +9,12 @@ import ./library { Mixtape }
 import ./runs { side_length }
 import ./search
 import ./session
+import ./shelving
 
 pub view Shelf(on.close) {
   var typed = ""
 
-  live tapes = friends.shelved()
+  live tapes = shelving.tapes()
   live is_searching = not search.is_blank(@typed)
 
   // This isn't worked out until something is typed, so the shelf opens as fast without it.

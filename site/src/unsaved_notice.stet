@@ -1,8 +1,9 @@
 // The word that this tab has work that it couldn't save.
 import ./friends
+import ./player_name
 import ./session
 
-live has_unsaved = session.has_unsaved or friends.has_unsaved
+live has_unsaved = session.has_unsaved or friends.has_unsaved or player_name.has_unsaved
 
 // A save can begin to fail while the page is scrolled away from the notice.
 task bring_into_sight {
