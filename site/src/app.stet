@@ -18,6 +18,7 @@ import ./link_opener
 import ./playback { Playback }
 import ./player_name
 import ./result { Result }
+import ./saving/older { OlderFriends }
 import ./session
 import ./shelf { Shelf }
 import ./sound
@@ -26,9 +27,10 @@ import ./unsaved_notice { UnsavedNotice }
 
 const config = site.Config { base: "./" }
 
-// These are the two steps that erase anything, and no handler or link takes one without asking.
+// These are the steps that erase anything, and no handler or link takes one without asking.
 claim before Library.record_over() { dialog.confirm returned true }
 claim before Inbox.remove() { dialog.confirm returned true }
+claim before OlderFriends.remove() { dialog.confirm returned true }
 
 // No handler writes over the saved tapes by another way.
 claim never uses Storage.set except [

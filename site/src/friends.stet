@@ -6,6 +6,7 @@ import ./drawer { drawer, put_away }
 import ./inbox { FriendTape, Inbox, Ledger, Note, Sealed }
 import ./label { Label }
 import ./player_name
+import ./saving/older { OlderFriends, read_friends }
 import ./search { Index }
 import ./session
 import ./shelving
@@ -14,7 +15,7 @@ import ./takes { Take }
 const inbox_key = "friends"
 
 // Earlier releases saved all friends' tapes in this one list. Now each change is a note of its own.
-live older = storage.slot(inbox_key, Inbox(), from_text: inbox.read, shows_notice: false)
+live older = storage.slot(inbox_key, OlderFriends(), from_text: read_friends, shows_notice: false)
 live notes = drawer<Note>("friend/")
 
 // The keys of both begin with this.
@@ -28,7 +29,7 @@ pub live unsealed = unsealed_here()
 pub live counts = @collection.counts()
 
 pub live has_damaged_tapes =
-  @older.is_unreadable or @notes.has_unreadable or not @collection.set_aside.is_empty()
+  @older.is_unreadable or @notes.has_unreadable or not @older.value.set_aside.is_empty()
 
 pub live has_unsaved = not @ledger.to_save().is_empty()
 
@@ -48,7 +49,7 @@ pub fn remove(gone: Take) {
   change(gone, tapes => tapes.remove(gone))
 
   // If there's no room even to note a removal, there is for a shorter list.
-  if @older.value.has(gone) and @ledger.to_save().any(note => note.sent == gone) {
+  if @older.value.tapes.has(gone) and @ledger.to_save().any(note => note.sent == gone) {
     var shorter = copy @older.value
     shorter.remove(gone)
     if Storage.set(:local, inbox_key, json.encode(shorter)) {
@@ -84,7 +85,7 @@ fn change(sent: Take, make_change: pure fn(edit Inbox)) {
 
 fn save_notes() {
   for note in @ledger.to_save() {
-    if note.is_removal() and not @older.value.has(note.sent) {
+    if note.is_removal() and not @older.value.tapes.has(note.sent) {
       @notes.remove(note)
     } else {
       @notes.put(note)

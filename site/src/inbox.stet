@@ -1,57 +1,19 @@
 // The tapes that friends have sent, and what may be seen of them.
-import json { Json, RawJson }
+import json { Json }
 import ./deck { DealNumber }
 import ./drawer { Keyed }
 import ./game { Game }
 import ./label { Label }
 import ./library { Mixtape }
 import ./rulebook { progress }
+import ./saving/older { OlderFriends }
 import ./score { Outcome }
 import ./takes { Take }
 
-pub type Inbox {
-  // They're in the order that they arrived, and private so that no view can read a sealed one.
-  tapes: Map<Take, Label> = Map(),
-  // The JSON of each saved tape that couldn't be read. It's saved again, so that it can be mended.
-  pub readonly set_aside: List<Text> = [],
-}
-
-pub Inbox is Json
+// The tapes are in the order that they arrived, and private so that no view can read a sealed one.
+pub type Inbox { tapes: Map<Take, Label> = Map() }
 
 pub fn Inbox.new() -> Inbox { Inbox {} }
-
-// A saved Inbox, with each of its tapes still to be read.
-data Unread is Json { tapes: List<RawJson> = [], set_aside: List<Text> = [] }
-
-// If the whole can't be read, this reads one tape at a time. So one that's damaged doesn't take the
-// others with it.
-pub fn read(saved: Str) -> Inbox? {
-  if json.try_decode<Inbox>(saved) is some(whole) { return whole }
-  json.try_decode<Unread>(saved)?.salvage()
-}
-
-fn Unread.salvage(self) -> Inbox {
-  // Every tape that can be read is kept, whatever is beside it. The rest are set aside.
-  claim every entry in @tapes {
-    if json.try_decode<(Take, Label)>(entry.text()) is some((sent, _)) {
-      result.tapes.has(sent)
-    } else {
-      result.set_aside.has(entry.text())
-    }
-  }
-
-  claim every text in @set_aside { result.set_aside.has(text) }
-
-  var inbox = Inbox { set_aside: @set_aside }
-  for entry in @tapes {
-    match json.try_decode<(Take, Label)>(entry.text()) {
-      some((sent, label)) if not inbox.tapes.has(sent) => inbox.tapes[sent] = label
-      else => inbox.set_aside.push(entry.text())
-    }
-  }
-
-  inbox
-}
 
 // Keeps a tape, or brings a kept one's label up to date. The player's `own` isn't added.
 pub fn Inbox.receive(edit self, sent: Take, label: Label, own: Take?) {
@@ -61,17 +23,14 @@ pub fn Inbox.receive(edit self, sent: Take, label: Label, own: Take?) {
 
   // Whatever a link holds, it costs no other friend their tape or their label.
   claim every other: Take { other == sent or @tapes.get(other) == was.get(other) }
-  claim @set_aside == old @set_aside
 
-  if @has(sent) or own != sent { @tapes[sent] = label }
+  if @tapes.has(sent) or own != sent { @tapes[sent] = label }
 }
-
-pub fn Inbox.has(self, sent: Take) -> Bool { @tapes.has(sent) }
 
 pub fn Inbox.remove(edit self, gone: Take) {
   claim @tapes.keys() == (old @tapes).keys().filter(other => other != gone)
   claim every other: Take { other == gone or @tapes.get(other) == old @tapes.get(other) }
-  claim not @tapes.has(gone) and @set_aside == old @set_aside
+  claim not @tapes.has(gone)
 
   @tapes.retain((sent, _) => sent != gone)
 }
@@ -95,18 +54,18 @@ pub fn Note.is_removal(self) -> Bool { @label is none }
 
 // Friends' tapes as one tab has them. Earlier releases saved them all in one `older` list. The
 // `saved` notes go over that, and the notes that this tab has yet to save go over both.
-pub type Ledger { older: Inbox, saved: Map<Take, Note>, unsaved: Map<Take, Note> = Map() }
+pub type Ledger { older: OlderFriends, saved: Map<Take, Note>, unsaved: Map<Take, Note> = Map() }
   claim every sent, note in @unsaved {
     note.sent == sent and note.label != saved_label(@older, @saved, sent)
   }
 
-fn saved_label(older: Inbox, saved: Map<Take, Note>, sent: Take) -> Label? {
+fn saved_label(older: OlderFriends, saved: Map<Take, Note>, sent: Take) -> Label? {
   if saved.get(sent) is some(note) { note.label } else { older.tapes.get(sent) }
 }
 
 fn by_take(notes: [Note]) -> Map<Take, Note> { Map.of(notes, note => (note.sent, note)) }
 
-pub fn Ledger.new(take older: Inbox, saved: [Note]) -> Ledger {
+pub fn Ledger.new(take older: OlderFriends, saved: [Note]) -> Ledger {
   Ledger { older, saved: by_take(saved) }
 }
 
@@ -117,7 +76,6 @@ fn Ledger.label(self, sent: Take) -> Label? {
 // What the tab shows.
 pub fn Ledger.inbox(self) -> Inbox {
   claim every sent: Take { result.tapes.get(sent) == @label(sent) }
-  claim result.set_aside == @older.set_aside
 
   var notes = copy @saved
   for sent, note in @unsaved {
@@ -136,19 +94,17 @@ pub fn Ledger.inbox(self) -> Inbox {
   with_notes(@older, notes)
 }
 
-fn with_notes(older: Inbox, notes: Map<Take, Note>) -> Inbox {
+fn with_notes(older: OlderFriends, notes: Map<Take, Note>) -> Inbox {
   claim every sent: Take { result.tapes.get(sent) == saved_label(older, notes, sent) }
-  claim result.set_aside == older.set_aside
 
   // A tape that was removed and has come back gives up its old place.
-  var inbox = copy older
+  var inbox = Inbox { tapes: older.tapes }
   inbox.tapes.retain((sent, _) => {
     not notes.has(sent) or (notes[sent].label is not none and notes[sent].arrived is none)
   })
 
   arrivals = in_order(notes)
   for done, sent in arrivals {
-    invariant inbox.set_aside == older.set_aside
     invariant every other: Take {
       inbox.tapes.get(other) == saved_label(older, notes, other)
         or (arrivals[done..].has(other) and notes[other].label is not none)
@@ -201,7 +157,7 @@ fn Ledger.next_arrival(self, now: Int) -> Int {
 }
 
 // Takes up what's saved now. Where the saved tape has changed too, what's saved stands.
-pub fn Ledger.catch_up(edit self, take older: Inbox, notes: [Note]) {
+pub fn Ledger.catch_up(edit self, take older: OlderFriends, notes: [Note]) {
   spec was = old self
   claim identical(@older, older) and identical(@saved, by_take(notes))
   claim every sent: Take {

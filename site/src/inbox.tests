@@ -1,4 +1,4 @@
-import ./helpers/recipes { other_winner, rewound, take_of, winning }
+import ./helpers/recipes { rewound, take_of, winning }
 
 test "a tape is a new one if its deal, name, take or moves differ, and not if its label does" {
   var inbox = Inbox()
@@ -27,25 +27,4 @@ test "the player's own tape isn't added, but a kept one that matches it is still
   inbox.receive(sent, Label {}, take_of("Ben", winning))
   inbox.receive(sent, Label { title: "New" }, sent)
   expect inbox.tapes.values() == [Label { title: "New" }]
-}
-
-fn entry(sent: Take) -> Text { json.encode((sent, Label {})) }
-
-test "a saved tape that can't be read, or is there twice, is set aside, and the others are read" {
-  (first, last) = (take_of("Ana", winning), take_of("Cy", other_winner))
-  damaged = each(
-    entry(take_of("Di", winning)).replace(`,"flip"`, ""),
-    entry(take_of("Di", winning)).replace("skyline", "plaid"),
-    entry(take_of("Di", winning, number: 7)).replace(`"number":7`, `"number":0`),
-    entry(first),
-    Text("null"),
-  )
-  inbox = read(`{"tapes":[` + [entry(first), damaged, entry(last)].join(",") + "]}")
-    else panic("nothing was read")
-  expect inbox.tapes.keys() == [first, last] and inbox.set_aside == [damaged]
-  expect read(json.encode(inbox)) == inbox
-}
-
-test "text that isn't an inbox at all is refused" {
-  expect read(each("", "[]", `{"tapes":7}`, `{"tapes":[`)) is none
 }

@@ -1,11 +1,12 @@
 // The tapes that a player has made. Each is kept as its deal's number and its moves, so a reload
 // can't change a hidden tempo or give back a pencil.
-import json { Json, RawJson }
+import json { Json }
 import ./deck { DealNumber, deal }
 import ./drawer { Keyed }
 import ./game { Game, Move, replay }
 import ./label { Label, LabelEdit, tidy }
 import ./rulebook { is_legal, progress }
+import ./saving/older { OlderTapes }
 
 // Nobody could play this many. The limit is there so that a damaged count is noticed.
 pub const most_retakes = 999_999_999
@@ -72,16 +73,8 @@ pub fn Mixtape.with_take(self, text: Str, separator: Str) -> Text {
 }
 
 // There's one tape for each deal that has been begun, in the order that they were begun.
-pub type Library {
-  pub readonly tapes: List<Mixtape> = [],
-  // The JSON of each saved tape that couldn't be read, or was a second one for its deal. It's saved
-  // again, so that it can be mended.
-  pub readonly set_aside: List<Text> = [],
-}
-  // allow(slow-guard): ten years of daily tapes are only 3,650.
-  claim every later in 0..@tapes.size {
-    every earlier in 0..later { @tapes[earlier].number != @tapes[later].number }
-  }
+pub type Library { pub readonly tapes: List<Mixtape> = [] }
+  claim is_one_per_deal(@tapes)
 
   // These cover a method that's added later too. `put` is private, and only the others call it.
   claim every method except [put] { loses_nothing(old self, self) }
@@ -95,21 +88,23 @@ pub type Library {
     every at, tape in old @tapes { @tapes.get(at)?.label == tape.label }
   }
 
-pub Library is Json
+pub fn is_one_per_deal(tapes: [Mixtape]) -> Bool {
+  every later in 0..tapes.size {
+    every earlier in 0..later { tapes[earlier].number != tapes[later].number }
+  }
+}
 
 // No tape is removed, and none loses a move unless it was finished and is now on its next take.
 spec fn loses_nothing(was: Library, now: Library) -> Bool {
-  now.set_aside == was.set_aside
-    and now.tapes.size >= was.tapes.size
-    and every at, tape in was.tapes {
-      now.tapes[at].number == tape.number
-        and if now.tapes[at].retakes == tape.retakes {
-          now.tapes[at].moves.size >= tape.moves.size
-            and now.tapes[at].moves[..tape.moves.size] == tape.moves
-        } else {
-          now.tapes[at].retakes == tape.retakes + 1 and progress(tape.moves).is_flipped
-        }
-    }
+  now.tapes.size >= was.tapes.size and every at, tape in was.tapes {
+    now.tapes[at].number == tape.number
+      and if now.tapes[at].retakes == tape.retakes {
+        now.tapes[at].moves.size >= tape.moves.size
+          and now.tapes[at].moves[..tape.moves.size] == tape.moves
+      } else {
+        now.tapes[at].retakes == tape.retakes + 1 and progress(tape.moves).is_flipped
+      }
+  }
 }
 
 // Every other deal's tape is as it was, and in its place. At most this deal's first tape is new.
@@ -124,50 +119,6 @@ spec fn leaves_others_alone(was: Library, now: Library, number: DealNumber) -> B
 }
 
 pub fn Library.new() -> Library { Library {} }
-
-// A saved Library, with each of its tapes still to be read.
-data Unopened is Json { tapes: List<RawJson> = [], set_aside: List<Text> = [] }
-
-// If the whole can't be read, this reads one tape at a time. So one that's damaged doesn't take the
-// others with it.
-pub fn read(saved: Str) -> Library? {
-  if json.try_decode<Library>(saved) is some(whole) { return whole }
-  json.try_decode<Unopened>(saved)?.open()
-}
-
-fn Unopened.open(self) -> Library {
-  // Each deal's first tape that can be read is kept, whatever is beside it. The rest are set aside.
-  claim every at, entry in @tapes {
-    if json.try_decode<Mixtape>(entry.text()) is some(tape)
-        and not has_deal(@tapes[..at], tape.number) {
-      result.tapes.has(tape)
-    } else {
-      result.set_aside.has(entry.text())
-    }
-  }
-
-  claim every text in @set_aside { result.set_aside.has(text) }
-  claim result.tapes.size + result.set_aside.size == @tapes.size + @set_aside.size
-
-  var library = Library { set_aside: @set_aside }
-  for at, entry in @tapes {
-    invariant every number: DealNumber {
-      library.tapes.any(tape => tape.number == number) == has_deal(@tapes[..at], number)
-    }
-
-    match json.try_decode<Mixtape>(entry.text()) {
-      some(tape) if library.tapes.all(kept => kept.number != tape.number) =>
-        library.tapes.push(tape)
-      else => library.set_aside.push(entry.text())
-    }
-  }
-
-  library
-}
-
-spec fn has_deal(entries: [RawJson], number: DealNumber) -> Bool {
-  any entry in entries { json.try_decode<Mixtape>(entry.text())?.number == number }
-}
 
 // A deal that hasn't been begun gives a blank tape.
 pub fn Library.tape(self, number: DealNumber) -> Mixtape {
@@ -282,10 +233,10 @@ fn Mixtape.reach(self) -> (Int, Bool, Int) { (@retakes, @moves.has(:flip), @move
 // Earlier releases saved the whole library at once. This lays the tapes that have been `filed`
 // since over it. A tab that's still running one of those can go on saving, so the further tape
 // stands.
-pub fn Library.with_filed(self, filed: [Filed]) -> Library {
+pub fn with_filed(older: OlderTapes, filed: [Filed]) -> Library {
   // No deal is lost or set back, and the older ones keep their places.
-  claim result.set_aside == @set_aside and result.tapes.size >= @tapes.size
-  claim every at, tape in @tapes {
+  claim result.tapes.size >= older.tapes.size
+  claim every at, tape in older.tapes {
     result.tapes[at].number == tape.number and result.tapes[at].reach() >= tape.reach()
   }
 
@@ -295,13 +246,13 @@ pub fn Library.with_filed(self, filed: [Filed]) -> Library {
 
   // Each tape is just as it was saved, and an older one stands only if none that's filed is as far.
   claim every tape in result.tapes {
-    (any one in filed { one.tape == tape }) or (@tapes.has(tape) and is_further(tape, filed))
+    (any one in filed { one.tape == tape }) or (older.tapes.has(tape) and is_further(tape, filed))
   }
 
   in_order = filed.sorted_by(one => (one.place, one.tape.number))
-  var tapes = Map.of(@tapes, tape => (tape.number, tape))
+  var tapes = Map.of(older.tapes, tape => (tape.number, tape))
   for done, one in in_order {
-    invariant tapes.size >= @tapes.size and every at, tape in @tapes {
+    invariant tapes.size >= older.tapes.size and every at, tape in older.tapes {
       tapes.keys()[at] == tape.number and tapes[tape.number].reach() >= tape.reach()
     }
 
@@ -309,14 +260,14 @@ pub fn Library.with_filed(self, filed: [Filed]) -> Library {
     invariant every number, tape in tapes {
       tape.number == number
         and ((any other in filed { other.tape == tape })
-          or (@tapes.has(tape) and is_further(tape, in_order[..done])))
+          or (older.tapes.has(tape) and is_further(tape, in_order[..done])))
     }
 
-    if tapes.get(one.tape.number) is some(older) and older.reach() > one.tape.reach() { continue }
+    if tapes.get(one.tape.number) is some(kept) and kept.reach() > one.tape.reach() { continue }
     tapes[one.tape.number] = one.tape
   }
 
-  Library { tapes: tapes.values(), set_aside: @set_aside }
+  Library { tapes: tapes.values() }
 }
 
 spec fn is_further(tape: Mixtape, filed: [Filed]) -> Bool {
@@ -343,7 +294,6 @@ pub fn Backlog.library(self) -> Library {
   }
 
   claim every tape in @saved.tapes { @unsaved.has(tape.number) or result.tapes.has(tape) }
-  claim result.set_aside == @saved.set_aside
 
   var library = copy @saved
   for _, tape in @unsaved { library.put(tape) }
@@ -381,7 +331,6 @@ pub fn Backlog.catch_up(edit self, take now: Library) -> List<DealNumber> {
 
   // Nothing that another tab has saved is erased. A saved tape is replaced only by this tab's own
   // version of that very tape.
-  claim @library().set_aside == now.set_aside
   claim every tape in now.tapes {
     @library().tapes.has(tape) or (was.saved.tapes.has(tape) and was.unsaved.has(tape.number))
   }

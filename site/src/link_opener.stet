@@ -4,6 +4,7 @@ import ./deck { DealNumber }
 import ./friends
 import ./inbox { Inbox }
 import ./link
+import ./saving/older { OlderFriends }
 import ./session
 
 pub var links_opened = 0
@@ -18,6 +19,7 @@ task open_link {
   // Whatever a link holds, it changes none of the player's tapes and takes away no friend's.
   claim never uses session.change
   claim never uses Inbox.remove
+  claim never uses OlderFriends.remove
 
   fragment = router.fragment()
   if not link.has_tape(fragment) { return }

@@ -13,6 +13,7 @@ import ./game { CardId, End, Move }
 import ./label { LabelEdit }
 import ./library { Backlog, Filed, Library, Mixtape }
 import ./player_name
+import ./saving/older { OlderTapes, read_tapes }
 import ./score { Outcome }
 import ./sound
 
@@ -20,9 +21,9 @@ const tapes_key = "tapes"
 
 // Earlier releases saved every tape in this one list. A browser puts off writing a large text to
 // the disk, and all that follows it, so now a tape that changes is filed by itself.
-live older = storage.slot(tapes_key, Library(), from_text: library.read, shows_notice: false)
+live older = storage.slot(tapes_key, OlderTapes(), from_text: read_tapes, shows_notice: false)
 live filed = drawer<Filed>("tape/")
-live saved = @older.value.with_filed(@filed.all)
+live saved = library.with_filed(@older.value, @filed.all)
 
 // The keys of both begin with this.
 live other_tabs = storage.watch("tape", on.outside_change: catch_up())
@@ -42,7 +43,7 @@ pub live number = @linked_deal else @opening_deal
 pub live all_tapes = @collection.tapes
 
 pub live has_damaged_tapes =
-  @older.is_unreadable or @filed.has_unreadable or not @collection.set_aside.is_empty()
+  @older.is_unreadable or @filed.has_unreadable or not @older.value.set_aside.is_empty()
 
 pub live has_unsaved = @backlog is not none
 pub live mixtape = @collection.tape(@number)

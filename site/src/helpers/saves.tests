@@ -4,6 +4,7 @@ import test_tabs { BrowserTab }
 import ../deck { DealNumber }
 import ../label { Label }
 import ../library { Filed, Library, Mixtape }
+import ../saving/older { OlderTapes, read_tapes }
 import ./recipes { Recipe, take_of }
 
 // The page files each tape under a key of its own. Earlier releases saved them all in one list.
@@ -45,12 +46,15 @@ pub fn all_stored(tab: BrowserTab) -> Map<Text, Text> {
   Map.of(tab.stored_keys(:local), key => (key, tab.stored(:local, key) else panic("it's listed")))
 }
 
+pub fn saved_older(tab: BrowserTab) -> OlderTapes {
+  text = tab.stored(:local, "tapes") else return OlderTapes()
+  read_tapes(text) else panic("the list can't be read")
+}
+
 pub fn saved_library(tab: BrowserTab) -> Library {
-  older = library.read(tab.stored(:local, "tapes") else "\{}") else panic("the list can't be read")
   texts = all_stored(tab).filter((key, _) => key.starts_with("tape/")).values()
-  older.with_filed(
-    texts.map(text => json.try_decode<Filed>(text) else panic("a tape can't be read"))
-  )
+  filed = texts.map(text => json.try_decode<Filed>(text) else panic("a tape can't be read"))
+  library.with_filed(saved_older(tab), filed)
 }
 
 // The writes that would turn `was` into `now`. A key that's gone has none.

@@ -8,8 +8,8 @@ import ../helpers/player {
 }
 import ../helpers/recipes { level, losing, rewound, winning }
 import ../helpers/saves {
-  Layout, all_stored, cut_short, older_friends_list, saved_library, store_all, store_tape_texts,
-  store_tapes,
+  Layout, all_stored, cut_short, older_friends_list, saved_library, saved_older, store_all,
+  store_tape_texts, store_tapes,
 }
 import ../label { Label }
 import ../library { Mixtape }
@@ -76,7 +76,7 @@ test "a saved count of takes that no play could reach is treated as damage" {
   tab.press("right")
   expect match layout {
     :filed => tab.stored(:local, "tape/unread/1")?.contains(damaged) == true
-    :older => saved_library(tab).set_aside == [damaged]
+    :older => saved_older(tab).set_aside == [damaged]
   }
 }
 
@@ -110,8 +110,8 @@ test "a damaged tape in an earlier release's list takes no other with it, and is
   tab.click("Add to the left end")
   tab.visit("/?deal=1")
   expect tab.is_visible("Demo tape: 52")
-  kept = saved_library(tab)
-  expect kept.tapes.map(tape => Int(tape.number)) == [1, 2] and kept.set_aside == [damaged]
+  expect saved_library(tab).tapes.map(tape => Int(tape.number)) == [1, 2]
+  expect saved_older(tab).set_aside == [damaged]
 }
 
 test "an earlier release's list that can't be split into tapes is kept aside at the next save" {
@@ -146,7 +146,7 @@ test "of two tapes for one deal in an earlier release's list, the first opens, a
   tab.click("Shelf")
   expect tab.texts(css(".words b")) == ["One"]
   expect tab.is_visible(notice)
-  expect saved_library(tab).set_aside == [second]
+  expect saved_older(tab).set_aside == [second]
 }
 
 test "a damaged tape in an earlier release's list of friends' is reported, and costs no other" {

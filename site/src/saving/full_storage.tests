@@ -8,7 +8,9 @@ import ../helpers/player {
   win_deal_1,
 }
 import ../helpers/recipes { level, other_winner, rewound, winning }
-import ../helpers/saves { all_stored, older_friends_list, saved_library, store_all, store_tapes }
+import ../helpers/saves {
+  all_stored, older_friends_list, saved_library, saved_older, store_all, store_tapes,
+}
 import ../label { Label }
 import ../library { Mixtape }
 
@@ -95,8 +97,8 @@ test "a tab that missed another's save still erases none of it as it catches up"
   expect tape_titles(tab).size == 2
   tab.back()
   expect tape_titles(tab).join("/") == titles
-  kept = saved_library(tab)
-  expect kept.tape(deal).moves == [:add(2, :left)] and kept.set_aside == [`{"number":0}`]
+  expect saved_library(tab).tape(deal).moves == [:add(2, :left)]
+  expect saved_older(tab).set_aside == [`{"number":0}`]
 }
 
 test "unsaved work outlasts a storage that's been cleared or damaged meanwhile" {
