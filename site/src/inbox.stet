@@ -1,12 +1,9 @@
 // The tapes that friends have sent, and what may be seen of them.
-import json { Json }
 import ./deck { DealNumber }
-import ./drawer { Keyed }
 import ./game { Game }
 import ./label { Label }
 import ./library { Mixtape }
 import ./rulebook { progress }
-import ./saving/older { OlderFriends }
 import ./score { Outcome }
 import ./takes { Take }
 
@@ -14,6 +11,11 @@ import ./takes { Take }
 pub type Inbox { tapes: Map<Take, Label> = Map() }
 
 pub fn Inbox.new() -> Inbox { Inbox {} }
+
+pub fn Inbox.of(take tapes: Map<Take, Label>) -> Inbox { Inbox { tapes } }
+
+// This is for saving a tape, sealed or not, so package.stet keeps it from the views.
+pub fn Inbox.label(self, sent: Take) -> Label? { @tapes.get(sent) }
 
 // Keeps a tape, or brings a kept one's label up to date. The player's `own` isn't added.
 pub fn Inbox.receive(edit self, sent: Take, label: Label, own: Take?) {
@@ -33,153 +35,6 @@ pub fn Inbox.remove(edit self, gone: Take) {
   claim not @tapes.has(gone)
 
   @tapes.retain((sent, _) => sent != gone)
-}
-
-// What has become of one friend's tape. Each is saved by itself.
-pub type Note {
-  pub readonly sent: Take,
-  // This is none if the tape has been removed.
-  label: Label?,
-  // When it arrived, in milliseconds. A tape that keeps its place in the older list has none.
-  arrived: Int?,
-}
-
-pub Note is Json { is_saved = true }
-
-pub Note is Keyed {
-  fn key(self) -> Text { @sent.key() }
-}
-
-pub fn Note.is_removal(self) -> Bool { @label is none }
-
-// Friends' tapes as one tab has them. Earlier releases saved them all in one `older` list. The
-// `saved` notes go over that, and the notes that this tab has yet to save go over both.
-pub type Ledger { older: OlderFriends, saved: Map<Take, Note>, unsaved: Map<Take, Note> = Map() }
-  claim every sent, note in @unsaved {
-    note.sent == sent and note.label != saved_label(@older, @saved, sent)
-  }
-
-fn saved_label(older: OlderFriends, saved: Map<Take, Note>, sent: Take) -> Label? {
-  if saved.get(sent) is some(note) { note.label } else { older.tapes.get(sent) }
-}
-
-fn by_take(notes: [Note]) -> Map<Take, Note> { Map.of(notes, note => (note.sent, note)) }
-
-pub fn Ledger.new(take older: OlderFriends, saved: [Note]) -> Ledger {
-  Ledger { older, saved: by_take(saved) }
-}
-
-fn Ledger.label(self, sent: Take) -> Label? {
-  if @unsaved.get(sent) is some(note) { note.label } else { saved_label(@older, @saved, sent) }
-}
-
-// What the tab shows.
-pub fn Ledger.inbox(self) -> Inbox {
-  claim every sent: Take { result.tapes.get(sent) == @label(sent) }
-
-  var notes = copy @saved
-  for sent, note in @unsaved {
-    invariant every other: Take {
-      notes.get(other)
-        == if @unsaved.has(other) and not _rest.has(other) {
-          @unsaved.get(other)
-        } else {
-          @saved.get(other)
-        }
-    }
-
-    notes[sent] = note
-  }
-
-  with_notes(@older, notes)
-}
-
-fn with_notes(older: OlderFriends, notes: Map<Take, Note>) -> Inbox {
-  claim every sent: Take { result.tapes.get(sent) == saved_label(older, notes, sent) }
-
-  // A tape that was removed and has come back gives up its old place.
-  var inbox = Inbox { tapes: older.tapes }
-  inbox.tapes.retain((sent, _) => {
-    not notes.has(sent) or (notes[sent].label is not none and notes[sent].arrived is none)
-  })
-
-  arrivals = in_order(notes)
-  for done, sent in arrivals {
-    invariant every other: Take {
-      inbox.tapes.get(other) == saved_label(older, notes, other)
-        or (arrivals[done..].has(other) and notes[other].label is not none)
-    }
-
-    if notes[sent].label is some(label) { inbox.tapes[sent] = label }
-  }
-
-  inbox
-}
-
-// Tapes that arrived at one instant go by their keys, so that every tab agrees.
-fn in_order(notes: Map<Take, Note>) -> List<Take> {
-  claim every sent: Take { result.has(sent) == notes.has(sent) }
-
-  turns = notes.map((sent, note) => (note.arrived else 0, sent.key(), sent))
-  turns.sorted_by(turn => (turn.0, turn.1[..])).map(turn => turn.2)
-}
-
-// Takes one tape from a `changed` copy of the inbox, to be saved.
-pub fn Ledger.hold(edit self, sent: Take, changed: Inbox, now: Int) {
-  claim identical(@older, old @older) and identical(@saved, old @saved)
-  claim every other: Take {
-    @label(other) == if other == sent { changed.tapes.get(sent) } else { old @label(other) }
-  }
-
-  label = changed.tapes.get(sent)
-  if label == saved_label(@older, @saved, sent) {
-    @unsaved.retain((other, _) => other != sent)
-    return
-  }
-
-  arrived = if @label(sent) is none {
-    some(@next_arrival(now))
-  } else if @unsaved.has(sent) {
-    @unsaved[sent].arrived
-  } else {
-    @saved.get(sent)?.arrived
-  }
-
-  @unsaved[sent] = Note { sent, label, arrived }
-}
-
-// A new tape goes last, even if the device's clock has been put back.
-fn Ledger.next_arrival(self, now: Int) -> Int {
-  latest = (@saved.values() + @unsaved.values()).filter_map(note => note.arrived).max() else 0
-
-  // Only a damaged time has none after it, and a tie loses nothing.
-  max(now, latest.checked_add(1) else latest)
-}
-
-// Takes up what's saved now. Where the saved tape has changed too, what's saved stands.
-pub fn Ledger.catch_up(edit self, take older: OlderFriends, notes: [Note]) {
-  spec was = old self
-  claim identical(@older, older) and identical(@saved, by_take(notes))
-  claim every sent: Take {
-    @label(sent)
-      == if saved_label(@older, @saved, sent) == saved_label(was.older, was.saved, sent) {
-        was.label(sent)
-      } else {
-        saved_label(@older, @saved, sent)
-      }
-  }
-
-  saved = by_take(notes)
-  @unsaved.retain((sent, _) => saved_label(older, saved, sent) == saved_label(@older, @saved, sent))
-  (@older, @saved) = (older, saved)
-}
-
-// Removals come first, since they may make room for the rest.
-pub fn Ledger.to_save(self) -> List<Note> {
-  // There's none just when every tape that the tab shows is as it's saved.
-  claim result.is_empty() == every sent: Take { @label(sent) == saved_label(@older, @saved, sent) }
-
-  @unsaved.values().sorted_by(note => not note.is_removal())
 }
 
 // All that shows of a friend's tape while it's sealed.

@@ -2,11 +2,9 @@
 // can't change a hidden tempo or give back a pencil.
 import json { Json }
 import ./deck { DealNumber, deal }
-import ./drawer { Keyed }
 import ./game { Game, Move, replay }
 import ./label { Label, LabelEdit, tidy }
 import ./rulebook { is_legal, progress }
-import ./saving/older { OlderTapes }
 
 // Nobody could play this many. The limit is there so that a damaged count is noticed.
 pub const most_retakes = 999_999_999
@@ -120,6 +118,12 @@ spec fn leaves_others_alone(was: Library, now: Library, number: DealNumber) -> B
 
 pub fn Library.new() -> Library { Library {} }
 
+pub fn Library.of(take tapes: List<Mixtape>) -> Library {
+  proved require is_one_per_deal(tapes)
+
+  Library { tapes }
+}
+
 // A deal that hasn't been begun gives a blank tape.
 pub fn Library.tape(self, number: DealNumber) -> Mixtape {
   claim result.number == number
@@ -203,151 +207,4 @@ pub fn Library.record_over(edit self, shown: Mixtape) -> Bool {
   if not tape.game().is_flipped or tape.retakes == most_retakes { return false }
   @put(Mixtape { ..tape, moves: [], retakes: tape.retakes + 1 })
   true
-}
-
-// A tape as it's saved, by itself. Its `place` puts the deals in the order that they were begun.
-pub data Filed { place: Int, tape: Mixtape }
-
-pub Filed is Json { is_saved = true }
-
-pub Filed is Keyed {
-  fn key(self) -> Text { "{@tape.number}" }
-}
-
-// A tape keeps its place among those that are `filed`, and a new one goes last.
-pub fn Mixtape.filed_among(self, filed: [Filed]) -> Filed {
-  claim result.tape == self
-
-  if filed.first_where(other => other.tape.number == @number) is some(kept) {
-    return Filed { place: kept.place, tape: self }
-  }
-
-  // Only a damaged place has none after it, and a tie loses nothing.
-  last = filed.map(other => other.place).max() else 0
-  Filed { place: last.checked_add(1) else last, tape: self }
-}
-
-// No move or retake makes this less.
-fn Mixtape.reach(self) -> (Int, Bool, Int) { (@retakes, @moves.has(:flip), @moves.size) }
-
-// Earlier releases saved the whole library at once. This lays the tapes that have been `filed`
-// since over it. A tab that's still running one of those can go on saving, so the further tape
-// stands.
-pub fn with_filed(older: OlderTapes, filed: [Filed]) -> Library {
-  // No deal is lost or set back, and the older ones keep their places.
-  claim result.tapes.size >= older.tapes.size
-  claim every at, tape in older.tapes {
-    result.tapes[at].number == tape.number and result.tapes[at].reach() >= tape.reach()
-  }
-
-  claim every one in filed {
-    any tape in result.tapes { tape.number == one.tape.number }
-  }
-
-  // Each tape is just as it was saved, and an older one stands only if none that's filed is as far.
-  claim every tape in result.tapes {
-    (any one in filed { one.tape == tape }) or (older.tapes.has(tape) and is_further(tape, filed))
-  }
-
-  in_order = filed.sorted_by(one => (one.place, one.tape.number))
-  var tapes = Map.of(older.tapes, tape => (tape.number, tape))
-  for done, one in in_order {
-    invariant tapes.size >= older.tapes.size and every at, tape in older.tapes {
-      tapes.keys()[at] == tape.number and tapes[tape.number].reach() >= tape.reach()
-    }
-
-    invariant every other in in_order[..done] { tapes.has(other.tape.number) }
-    invariant every number, tape in tapes {
-      tape.number == number
-        and ((any other in filed { other.tape == tape })
-          or (older.tapes.has(tape) and is_further(tape, in_order[..done])))
-    }
-
-    if tapes.get(one.tape.number) is some(kept) and kept.reach() > one.tape.reach() { continue }
-    tapes[one.tape.number] = one.tape
-  }
-
-  Library { tapes: tapes.values() }
-}
-
-spec fn is_further(tape: Mixtape, filed: [Filed]) -> Bool {
-  every one in filed {
-    one.tape.number != tape.number or tape.reach() > one.tape.reach()
-  }
-}
-
-// What a tab has changed and couldn't save. It's kept apart from what is saved, tape by tape, since
-// other tabs may go on saving.
-pub type Backlog { saved: Library, unsaved: Map<DealNumber, Mixtape> = Map() }
-  claim every number, tape in @unsaved { tape.number == number }
-
-pub fn Backlog.new(take saved: Library) -> Backlog {
-  claim result.saved == saved and result.unsaved.is_empty()
-
-  Backlog { saved }
-}
-
-// What the tab shows, and will save when it can.
-pub fn Backlog.library(self) -> Library {
-  claim every number: DealNumber {
-    result.tape(number) == (@unsaved.get(number) else @saved.tape(number))
-  }
-
-  claim every tape in @saved.tapes { @unsaved.has(tape.number) or result.tapes.has(tape) }
-
-  var library = copy @saved
-  for _, tape in @unsaved { library.put(tape) }
-  library
-}
-
-pub fn Backlog.to_save(self) -> List<Mixtape> {
-  claim every number: DealNumber {
-    result.has(@library().tape(number)) or @library().tape(number) == @saved.tape(number)
-  }
-
-  @unsaved.values()
-}
-
-// Keeps this tab's version of a tape. One that's the same as the saved one has nothing to lose.
-pub fn Backlog.hold(edit self, take tape: Mixtape) {
-  claim @saved == old @saved
-  claim every number: DealNumber {
-    @library().tape(number)
-      == if number == tape.number { tape } else { old @library().tape(number) }
-  }
-
-  if tape == @saved.tape(tape.number) {
-    @unsaved.retain((number, _) => number != tape.number)
-  } else {
-    @unsaved[tape.number] = tape
-  }
-}
-
-// Takes up what's saved `now`. Where another tab has saved a tape that this one has changed, the
-// saved tape stands. Returns those deals.
-pub fn Backlog.catch_up(edit self, take now: Library) -> List<DealNumber> {
-  spec was = old self
-  claim @saved == now
-
-  // Nothing that another tab has saved is erased. A saved tape is replaced only by this tab's own
-  // version of that very tape.
-  claim every tape in now.tapes {
-    @library().tapes.has(tape) or (was.saved.tapes.has(tape) and was.unsaved.has(tape.number))
-  }
-
-  // No unsaved work goes without a word, or for any other reason.
-  claim every number, tape in was.unsaved { result.has(number) or @library().tape(number) == tape }
-  claim every number: DealNumber {
-    result.has(number)
-      == (was.unsaved.has(number)
-        and any tape in now.tapes { tape.number == number and not was.saved.tapes.has(tape) })
-  }
-
-  dropped = @unsaved.keys().filter(number => {
-    now.tapes.any(tape => tape.number == number and not @saved.tapes.has(tape))
-  })
-
-  @unsaved.retain((number, _) => not dropped.has(number))
-  @saved = now
-  dropped
 }

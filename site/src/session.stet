@@ -1,36 +1,21 @@
 // The player's tapes, and the one that's on the table. The address says which that is.
 import locale
 import router
-import storage
 import time
-import widgets/toasts
-import ./daily { deal_name }
+import ./daily
 import ./deck { DealNumber }
 import ./dj
-import ./drawer { drawer, put_away }
 import ./friends
 import ./game { CardId, End, Move }
 import ./label { LabelEdit }
-import ./library { Backlog, Filed, Library, Mixtape }
-import ./player_name
-import ./saving/older { OlderTapes, read_tapes }
+import ./library { Library, Mixtape }
+import ./saving/keeper { keeper }
+import ./saving/older_storage
+import ./saving/own_ledger { OwnLedger }
 import ./score { Outcome }
 import ./sound
 
-const tapes_key = "tapes"
-
-// Earlier releases saved every tape in this one list. A browser puts off writing a large text to
-// the disk, and all that follows it, so now a tape that changes is filed by itself.
-live older = storage.slot(tapes_key, OlderTapes(), from_text: read_tapes, shows_notice: false)
-live filed = drawer<Filed>("tape/")
-live saved = library.with_filed(@older.value, @filed.all)
-
-// The keys of both begin with this.
-live other_tabs = storage.watch("tape", on.outside_change: catch_up())
-
-// There's one only while this tab has a tape that it couldn't save.
-var backlog: Backlog? = none
-live collection = @backlog?.library() else @saved
+live saves = keeper<OwnLedger>(:player, older_storage.lists)
 
 // This is read once, so midnight doesn't take a tape away from someone who's making it.
 var opening_deal = todays_deal()
@@ -40,13 +25,11 @@ pub live linked_deal = read_deal(router.query("deal"))
 pub live has_bad_link = router.query("deal") is not none and @linked_deal is none
 pub live number = @linked_deal else @opening_deal
 
-pub live all_tapes = @collection.tapes
+pub live all_tapes = @saves.shown.tapes
+pub live has_damaged_tapes = @saves.has_damaged_tapes
+pub live has_unsaved = not @saves.unsaved.is_empty()
 
-pub live has_damaged_tapes =
-  @older.is_unreadable or @filed.has_unreadable or not @older.value.set_aside.is_empty()
-
-pub live has_unsaved = @backlog is not none
-pub live mixtape = @collection.tape(@number)
+pub live mixtape = @saves.shown.tape(@number)
 pub live current = @mixtape.game()
 pub live outcome = outcome_of(@number)
 pub live tape = @current.tape()
@@ -61,7 +44,7 @@ pub live dj_outcome = if @current.is_flipped { some(@dj_tape) } else { none }
 pub live chosen = @hand.first_where(card => card.id == @picked) else @hand[0]
 
 // This takes a deal and not a game or a tape, since a view could flip a copy of either.
-pub fn outcome_of(deal: DealNumber) -> Outcome? { score.outcome(@collection.tape(deal).game()) }
+pub fn outcome_of(deal: DealNumber) -> Outcome? { score.outcome(@saves.shown.tape(deal).game()) }
 
 fn read_deal(text: Text?) -> DealNumber? { DealNumber.of(try text?.to_int()) }
 
@@ -77,42 +60,11 @@ pub fn open(number: DealNumber) {
 
 pub fn open_random() { open(1 + Random.below(daily.last_random_deal)) }
 
-fn catch_up() {
-  @older.read_again()
-  @filed.read_again()
-  for deal in settle_backlog() {
-    toasts.show(
-      "Another tab has saved a tape ({deal_name(deal)}), so your unsaved changes to it here were dropped.",
-      kind: :warning,
-      duration: 0s,
-    )
-  }
-}
-
-// Lets go of each unsaved tape whose deal has been saved since, and returns those deals.
-fn settle_backlog() -> List<DealNumber> {
-  var unsaved = @backlog else return []
-  settled = unsaved.catch_up(@saved)
-  @backlog = if unsaved.to_save().is_empty() { none } else { unsaved }
-  settled
-}
-
-// Changes one deal's tape, and saves it along with any that couldn't be saved before.
+// This saves friends' unsaved tapes too. The reverse isn't so, since no link may change the
+// player's.
 fn change<R: Owned>(deal: DealNumber, make_change: pure fn(edit Library) -> R) -> R {
-  // A tab can miss a save, as when it's frozen.
-  catch_up()
-  var tapes = copy @collection
-  answer = make_change(edit tapes)
-
-  var unsaved = @backlog else Backlog(@saved)
-  unsaved.hold(tapes.tape(deal))
-  for tape in unsaved.to_save() { @filed.put(tape.filed_among(@filed.all)) }
-  if @older.is_unreadable { put_away(tapes_key) }
-  @backlog = unsaved
-  _ = settle_backlog()
-
+  answer = @saves.change(deal, make_change)
   friends.save_again()
-  player_name.save_again()
   answer
 }
 

@@ -3,8 +3,9 @@ import json
 import test_tabs { BrowserTab }
 import ../deck { DealNumber }
 import ../label { Label }
-import ../library { Filed, Library, Mixtape }
-import ../saving/older { OlderTapes, read_tapes }
+import ../library { Library, Mixtape }
+import ../saving/older { OlderFriends, OlderLists, OlderTapes, read_tapes }
+import ../saving/own_ledger { FiledMixtape, OwnLedger }
 import ./recipes { Recipe, take_of }
 
 // The page files each tape under a key of its own. Earlier releases saved them all in one list.
@@ -53,8 +54,8 @@ pub fn saved_older(tab: BrowserTab) -> OlderTapes {
 
 pub fn saved_library(tab: BrowserTab) -> Library {
   texts = all_stored(tab).filter((key, _) => key.starts_with("tape/")).values()
-  filed = texts.map(text => json.try_decode<Filed>(text) else panic("a tape can't be read"))
-  library.with_filed(saved_older(tab), filed)
+  filed = texts.map(text => json.try_decode<FiledMixtape>(text) else panic("a tape can't be read"))
+  OwnLedger.load(OlderLists { own: saved_older(tab), friends: OlderFriends() }, filed).shown()
 }
 
 // The writes that would turn `was` into `now`. A key that's gone has none.

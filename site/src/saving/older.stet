@@ -16,13 +16,15 @@ pub type OlderTapes {
   claim is_one_per_deal(@tapes)
 
 pub type OlderFriends {
-  pub readonly tapes: Map<Take, Label> = Map(),
+  internal readonly tapes: Map<Take, Label> = Map(),
   pub readonly set_aside: List<Text> = [],
 }
 
 pub OlderTapes is Json
 
 pub OlderFriends is Json
+
+pub data OlderLists { own: OlderTapes, friends: OlderFriends }
 
 pub fn OlderTapes.new() -> OlderTapes { OlderTapes {} }
 
@@ -104,4 +106,9 @@ pub fn OlderFriends.remove(edit self, gone: Take) {
   claim @set_aside == old @set_aside
 
   @tapes.retain((sent, _) => sent != gone)
+}
+
+// How far along a tape is, to tell a filed one from the list's. No move or retake makes this less.
+pub fn reach(tape: Mixtape) -> (Int, Bool, Int) {
+  (tape.retakes, tape.moves.has(:flip), tape.moves.size)
 }

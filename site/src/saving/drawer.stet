@@ -1,5 +1,6 @@
 // Keeps many values in the browser's plain storage, each under a key of its own. So tabs that save
-// different values at one instant can't write over each other.
+// different values at one instant can't write over each other. And each write is small, where a
+// browser would put off writing a large text to the disk, and all that follows it.
 import json { Json }
 
 pub trait Keyed { key(self) -> Text uses nothing }
@@ -35,17 +36,19 @@ pub helper drawer<T: Keyed + Json + Copy + Owned>(prefix: Str) {
   // The owner calls this when another tab may have saved.
   pub fn read_again() { @entries = read(@entries) }
 
-  // These two leave `all` as it was if the browser refuses.
-  pub fn put(value: T) {
+  // These two give false if the browser refuses, and leave `all` as it was.
+  pub fn put(value: T) -> Bool {
     (key, text) = (prefix + value.key(), json.encode(value))
-    if set_aside(value.key()) and Storage.set(:local, key, text) {
-      @entries[key] = Entry { text, value }
-    }
+    is_saved = set_aside(value.key()) and Storage.set(:local, key, text)
+    if is_saved { @entries[key] = Entry { text, value } }
+    is_saved
   }
 
-  pub fn remove(value: T) {
+  pub fn remove(value: T) -> Bool {
     key = prefix + value.key()
-    if set_aside(value.key()) and Storage.set(:local, key, none) { @entries.swap_remove(key) }
+    is_saved = set_aside(value.key()) and Storage.set(:local, key, none)
+    if is_saved { @entries.swap_remove(key) }
+    is_saved
   }
 
   // Copies a damaged text out of harm's way, so that it can be mended. Gives false if it couldn't.
@@ -59,10 +62,4 @@ pub helper drawer<T: Keyed + Json + Copy + Owned>(prefix: Str) {
     @entries[aside] = damaged
     true
   }
-}
-
-// Moves the text of a slot that can't be read to where the slot would have put it, if there's room.
-pub fn put_away(key: Str) {
-  text = Storage.get(:local, key) else return
-  if Storage.set(:local, "{key}.unread", text) { _ = Storage.set(:local, key, none) }
 }

@@ -1,0 +1,158 @@
+// The ledger of the player's own tapes. ledger.stet says how it differs from the friends'.
+import json { Json }
+import ../deck { DealNumber }
+import ../library { Library, Mixtape }
+import ./drawer { Keyed }
+import ./ledger { Filing, Ledger }
+import ./older { OlderLists, reach }
+
+// A tape as it's saved, by itself. Its `place` puts the deals in the order that they were begun.
+pub type FiledMixtape { place: Int, tape: Mixtape }
+
+pub FiledMixtape is Json { is_saved = true }
+
+pub FiledMixtape is Keyed {
+  fn key(self) -> Text { "{@tape.number}" }
+}
+
+pub type OwnLedger {
+  older: Map<DealNumber, Mixtape>,
+  filed: Map<DealNumber, FiledMixtape>,
+  unsaved: Map<DealNumber, Mixtape> = Map(),
+}
+  claim every number, tape in @older { tape.number == number }
+  claim every number, one in @filed { one.tape.number == number }
+  claim every number, tape in @unsaved { tape.number == number }
+
+// A tab that's running an earlier release can go on saving, so the further tape stands.
+fn OwnLedger.saved(self, number: DealNumber) -> Mixtape? {
+  one = @filed.get(number) else return @older.get(number)
+  if @older.get(number) is some(tape) and reach(tape) > reach(one.tape) { tape } else { one.tape }
+}
+
+fn OwnLedger.tape(self, number: DealNumber) -> Mixtape? {
+  if @unsaved.get(number) is some(tape) { tape } else { @saved(number) }
+}
+
+pub OwnLedger is Ledger {
+  Id = DealNumber
+  Tapes = Library
+  Filed = FiledMixtape
+
+  fn load(older: OlderLists, filed: [FiledMixtape]) -> OwnLedger {
+    // No deal is lost or set back, and the older ones keep their places.
+    spec tapes = result.shown().tapes
+    claim tapes.size >= older.own.tapes.size and every at, tape in older.own.tapes {
+      tapes[at].number == tape.number and reach(tapes[at]) >= reach(tape)
+    }
+
+    claim every one in filed {
+      any tape in tapes { tape.number == one.tape.number }
+    }
+
+    // Each tape is just as it was saved, and an older one stands only if none that's filed is as
+    // far.
+    claim every tape in tapes {
+      (any one in filed { one.tape == tape })
+        or (older.own.tapes.has(tape) and is_further(tape, filed))
+    }
+
+    OwnLedger {
+      older: Map.of(older.own.tapes, tape => (tape.number, tape)),
+      filed: Map.of(filed, one => (one.tape.number, one)),
+    }
+  }
+
+  fn shown(self) -> Library {
+    claim every number: DealNumber { result.tape(number) == (@tape(number) else blank(number)) }
+
+    Library.of(@order().map(number => @tape(number) else panic("only a tape has a place")))
+  }
+
+  fn hold(edit self, number: DealNumber, changed: Library, now: Int) {
+    claim identical(@older, old @older) and identical(@filed, old @filed)
+    claim every other: DealNumber {
+      @shown().tape(other)
+        == if other == number { changed.tape(number) } else { old @shown().tape(other) }
+    }
+
+    tape = changed.tape(number)
+    if @saved(number) == tape {
+      @unsaved.retain((other, _) => other != number)
+    } else if @tape(number) is not none or tape != blank(number) {
+      @unsaved[number] = tape
+    }
+  }
+
+  fn to_save(self) -> List<DealNumber> {
+    claim every number: DealNumber { result.has(number) or @tape(number) == @saved(number) }
+
+    @unsaved.keys()
+  }
+
+  // A tape keeps its place among those that are filed, and a new one goes last.
+  fn filing(self, number: DealNumber) -> Filing<FiledMixtape> { :put(@filed_as(number)) }
+
+  fn mark_saved(edit self, number: DealNumber) {
+    @filed[number] = @filed_as(number)
+    @unsaved.retain((other, _) => other != number)
+  }
+
+  fn catch_up(edit self, older: OlderLists, filed: [FiledMixtape]) -> List<DealNumber> {
+    spec was = old self
+    spec loaded = OwnLedger.load(older, filed)
+    claim identical(@older, loaded.older) and identical(@filed, loaded.filed)
+
+    // Nothing that another tab has saved is erased. A saved tape is replaced only by this tab's own
+    // version of that very tape.
+    claim every number: DealNumber {
+      if @saved(number) is some(tape) {
+        @tape(number) == tape or (was.saved(number) == tape and was.unsaved.has(number))
+      }
+    }
+
+    // No unsaved work goes without a word, or for any other reason.
+    claim every number, tape in was.unsaved { result.has(number) or @tape(number) == tape }
+    claim every number: DealNumber {
+      result.has(number)
+        == (was.unsaved.has(number)
+          and @saved(number) is not none
+          and @saved(number) != was.saved(number))
+    }
+
+    now = OwnLedger.load(older, filed)
+    dropped = @unsaved.keys().filter(number => {
+      now.saved(number) is not none and now.saved(number) != @saved(number)
+    })
+
+    @unsaved.retain((number, _) => not dropped.has(number))
+    (@older, @filed) = (take now.older, take now.filed)
+    dropped
+  }
+}
+
+fn blank(number: DealNumber) -> Mixtape { Library().tape(number) }
+
+fn OwnLedger.order(self) -> List<DealNumber> {
+  places = @filed.map((number, one) => (one.place, number)).sorted()
+  @older.keys()
+    + places.map(place => place.1).filter(number => not @older.has(number))
+    + @unsaved.keys().filter(number => not @older.has(number) and not @filed.has(number))
+}
+
+fn OwnLedger.filed_as(self, number: DealNumber) -> FiledMixtape {
+  FiledMixtape { place: @filed.get(number)?.place else @next_place(), tape: @unsaved[number] }
+}
+
+fn OwnLedger.next_place(self) -> Int {
+  last = @filed.map((_, one) => one.place).max() else 0
+
+  // Only a damaged place has none after it, and a tie loses nothing.
+  last.checked_add(1) else last
+}
+
+spec fn is_further(tape: Mixtape, filed: [FiledMixtape]) -> Bool {
+  every one in filed {
+    one.tape.number != tape.number or reach(tape) > reach(one.tape)
+  }
+}
