@@ -10,7 +10,7 @@ limits site
   // A friend's tape arrives only by a link.
   only site/src/link_opener may use site/src/friends.receive
 
-  // A sealed tape's label is read only to save it.
-  only site/src/saving/friend_ledger may use site/src/inbox.Inbox.label
+  // A sealed tape's moves and label are read only to save it.
+  only site/src/saving/friend_ledger may use site/src/inbox.Inbox.label, site/src/inbox.Inbox.takes
 
 ui site/

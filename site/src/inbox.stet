@@ -14,10 +14,13 @@ pub fn Inbox.new() -> Inbox { Inbox {} }
 
 pub fn Inbox.of(take tapes: Map<Take, Label>) -> Inbox { Inbox { tapes } }
 
-// This is for saving a tape, sealed or not, so package.stet keeps it from the views.
+// These two are for saving a tape, sealed or not, so package.stet keeps them from the views.
+pub fn Inbox.takes(self) -> List<Take> { @tapes.keys() }
+
 pub fn Inbox.label(self, sent: Take) -> Label? { @tapes.get(sent) }
 
 // Keeps a tape, or brings a kept one's label up to date. The player's `own` isn't added.
+// The page changes a copy, which saving/friend_order.stet proves to be what it then shows.
 pub fn Inbox.receive(edit self, sent: Take, label: Label, own: Take?) {
   spec was = old @tapes
   claim @tapes.get(sent) == if was.has(sent) or own != sent { some(label) } else { none }

@@ -106,7 +106,8 @@ spec fn loses_nothing(was: Library, now: Library) -> Bool {
 }
 
 // Every other deal's tape is as it was, and in its place. At most this deal's first tape is new.
-spec fn leaves_others_alone(was: Library, now: Library, number: DealNumber) -> Bool {
+// The page changes a copy, which saving/own_ledger.stet proves to be what it then shows.
+pub spec fn leaves_others_alone(was: Library, now: Library, number: DealNumber) -> Bool {
   was.tapes.size <= now.tapes.size <= was.tapes.size + 1 and every at, tape in now.tapes {
     if at < was.tapes.size {
       tape == was.tapes[at] or (tape.number == number and was.tapes[at].number == number)

@@ -6,6 +6,8 @@ import ./label { Label, clipped, tidy }
 import ./library { Mixtape, most_retakes }
 import ./rulebook { is_legal, progress }
 
+part take_keys
+
 // These four tell one friend's tape from another, so a label isn't among them.
 pub type Take {
   pub readonly number: DealNumber,
@@ -66,18 +68,6 @@ pub fn Take.labeled(self, label: Label) -> Mixtape {
   claim result.retakes == @retakes and result.label == label
 
   Mixtape(@number, @moves, label, @retakes)
-}
-
-// No two takes have the same key. It names one in the browser's storage, so it can't change.
-pub fn Take.key(self) -> Text {
-  moves = @moves.map(move => match move {
-    :add(card, :left) => "{card}L"
-    :add(card, :right) => "{card}R"
-    :rewind => Text("W")
-    :flip => Text("F")
-  })
-
-  "{@number}/{@retakes}/{moves.join("")}/{@name}"
 }
 
 // A tape with no sender is the player's own.

@@ -8,6 +8,8 @@ import ./drawer { Keyed }
 import ./ledger { Filing, Ledger }
 import ./older { OlderLists }
 
+part friend_order
+
 // A friend's tape as it's saved, by itself.
 pub type FiledTake {
   sent: Take,
@@ -56,22 +58,12 @@ pub FriendLedger is Ledger {
 
   fn shown(self) -> Inbox {
     claim every sent: Take { result.label(sent) == @label(sent) }
+    claim @lists(result.takes())
 
     var newer = copy @filed
-    for sent, tape in @unsaved {
-      invariant every other: Take {
-        newer.get(other)
-          == if @unsaved.has(other) and not _rest.has(other) {
-            @unsaved.get(other)
-          } else {
-            @filed.get(other)
-          }
-      }
+    for sent, tape in @unsaved { newer[sent] = tape }
 
-      newer[sent] = tape
-    }
-
-    Inbox.of(laid_over(@older, newer))
+    Inbox.of(@laid_over(newer))
   }
 
   fn hold(edit self, sent: Take, changed: Inbox, now: Int) {
@@ -79,6 +71,21 @@ pub FriendLedger is Ledger {
     claim every other: Take {
       @label(other) == if other == sent { changed.label(sent) } else { old @label(other) }
     }
+
+    // A tape that stays keeps its place, a new one goes last, and a removal moves no other.
+    spec is_kept = changed.label(sent) is not none
+    spec is_plain = old @has_next_arrival() and not old @is_undoing(sent, changed.label(sent))
+    claim every was: List<Take> {
+      if (old self).lists(was) and not is_kept { @lists(was.filter(other => other != sent)) }
+    }
+
+    claim every was: List<Take> {
+      if (old self).lists(was) and is_kept and is_plain {
+        @lists(if was.has(sent) { was } else { was + [sent] })
+      }
+    }
+
+    claim every other: Take { other == sent or @turn(other) == old @turn(other) }
 
     label = changed.label(sent)
     if label == @saved(sent) {
@@ -116,12 +123,16 @@ pub FriendLedger is Ledger {
         and @saved(other) == if other == sent { @label(sent) } else { old @saved(other) }
     }
 
+    claim every takes: List<Take> { @lists(takes) == (old self).lists(takes) }
+
     filing = @filing(sent)
     @unsaved.retain((other, _) => other != sent)
     match filing {
       :put(tape) => @filed[sent] = tape
       :remove(_) => @filed.swap_remove(sent)
     }
+
+    prove every other: Take { @turn(other) == old @turn(other) }
   }
 
   fn catch_up(edit self, older: OlderLists, filed: [FiledTake]) -> List<DealNumber> {
@@ -131,47 +142,18 @@ pub FriendLedger is Ledger {
       @label(sent) == if @saved(sent) == was.saved(sent) { was.label(sent) } else { @saved(sent) }
     }
 
+    // If nothing has changed, neither has the order, however the browser lists its keys.
+    claim if identical(@older, was.older) and @filed == was.filed {
+      every takes: List<Take> { @lists(takes) == was.lists(takes) }
+    }
+
     now = FriendLedger.load(older, filed)
     @unsaved.retain((sent, _) => now.saved(sent) == saved_label(@older, @filed, sent))
     (@older, @filed) = (take now.older, take now.filed)
-    []
-  }
-}
-
-fn laid_over(older: Map<Take, Label>, newer: Map<Take, FiledTake>) -> Map<Take, Label> {
-  claim every sent: Take { result.get(sent) == saved_label(older, newer, sent) }
-
-  // A tape that was removed and has come back gives up its old place.
-  var tapes = copy older
-  tapes.retain((sent, _) => {
-    not newer.has(sent) or (newer[sent].label is not none and newer[sent].arrived is none)
-  })
-
-  arrivals = in_order(newer)
-  for done, sent in arrivals {
-    invariant every other: Take {
-      tapes.get(other) == saved_label(older, newer, other)
-        or (arrivals[done..].has(other) and newer[other].label is not none)
+    prove if identical(@older, was.older) and @filed == was.filed {
+      every sent: Take { @turn(sent) == was.turn(sent) }
     }
 
-    if newer[sent].label is some(label) { tapes[sent] = label }
+    []
   }
-
-  tapes
-}
-
-// Tapes that arrived at one instant go by their keys, so that every tab agrees.
-fn in_order(newer: Map<Take, FiledTake>) -> List<Take> {
-  claim every sent: Take { result.has(sent) == newer.has(sent) }
-
-  turns = newer.map((sent, tape) => (tape.arrived else 0, sent.key(), sent))
-  turns.sorted_by(turn => (turn.0, turn.1[..])).map(turn => turn.2)
-}
-
-// A new tape goes last, even if the device's clock has been put back.
-fn FriendLedger.next_arrival(self, now: Int) -> Int {
-  latest = (@filed.values() + @unsaved.values()).filter_map(tape => tape.arrived).max() else 0
-
-  // Only a damaged time has none after it, and a tie loses nothing.
-  max(now, latest.checked_add(1) else latest)
 }

@@ -1,10 +1,12 @@
 // The ledger of the player's own tapes. ledger.stet says how it differs from the friends'.
 import json { Json }
 import ../deck { DealNumber }
-import ../library { Library, Mixtape }
+import ../library { Library, Mixtape, leaves_others_alone }
 import ./drawer { Keyed }
 import ./ledger { Filing, Ledger }
 import ./older { OlderLists, reach }
+
+part own_order
 
 // A tape as it's saved, by itself. Its `place` puts the deals in the order that they were begun.
 pub type FiledMixtape { place: Int, tape: Mixtape }
@@ -26,6 +28,8 @@ pub type OwnLedger {
 
 // A tab that's running an earlier release can go on saving, so the further tape stands.
 fn OwnLedger.saved(self, number: DealNumber) -> Mixtape? {
+  claim (result is not none) == (@older.has(number) or @filed.has(number))
+
   one = @filed.get(number) else return @older.get(number)
   if @older.get(number) is some(tape) and reach(tape) > reach(one.tape) { tape } else { one.tape }
 }
@@ -47,14 +51,14 @@ pub OwnLedger is Ledger {
     }
 
     claim every one in filed {
-      any tape in tapes { tape.number == one.tape.number }
+      result.filed.has(one.tape.number) and any tape in tapes { tape.number == one.tape.number }
     }
 
     // Each tape is just as it was saved, and an older one stands only if none that's filed is as
     // far.
     claim every tape in tapes {
       (any one in filed { one.tape == tape })
-        or (older.own.tapes.has(tape) and is_further(tape, filed))
+        or (older.own.tapes.has(tape) and is_further(tape, result.filed.values()))
     }
 
     OwnLedger {
@@ -65,8 +69,11 @@ pub OwnLedger is Ledger {
 
   fn shown(self) -> Library {
     claim every number: DealNumber { result.tape(number) == (@tape(number) else blank(number)) }
+    claim result.tapes.size == @order().size and every at, number in @order() {
+      result.tapes[at].number == number and result.tapes[at] == @tape(number)
+    }
 
-    Library.of(@order().map(number => @tape(number) else panic("only a tape has a place")))
+    Library.of(@order().map(number => @tape(number) else blank(number)))
   }
 
   fn hold(edit self, number: DealNumber, changed: Library, now: Int) {
@@ -76,12 +83,28 @@ pub OwnLedger is Ledger {
         == if other == number { changed.tape(number) } else { old @shown().tape(other) }
     }
 
+    // Every other deal keeps its place on the shelf, and one that's just been begun goes last.
+    claim leaves_others_alone(old @shown(), @shown(), number)
+
+    // So all that a Library claims of a move, a label or a retake is true of what's shown.
+    claim if leaves_others_alone(old @shown(), changed, number)
+        and changed.tape(number) != blank(number) {
+      @shown() == changed
+    }
+
+    // A deal that's still blank, as after a refused move, isn't put on the shelf.
     tape = changed.tape(number)
     if @saved(number) == tape {
       @unsaved.retain((other, _) => other != number)
+      proof others_wait_in_turn(old self, self, number)
     } else if @tape(number) is not none or tape != blank(number) {
       @unsaved[number] = tape
+      prove @begun_here()
+        == old @begun_here() + if old @tape(number) is none { [number] } else { [] }
     }
+
+    prove @order() == old @order()
+      or (old @tape(number) is none and @order() == old @order() + [number])
   }
 
   fn to_save(self) -> List<DealNumber> {
@@ -94,8 +117,19 @@ pub OwnLedger is Ledger {
   fn filing(self, number: DealNumber) -> Filing<FiledMixtape> { :put(@filed_as(number)) }
 
   fn mark_saved(edit self, number: DealNumber) {
+    claim @filed.get(number)?.tape == old @unsaved.get(number)
+    claim every other: DealNumber { other == number or @tape(other) == old @tape(other) }
+
+    // Saving moves no deal, unless it's a new one and an earlier tape had to be left unsaved.
+    claim if old @has_next_place()
+        and (old @saved(number) is not none or old @to_save().first() == number) {
+      @order() == old @order()
+    }
+
     @filed[number] = @filed_as(number)
     @unsaved.retain((other, _) => other != number)
+    proof others_wait_in_turn(old self, self, number)
+    proof if old @has_next_place() { filed_last_or_in_place(old @filed, @filed, number) }
   }
 
   fn catch_up(edit self, older: OlderLists, filed: [FiledMixtape]) -> List<DealNumber> {
@@ -120,6 +154,9 @@ pub OwnLedger is Ledger {
           and @saved(number) != was.saved(number))
     }
 
+    // If nothing has changed, neither has the shelf, however the browser lists its keys.
+    claim if identical(@older, was.older) and @filed == was.filed { @shown() == was.shown() }
+
     now = OwnLedger.load(older, filed)
     dropped = @unsaved.keys().filter(number => {
       now.saved(number) is not none and now.saved(number) != @saved(number)
@@ -127,28 +164,19 @@ pub OwnLedger is Ledger {
 
     @unsaved.retain((number, _) => not dropped.has(number))
     (@older, @filed) = (take now.older, take now.filed)
+    proof if identical(@older, was.older) and @filed == was.filed {
+      prove dropped.is_empty()
+      shows_the_same(was, self)
+    }
+
     dropped
   }
 }
 
 fn blank(number: DealNumber) -> Mixtape { Library().tape(number) }
 
-fn OwnLedger.order(self) -> List<DealNumber> {
-  places = @filed.map((number, one) => (one.place, number)).sorted()
-  @older.keys()
-    + places.map(place => place.1).filter(number => not @older.has(number))
-    + @unsaved.keys().filter(number => not @older.has(number) and not @filed.has(number))
-}
-
 fn OwnLedger.filed_as(self, number: DealNumber) -> FiledMixtape {
   FiledMixtape { place: @filed.get(number)?.place else @next_place(), tape: @unsaved[number] }
-}
-
-fn OwnLedger.next_place(self) -> Int {
-  last = @filed.map((_, one) => one.place).max() else 0
-
-  // Only a damaged place has none after it, and a tie loses nothing.
-  last.checked_add(1) else last
 }
 
 spec fn is_further(tape: Mixtape, filed: [FiledMixtape]) -> Bool {
