@@ -54,7 +54,9 @@ pub fn saved_older(tab: BrowserTab) -> OlderTapes {
 
 pub fn saved_library(tab: BrowserTab) -> Library {
   texts = all_stored(tab).filter((key, _) => key.starts_with("tape/")).values()
-  filed = texts.map(text => json.try_decode<FiledMixtape>(text) else panic("a tape can't be read"))
+  filed = texts.map(
+    text => Frozen.of(json.try_decode<FiledMixtape>(text) else panic("a tape can't be read"))
+  )
   OwnLedger.load(OlderLists { own: saved_older(tab), friends: OlderFriends() }, filed).shown()
 }
 

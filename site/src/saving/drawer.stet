@@ -5,8 +5,9 @@ import json { Json }
 
 pub trait Keyed { key(self) -> Text uses nothing }
 
-// The value is none if the text can't be read, or belongs under another key.
-data Entry<T> { text: Text, value: T? }
+// The value is none if the text can't be read, or belongs under another key. It's frozen, so that
+// handing years of tapes to a ledger copies none of them.
+data Entry<T: Owned> { text: Text, value: Frozen<T>? }
 
 pub helper drawer<T: Keyed + Json + Copy + Owned>(prefix: Str) {
   var entries = read(Map())
@@ -28,9 +29,9 @@ pub helper drawer<T: Keyed + Json + Copy + Owned>(prefix: Str) {
     found
   }
 
-  fn decode(key: Str, text: Str) -> T? {
+  fn decode(key: Str, text: Str) -> Frozen<T>? {
     value = try json.try_decode<T>(text)
-    if key == prefix + value.key() { value } else { none }
+    if key == prefix + value.key() { Frozen.of(value) } else { none }
   }
 
   // The owner calls this when another tab may have saved.
@@ -40,7 +41,7 @@ pub helper drawer<T: Keyed + Json + Copy + Owned>(prefix: Str) {
   pub fn put(value: T) -> Bool {
     (key, text) = (prefix + value.key(), json.encode(value))
     is_saved = set_aside(value.key()) and Storage.set(:local, key, text)
-    if is_saved { @entries[key] = Entry { text, value } }
+    if is_saved { @entries[key] = Entry { text, value: Frozen.of(value) } }
     is_saved
   }
 

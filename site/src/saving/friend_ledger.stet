@@ -25,19 +25,17 @@ pub FiledTake is Keyed {
   fn key(self) -> Text { @sent.key() }
 }
 
-pub type FriendLedger {
-  older: Map<Take, Label>,
-  filed: Map<Take, FiledTake>,
-  unsaved: Map<Take, FiledTake> = Map(),
-}
+type FiledByTake = Map<Take, Frozen<FiledTake>>
+
+pub type FriendLedger { older: Map<Take, Label>, filed: FiledByTake, unsaved: FiledByTake = Map() }
   claim every sent, tape in @unsaved {
     tape.sent == sent and tape.label != saved_label(@older, @filed, sent)
   }
 
-fn by_take(filed: [FiledTake]) -> Map<Take, FiledTake> { Map.of(filed, tape => (tape.sent, tape)) }
+fn by_take(filed: [Frozen<FiledTake>]) -> FiledByTake { Map.of(filed, tape => (tape.sent, tape)) }
 
 // What's filed always stands over the older list.
-fn saved_label(older: Map<Take, Label>, filed: Map<Take, FiledTake>, sent: Take) -> Label? {
+fn saved_label(older: Map<Take, Label>, filed: FiledByTake, sent: Take) -> Label? {
   if filed.get(sent) is some(tape) { tape.label } else { older.get(sent) }
 }
 
@@ -52,7 +50,7 @@ pub FriendLedger is Ledger {
   Tapes = Inbox
   Filed = FiledTake
 
-  fn load(older: OlderLists, filed: [FiledTake]) -> FriendLedger {
+  fn load(older: OlderLists, filed: [Frozen<FiledTake>]) -> FriendLedger {
     FriendLedger { older: older.friends.tapes, filed: by_take(filed) }
   }
 
@@ -87,21 +85,8 @@ pub FriendLedger is Ledger {
 
     claim every other: Take { other == sent or @turn(other) == old @turn(other) }
 
-    label = changed.label(sent)
-    if label == @saved(sent) {
-      @unsaved.retain((other, _) => other != sent)
-      return
-    }
-
-    arrived = if @label(sent) is none {
-      some(@next_arrival(now))
-    } else if @unsaved.has(sent) {
-      @unsaved[sent].arrived
-    } else {
-      @filed.get(sent)?.arrived
-    }
-
-    @unsaved[sent] = FiledTake { sent, label, arrived }
+    @set_label(sent, changed.label(sent), now)
+    proof if not is_kept { removal_moves_no_other(old self, self, sent) }
   }
 
   // Removals come first, since they may make room for the rest.
@@ -113,7 +98,7 @@ pub FriendLedger is Ledger {
 
   // A removal is filed only to hide a tape that's in the older list.
   fn filing(self, sent: Take) -> Filing<FiledTake> {
-    tape = @unsaved[sent]
+    tape = @unsaved[sent].value
     if tape.label is none and not @older.has(sent) { :remove(tape) } else { :put(tape) }
   }
 
@@ -128,14 +113,14 @@ pub FriendLedger is Ledger {
     filing = @filing(sent)
     @unsaved.retain((other, _) => other != sent)
     match filing {
-      :put(tape) => @filed[sent] = tape
+      :put(tape) => @filed[sent] = Frozen.of(tape)
       :remove(_) => @filed.swap_remove(sent)
     }
 
     prove every other: Take { @turn(other) == old @turn(other) }
   }
 
-  fn catch_up(edit self, older: OlderLists, filed: [FiledTake]) -> List<DealNumber> {
+  fn catch_up(edit self, older: OlderLists, filed: [Frozen<FiledTake>]) -> List<DealNumber> {
     spec was = old self
     claim identical(@older, older.friends.tapes) and identical(@filed, by_take(filed))
     claim every sent: Take {
@@ -156,4 +141,21 @@ pub FriendLedger is Ledger {
 
     []
   }
+}
+
+fn FriendLedger.set_label(edit self, sent: Take, take label: Label?, now: Int) {
+  if label == @saved(sent) {
+    @unsaved.retain((other, _) => other != sent)
+    return
+  }
+
+  arrived = if @label(sent) is none {
+    some(@next_arrival(now))
+  } else if @unsaved.has(sent) {
+    @unsaved[sent].arrived
+  } else {
+    @filed.get(sent)?.arrived
+  }
+
+  @unsaved[sent] = Frozen.of(FiledTake { sent, label, arrived })
 }

@@ -15,7 +15,7 @@ spec fn FriendLedger.goes_before(self, a: Take, b: Take) -> Bool {
 }
 
 // Whether a tape has arrived since the older list, and then when, or else its place in that list.
-spec fn turn(older: Map<Take, Label>, sent: Take, tape: FiledTake?) -> (Bool, Int)? {
+spec fn turn(older: Map<Take, Label>, sent: Take, tape: Frozen<FiledTake>?) -> (Bool, Int)? {
   if tape is some(one) {
     if one.label is none { return none }
     if one.arrived is not none or not older.has(sent) { return (true, one.arrived else 0) }
@@ -26,7 +26,7 @@ spec fn turn(older: Map<Take, Label>, sent: Take, tape: FiledTake?) -> (Bool, In
 
 spec fn FriendLedger.turn(self, sent: Take) -> (Bool, Int)? { turn(@older, sent, @latest(sent)) }
 
-spec fn FriendLedger.latest(self, sent: Take) -> FiledTake? {
+spec fn FriendLedger.latest(self, sent: Take) -> Frozen<FiledTake>? {
   if @unsaved.has(sent) { @unsaved.get(sent) } else { @filed.get(sent) }
 }
 
@@ -38,8 +38,20 @@ pub proof fn has_one_order(ledger: FriendLedger, a: List<Take>, b: List<Take>) {
   same_members_sorted(a, b, (first, second) => ledger.goes_before(first, second))
 }
 
+proof fn removal_moves_no_other(was: FriendLedger, now: FriendLedger, gone: Take) {
+  require now.label(gone) is none
+  require every other: Take { other == gone or now.turn(other) == was.turn(other) }
+  claim every takes: List<Take> {
+    if was.lists(takes) { now.lists(takes.filter(other => other != gone)) }
+  } by {
+    prove if was.lists(takes) {
+      takes.filter(other => other != gone).strictly_sorted((a, b) => was.goes_before(a, b))
+    }
+  }
+}
+
 // Lays the filed and unsaved tapes, which are the `newer` ones, over the older list.
-fn FriendLedger.laid_over(self, newer: Map<Take, FiledTake>) -> Map<Take, Label> {
+fn FriendLedger.laid_over(self, newer: FiledByTake) -> Map<Take, Label> {
   proved require every sent: Take { newer.get(sent) == @latest(sent) }
   claim every sent: Take { result.get(sent) == @label(sent) }
   claim @lists(result.keys())
@@ -82,7 +94,7 @@ fn FriendLedger.laid_over(self, newer: Map<Take, FiledTake>) -> Map<Take, Label>
 }
 
 // Tapes that arrived at one instant go by their keys, so that every tab agrees.
-fn in_order(newer: Map<Take, FiledTake>) -> List<Take> {
+fn in_order(newer: FiledByTake) -> List<Take> {
   claim every sent: Take { result.has(sent) == newer.has(sent) }
   claim result.strictly_sorted(
     (a, b) => (newer.get(a)?.arrived else 0, a.key_bytes())

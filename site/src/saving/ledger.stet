@@ -33,7 +33,7 @@ pub trait Ledger: Copy + Owned {
   type Tapes: Copy + Owned
   type Filed: Keyed + Json + Copy + Owned
 
-  load(older: OlderLists, filed: [Self.Filed]) -> Self uses nothing
+  load(older: OlderLists, filed: [Frozen<Self.Filed>]) -> Self uses nothing
   shown(self) -> Self.Tapes uses nothing
 
   // Takes one tape from a `changed` copy of what's shown, to be saved. `now` is in milliseconds.
@@ -48,5 +48,9 @@ pub trait Ledger: Copy + Owned {
 
   // Takes up what's saved now. Where another tab has saved a change to a tape that this one has
   // changed too, what's saved stands. Returns the deals for which the player is to be told so.
-  catch_up(edit self, older: OlderLists, filed: [Self.Filed]) -> List<DealNumber> uses nothing
+  catch_up(
+    edit self,
+    older: OlderLists,
+    filed: [Frozen<Self.Filed>],
+  ) -> List<DealNumber> uses nothing
 }

@@ -17,9 +17,11 @@ pub FiledMixtape is Keyed {
   fn key(self) -> Text { "{@tape.number}" }
 }
 
+type FiledByDeal = Map<DealNumber, Frozen<FiledMixtape>>
+
 pub type OwnLedger {
   older: Map<DealNumber, Mixtape>,
-  filed: Map<DealNumber, FiledMixtape>,
+  filed: FiledByDeal,
   unsaved: Map<DealNumber, Mixtape> = Map(),
 }
   claim every number, tape in @older { tape.number == number }
@@ -27,14 +29,14 @@ pub type OwnLedger {
   claim every number, tape in @unsaved { tape.number == number }
 
 // A tab that's running an earlier release can go on saving, so the further tape stands.
-fn OwnLedger.saved(self, number: DealNumber) -> Mixtape? {
+fn OwnLedger.saved(self, number: DealNumber) -> read Mixtape? {
   claim (result is not none) == (@older.has(number) or @filed.has(number))
 
   one = @filed.get(number) else return @older.get(number)
   if @older.get(number) is some(tape) and reach(tape) > reach(one.tape) { tape } else { one.tape }
 }
 
-fn OwnLedger.tape(self, number: DealNumber) -> Mixtape? {
+fn OwnLedger.tape(self, number: DealNumber) -> read Mixtape? {
   if @unsaved.get(number) is some(tape) { tape } else { @saved(number) }
 }
 
@@ -43,7 +45,7 @@ pub OwnLedger is Ledger {
   Tapes = Library
   Filed = FiledMixtape
 
-  fn load(older: OlderLists, filed: [FiledMixtape]) -> OwnLedger {
+  fn load(older: OlderLists, filed: [Frozen<FiledMixtape>]) -> OwnLedger {
     // No deal is lost or set back, and the older ones keep their places.
     spec tapes = result.shown().tapes
     claim tapes.size >= older.own.tapes.size and every at, tape in older.own.tapes {
@@ -126,13 +128,13 @@ pub OwnLedger is Ledger {
       @order() == old @order()
     }
 
-    @filed[number] = @filed_as(number)
+    @filed[number] = Frozen.of(@filed_as(number))
     @unsaved.retain((other, _) => other != number)
     proof others_wait_in_turn(old self, self, number)
     proof if old @has_next_place() { filed_last_or_in_place(old @filed, @filed, number) }
   }
 
-  fn catch_up(edit self, older: OlderLists, filed: [FiledMixtape]) -> List<DealNumber> {
+  fn catch_up(edit self, older: OlderLists, filed: [Frozen<FiledMixtape>]) -> List<DealNumber> {
     spec was = old self
     spec loaded = OwnLedger.load(older, filed)
     claim identical(@older, loaded.older) and identical(@filed, loaded.filed)
@@ -179,7 +181,7 @@ fn OwnLedger.filed_as(self, number: DealNumber) -> FiledMixtape {
   FiledMixtape { place: @filed.get(number)?.place else @next_place(), tape: @unsaved[number] }
 }
 
-spec fn is_further(tape: Mixtape, filed: [FiledMixtape]) -> Bool {
+spec fn is_further(tape: Mixtape, filed: [Frozen<FiledMixtape>]) -> Bool {
   every one in filed {
     one.tape.number != tape.number or reach(tape) > reach(one.tape)
   }

@@ -9,10 +9,7 @@ fn OwnLedger.order(self) -> List<DealNumber> {
   saved_order(@older, @filed) + @begun_here()
 }
 
-fn saved_order(
-  older: Map<DealNumber, Mixtape>,
-  filed: Map<DealNumber, FiledMixtape>,
-) -> List<DealNumber> {
+fn saved_order(older: Map<DealNumber, Mixtape>, filed: FiledByDeal) -> List<DealNumber> {
   older.keys() + in_order(filed).filter(number => not older.has(number))
 }
 
@@ -22,14 +19,14 @@ fn OwnLedger.begun_here(self) -> List<DealNumber> {
 }
 
 // Deals that were given one place at one instant go by their numbers, so that every tab agrees.
-fn in_order(filed: Map<DealNumber, FiledMixtape>) -> List<DealNumber> {
+fn in_order(filed: FiledByDeal) -> List<DealNumber> {
   claim every number: DealNumber { result.has(number) == filed.has(number) }
   claim result.strictly_sorted((a, b) => goes_before(filed, a, b))
 
   filed.map((number, one) => (one.place, number)).sorted().map(turn => turn.1)
 }
 
-spec fn goes_before(filed: Map<DealNumber, FiledMixtape>, a: DealNumber, b: DealNumber) -> Bool {
+spec fn goes_before(filed: FiledByDeal, a: DealNumber, b: DealNumber) -> Bool {
   (filed.get(a)?.place else 0, a) < (filed.get(b)?.place else 0, b)
 }
 
@@ -44,7 +41,7 @@ spec fn OwnLedger.has_next_place(self) -> Bool {
   every _, one in @filed { one.place < Int.max_value() }
 }
 
-proof fn has_one_order(filed: Map<DealNumber, FiledMixtape>, order: [DealNumber]) {
+proof fn has_one_order(filed: FiledByDeal, order: [DealNumber]) {
   require every number: DealNumber { order.has(number) == filed.has(number) }
   require order.strictly_sorted((a, b) => goes_before(filed, a, b))
   claim in_order(filed) == order
@@ -52,11 +49,7 @@ proof fn has_one_order(filed: Map<DealNumber, FiledMixtape>, order: [DealNumber]
   same_members_sorted(in_order(filed), order, (a, b) => goes_before(filed, a, b))
 }
 
-proof fn filed_last_or_in_place(
-  was: Map<DealNumber, FiledMixtape>,
-  now: Map<DealNumber, FiledMixtape>,
-  number: DealNumber,
-) {
+proof fn filed_last_or_in_place(was: FiledByDeal, now: FiledByDeal, number: DealNumber) {
   require every other: DealNumber { other == number or now.get(other) == was.get(other) }
   require now.get(number) is some(one)
     and if was.has(number) {
