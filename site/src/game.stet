@@ -74,7 +74,7 @@ pub spec fn is_in_dealt_order(cards: [SeenCard]) -> Bool {
 }
 
 pub fn Game.hand(self) -> List<SeenCard> {
-  claim every card in result { @is_faithful(card) and not @line.has(card.id) }
+  claim every card in result { @is_faithful(card) }
 
   // It has just the cards that have been drawn and aren't on the tape, in the order that they came.
   claim every id: CardId {

@@ -35,7 +35,6 @@ pub fn Inbox.receive(edit self, sent: Take, label: Label, own: Take?) {
 pub fn Inbox.remove(edit self, gone: Take) {
   claim @tapes.keys() == (old @tapes).keys().filter(other => other != gone)
   claim every other: Take { other == gone or @tapes.get(other) == old @tapes.get(other) }
-  claim not @tapes.has(gone)
 
   @tapes.retain((sent, _) => sent != gone)
 }

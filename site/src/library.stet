@@ -153,7 +153,6 @@ pub fn Library.play(edit self, number: DealNumber, move: Move) -> Bool {
   claim @tape(number) == Mixtape { ..was, moves: @tape(number).moves }
   claim progress(@tape(number).moves) == progress(was.moves).after(move)
   claim leaves_others_alone(old self, self, number)
-  claim every other: DealNumber { other == number or @tape(other) == old @tape(other) }
 
   var tape = @tape(number)
   var game = tape.game()
@@ -176,7 +175,6 @@ pub fn Library.relabel(edit self, number: DealNumber, change: LabelEdit) {
   // Whatever the caller last saw, one edit loses nothing in the label's other two parts.
   claim parts_changed(was.label, @tape(number).label) <= 1
   claim leaves_others_alone(old self, self, number)
-  claim every other: DealNumber { other == number or @tape(other) == old @tape(other) }
 
   tape = @tape(number)
   @put(Mixtape { ..tape, label: tape.label.edited(change) })
@@ -201,7 +199,6 @@ pub fn Library.record_over(edit self, shown: Mixtape) -> Bool {
   }
 
   claim leaves_others_alone(old self, self, shown.number)
-  claim every other: DealNumber { other == shown.number or @tape(other) == old @tape(other) }
 
   tape = @tape(shown.number)
   if tape.retakes != shown.retakes or tape.moves != shown.moves { return false }

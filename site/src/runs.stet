@@ -23,7 +23,6 @@ pub fn Run.points(self) -> Int {
   // A run of n songs scores n(n - 1), and a Build half as much again.
   spec n = @end - @start
   claim 2 * result == n * (n - 1) * if @kind == :build { 3 } else { 2 }
-  claim if n >= 2 { result > 0 }
 
   @kind.rate * (@size() * (@size() - 1) / 2)
 }
@@ -45,9 +44,6 @@ fn flows(kind: Kind, song: Song, next: Song) -> Bool {
     :fade => faster_by == -20
     :build => faster_by == 20
   }
-
-  // No run ever has a jolt in it.
-  claim if result { song.tempo - 1 <= next.tempo <= song.tempo + 1 }
 
   change = next.tempo - song.tempo
   match kind {

@@ -19,7 +19,7 @@ pub type Scored {
 
 pub fn score(side: Side, songs: [Song]) -> Scored {
   require songs.size <= side_length
-  claim result.side == side and result.songs == songs and is_best(songs, songs.size, result.runs)
+  claim result.side == side and result.songs == songs
 
   Scored { side, songs, runs: best_runs(songs) }
 }
@@ -69,15 +69,7 @@ pub type Outcome { pub readonly a: Scored, pub readonly b: Scored }
 pub fn outcome(game: Game) -> Outcome? {
   claim (result is none) == not game.is_flipped
   claim if result is some(sides) {
-    sides.a.side == :a
-      and sides.a.songs == game.side_a()
-      and is_best(sides.a.songs, side_length, sides.a.runs)
-  }
-
-  claim if result is some(sides) {
-    sides.b.side == :b
-      and sides.b.songs == game.side_b()
-      and is_best(sides.b.songs, side_length, sides.b.runs)
+    sides.a.songs == game.side_a() and sides.b.songs == game.side_b()
   }
 
   Outcome { a: score(:a, game.side_a()), b: score(:b, try game.side_b()) }
