@@ -2,7 +2,7 @@
 import json
 import test_tabs { css }
 import ../game { Move }
-import ../helpers/people { anas_link, link_to, open_as, sealed_lines }
+import ../helpers/people { anas_link, friends_listed, link_to, open_as, sealed_lines }
 import ../helpers/player {
   add_card, finish_deal_1, open_deal_1, says_not_saved, shelf_rows, tape_titles,
 }
@@ -168,4 +168,20 @@ test "a damaged tape in an earlier release's list of friends' is reported, and c
   tab.visit(anas_link())
   expect sealed_lines(tab) == ["Ana scored 106"]
   expect tab.stored(:local, "friends.unread") == `{"tapes": [[{"numb`
+}
+
+test "a list that's damaged while the page is open is shown until it has been kept aside" {
+  set_time_limit(120s)
+  tab = finish_deal_1(layout: :older)
+  tab.store(:local, "friends", older_friends_list([("Cy", winning)]))
+  for key in ["tapes", "friends"] { _ = cut_short(tab, key) }
+  expect tab.is_visible("Demo tape: 52") and friends_listed(tab) == ["Cy"]
+  tab.visit(anas_link())
+  expect friends_listed(tab) == ["Cy", "Ana"]
+  tab.visit(anas_link())
+  expect friends_listed(tab) == ["Ana"]
+  tab.click("New deal")
+  tab.press("right")
+  tab.back()
+  expect tape_titles(tab) == [] and sealed_lines(tab) == ["Ana scored 106"]
 }

@@ -60,6 +60,12 @@ pub helper keeper<L: Ledger>(owner: Owner, first_lists: OlderLists) {
       if is_saved { @ledger.mark_saved(id) }
     }
 
-    older_storage.put_away_if_unreadable(owner)
+    if older_storage.is_unreadable(owner) {
+      older_storage.put_away(owner)
+
+      // A list that was damaged while the page was open has gone on being shown. The player's goes
+      // now, and the friends' at the next catch-up. No rule calls for that difference.
+      if owner == :player and @unsaved.is_empty() { catch_up() }
+    }
   }
 }

@@ -19,7 +19,7 @@ internal fn read_again(owner: Owner) {
   if owner == :player { @tapes_slot.read_again() } else { @friends_slot.read_again() }
 }
 
-fn is_unreadable(owner: Owner) -> Bool {
+internal fn is_unreadable(owner: Owner) -> Bool {
   if owner == :player { @tapes_slot.is_unreadable } else { @friends_slot.is_unreadable }
 }
 
@@ -29,8 +29,7 @@ internal fn is_damaged(owner: Owner) -> Bool {
 }
 
 // Moves the text of a list that can't be read to where its slot would have put it, if there's room.
-internal fn put_away_if_unreadable(owner: Owner) {
-  if not is_unreadable(owner) { return }
+internal fn put_away(owner: Owner) {
   key = if owner == :player { tapes_key } else { friends_key }
   text = Storage.get(:local, key) else return
   if Storage.set(:local, "{key}.unread", text) { _ = Storage.set(:local, key, none) }
