@@ -1,9 +1,32 @@
 import test_tabs { css, role, wait }
 import ./helpers/people { link_to }
-import ./helpers/player { add_card, add_five, finish_deal_1, hand_titles, open_deal_1, tape_titles }
-import ./helpers/recipes { winning }
+import ./helpers/player {
+  add_card, add_cards, add_five, finish_deal_1, hand_titles, open_deal_1, play_and_skip,
+  tape_titles,
+}
+import ./helpers/recipes { level, winning }
 
 with test_tabs
+
+test "the example in README.md runs as it's shown" {
+  set_time_limit(120s)
+  tab = open_deal_1()
+  expect hand_titles(tab) == ["Lilac Motel", "Smoke Signal", "Unsent Letters", "November Again"]
+  expect tab.texts(css("#target b")) == ["87"]
+  expect List.filled_by(12, at => "{level.title(at)} {level.end(at).name}") == [
+    "Unsent Letters right", "Lilac Motel left", "Sleep Walker left", "Smoke Signal right",
+    "November Again right", "Low Tide right", "Soft Static left", "Teeth First right",
+    "Rain on Tin left", "Wrong Number left", "Riot Diet left", "Beach Radio left",
+  ]
+
+  add_cards(tab, level)
+  play_and_skip(tab)
+  expect tab.texts(css(".run"))
+    == ["Build +3", "Build +9", "Build +3", "Mood +2", "Groove +24", "Groove +40", "Build +6"]
+  expect tab.is_visible("Silver tape: 87")
+    and tab.texts(css(".sleeve-title")) == ["Beach Radio Mix"]
+  expect tab.is_visible("17 on side A and 70 on side B. You tied with the DJ.")
+}
 
 test "a card shows its front in full, and only the mood of its back" {
   tab = open_deal_1()
@@ -85,7 +108,8 @@ test "a double click adds one card, and spends one pencil" {
   expect tape_titles(tab).size == 5
 }
 
-test "every screen fits a small phone" {
+// With touch, the player's own result doesn't fit. README.md has that among the known limits.
+test "with a mouse, every screen fits a window 320 pixels wide" {
   set_time_limit(120s)
   tab = open_deal_1()
   tab.resize(320, 640)

@@ -211,7 +211,7 @@ fn expect_to_fit(tab: BrowserTab) {
   }
 }
 
-test "the longest names arrive whole, and thirty friends fit a small phone" {
+test "the longest names arrive whole, and with a mouse, thirty friends fit 320 pixels" {
   set_time_limit(300s)
   (summer, wide) = ("夏".repeat(24), "W".repeat(24))
   sender = load_deal_1(rewound, is_played: true)
