@@ -59,6 +59,9 @@ pub fn Scored.points_within(self, count: Int) -> Int {
 pub proof fn running_score_never_falls(scored: Scored, count: Int, later: Int) {
   require count <= later
   claim scored.points_within(count) <= scored.points_within(later)
+
+  // No run takes points away.
+  prove every run in scored.runs { run.points() > 0 }
 }
 
 pub type Outcome { pub readonly a: Scored, pub readonly b: Scored }

@@ -87,6 +87,7 @@ pub FriendLedger is Ledger {
 
     @set_label(sent, changed.label(sent), now)
     proof if not is_kept { removal_moves_no_other(old self, self, sent) }
+    proof if is_kept and is_plain { stays_or_goes_last(old self, self, sent) }
   }
 
   // Removals come first, since they may make room for the rest.

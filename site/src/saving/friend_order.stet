@@ -50,6 +50,26 @@ proof fn removal_moves_no_other(was: FriendLedger, now: FriendLedger, gone: Take
   }
 }
 
+proof fn stays_or_goes_last(was: FriendLedger, now: FriendLedger, sent: Take) {
+  require every other: Take { other == sent or now.turn(other) == was.turn(other) }
+  require now.turn(sent) is some(last)
+    and if was.turn(sent) is some(kept) {
+      last == kept
+    } else {
+      every other: Take {
+        if was.turn(other) is some(earlier) { earlier < last }
+      }
+    }
+
+  claim every takes: List<Take> {
+    if was.lists(takes) {
+      now.lists(if takes.has(sent) { takes } else { takes + [sent] })
+    }
+  } by {
+    prove if was.lists(takes) { takes.strictly_sorted((a, b) => now.goes_before(a, b)) }
+  }
+}
+
 // Lays the filed and unsaved tapes, which are the `newer` ones, over the older list.
 fn FriendLedger.laid_over(self, newer: FiledByTake) -> Map<Take, Label> {
   proved require every sent: Take { newer.get(sent) == @latest(sent) }

@@ -116,10 +116,14 @@ pub OwnLedger is Ledger {
   }
 
   // A tape keeps its place among those that are filed, and a new one goes last.
-  fn filing(self, number: DealNumber) -> Filing<FiledMixtape> { :put(@filed_as(number)) }
+  fn filing(self, number: DealNumber) -> Filing<FiledMixtape> {
+    claim result is :put(one) and one.tape == @unsaved.get(number)
+
+    :put(@filed_as(number))
+  }
 
   fn mark_saved(edit self, number: DealNumber) {
-    claim @filed.get(number)?.tape == old @unsaved.get(number)
+    claim @filed.has(number) and old @filing(number) == :put(@filed[number].value)
     claim every other: DealNumber { other == number or @tape(other) == old @tape(other) }
 
     // Saving moves no deal, unless it's a new one and an earlier tape had to be left unsaved.
